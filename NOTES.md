@@ -1,0 +1,21 @@
+# Notes
+
+## Open questions
+- **Which split of price, volume and mix is wanted?** The spec names no formula. This uses the
+  textbook one: price at the later period's units, and volume and mix at the earlier period's prices.
+- **Should volume be broken out by product?** It isn't. The spec calls it a change in *total* volume,
+  and a product that did better or worse than the total shows under mix.
+- **Should returns be accepted as negative rows?** They're refused, since a product whose units net
+  to nothing has no price. Net them off first.
+- **When do totals "dwarf" the steps?** Here, when the steps would fill a quarter of the height or less.
+
+## Rules that must always hold
+1. The steps lead from the opening total to the closing total, to the cent.
+2. A product sold in only one period never gets a price effect.
+3. An axis cut never passes through a floating step.
+4. No effect is invented: the same prices give no price effect, the same total units no volume
+   effect, and the same shares no mix effect.
+5. Breaking out products never changes what an effect adds up to, and never hides a larger
+   contributor while it names a smaller one.
+6. A row that can't be read stops the run. It's never skipped or guessed at.
+7. Saving a chart never overwrites my sales figures.
