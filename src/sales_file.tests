@@ -1,0 +1,53 @@
+import ./money
+
+const header = "product,units,price\n"
+
+// Returns each product's name and its revenue in cents.
+fn revenues(text: Str) -> List<(Text, money.Cents)> {
+  var all_sales = Sales.new()
+  read(text, :later, edit all_sales)
+  all_sales.products().map(product => (product.name, money.to_cents(product.later.revenue)))
+}
+
+test "reads what a spreadsheet saves" {
+  text =
+    "\u{feff}Region, Price ,PRODUCT,Units\r\nN,2.50,\"Tea, green\", 4\r\n,,,\r\n\r\nS,1,Jam ,0.5"
+  expect revenues(text) == [("Tea, green", 1000), ("Jam", 50)]
+}
+
+test "a period may have no sales" {
+  expect revenues(header).is_empty()
+  expect revenues(header + "Tea,0,").is_empty()
+}
+
+test "every column is needed" {
+  text = each("", "product,units\n", "product;units;price\n", "Tea,1,2\n")
+  expect revenues(text) fails BadRow { line: 1, problem: :missing_columns }
+}
+
+test "a number is never guessed at" {
+  cell_text = each("", "-1", "ten", "\"1,200\"", "$5", "0.0000001", "1000000000001", "NaN")
+  expect revenues("{header}Tea,1,1\nJam,{cell_text},1") fails BadRow {
+    line: 3,
+    problem: :bad_units,
+  }
+
+  expect revenues("{header}Tea,1,1\nJam,1,{cell_text}") fails BadRow {
+    line: 3,
+    problem: :bad_price,
+  }
+}
+
+test "other bad rows are refused" {
+  expect revenues(header + " ,1,1") fails BadRow { line: 2, problem: :no_product }
+  expect revenues(header + "a,1e12,1\nb,1,1") fails BadRow { line: 3, problem: :too_many_units }
+  expect revenues(header + "Tea,1,200,5") fails csv.ParseError { line: 2, kind: :wrong_cell_count }
+  expect revenues("product,units,price,Price") fails csv.ParseError { kind: :duplicate_column, .. }
+}
+
+test "a damaged file is read or refused, without a panic" (position: u16, new_byte: u8?) {
+  var input = copy "{header}\"Tea, green\",4,2.50\r\nJam,0,\n".bytes
+  index = Int(position) % input.size
+  if new_byte is some(byte) { input[index] = byte } else { input.truncate(index) }
+  _ = revenues(input.utf8_lossy()) catch _ {}
+}
