@@ -2,7 +2,7 @@
 import unicode
 import ./money { Exact }
 
-type Millionths = Decimal(6)
+pub type Millionths = Decimal(6)
 
 // With these limits, any period's units at any prices come to at most 10^36 as an Exact, so every
 // amount in the bridge fits.

@@ -1,0 +1,71 @@
+// Splits the change in each product's revenue among the five effects.
+import ./money { Exact }
+import ./sales { Product }
+
+pub table Effect | title: Str {
+  price          | "Price"
+  volume         | "Volume"
+  mix            | "Mix"
+  launches       | "New products"
+  withdrawals    | "Discontinued"
+}
+
+// The total units of the products that sold in both periods, in millionths.
+pub data Volume { earlier: Int, later: Int }
+
+pub fn continuing_volume(products: [Product]) -> Volume {
+  Volume {
+    earlier: products.sum(product => if product.is_continuing() {
+      product.earlier.units.units
+    } else {
+      0
+    }),
+    later: products.sum(product => if product.is_continuing() {
+      product.later.units.units
+    } else {
+      0
+    }),
+  }
+}
+
+pub data Split {
+  price: Exact = 0,
+  volume: Exact = 0,
+  mix: Exact = 0,
+  launches: Exact = 0,
+  withdrawals: Exact = 0,
+}
+
+pub fn Split.of(self, effect: Effect) -> Exact {
+  match effect {
+    :price => @price
+    :volume => @volume
+    :mix => @mix
+    :launches => @launches
+    :withdrawals => @withdrawals
+  }
+}
+
+pub fn split(product: Product, volume: Volume) -> Split {
+  (earlier, later) = (product.earlier, product.later)
+  if not product.is_continuing() {
+    return Split { launches: later.revenue, withdrawals: -earlier.revenue }
+  }
+
+  // Revenue goes from earlier to later by way of two amounts at the earlier price: what the product
+  // would have made if it had kept its share of the units, and what its later units would have
+  // made.
+  at_same_share = scale(earlier.revenue, volume.later, volume.earlier)
+  at_same_price = scale(earlier.revenue, later.units.units, earlier.units.units)
+  Split {
+    volume: at_same_share - earlier.revenue,
+    mix: at_same_price - at_same_share,
+    price: later.revenue - at_same_price,
+  }
+}
+
+fn scale(revenue: Exact, to_units: Int, from_units: Int) -> Exact {
+  require from_units > 0
+
+  revenue.mul_div(to_units, from_units, :floor) else panic("the limits on sales keep this in range")
+}
