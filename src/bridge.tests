@@ -1,0 +1,103 @@
+import big { Integer }
+import ./samples { Name, Row }
+
+fn totals(bridge: Bridge) -> List<Cents> { Effect.all.map(effect => bridge.total(effect)) }
+
+test "an example worked by hand" {
+  bridge = Bridge(samples.shop())
+  expect bridge.opening == 230_000 and bridge.closing == 257_000
+  expect totals(bridge) == [-1000, 50_000, -35_000, 43_000, -30_000]
+}
+
+test "no sales at all make a flat bridge" {
+  bridge = Bridge([])
+  expect bridge.opening == 0 and bridge.closing == 0 and totals(bridge) == [0, 0, 0, 0, 0]
+}
+
+test "steps that each round to nothing still reach the closing total" {
+  bridge = Bridge(samples.products([("a", 1, 1, 1, 1.004), ("b", 0, 0, 1, 0.004)]))
+  expect bridge.opening == 100 and bridge.closing == 101 and totals(bridge) == [0, 0, 0, 1, 0]
+}
+
+test "the largest amounts fit" {
+  most: sales.Units = 1_000_000_000_000
+  bridge = Bridge(samples.products([("a", 0.000001, most, most, 0)]))
+  expect bridge.total(:price) == -100_000_000_000_000_000_000_000_000
+  expect bridge.closing == 0
+}
+
+// The model works in exact fractions of a cent, from the textbook formulas.
+data Fraction { over: Integer, under: Integer }
+
+fn fraction(over: i128, under: i128 = 1) -> Fraction {
+  Fraction { over: Integer.from_i128(over), under: Integer.from_i128(under) }
+}
+
+fn Fraction.plus(self, other: Fraction) -> Fraction {
+  over = @over.mul(other.under).add(other.over.mul(@under))
+  Fraction { over, under: @under.mul(other.under) }
+}
+
+fn Fraction.times(self, other: Fraction) -> Fraction {
+  Fraction { over: @over.mul(other.over), under: @under.mul(other.under) }
+}
+
+fn Fraction.minus(self, other: Fraction) -> Fraction { @plus(other.times(fraction(-1))) }
+
+// Allows half a cent, and a trillionth of a currency unit for each of the five products.
+fn Fraction.rounds_to(self, cents: Cents) -> Bool {
+  error = @minus(fraction(cents))
+  error.over.abs().mul_int(10_000_000_000).compare(error.under.mul_int(5_000_000_005)) <= 0
+}
+
+fn units_of(rows: [Row], period: sales.Period, name: Name) -> Int {
+  rows.filter(row => row.period == period and row.name == name).sum(row => row.units.units)
+}
+
+fn revenue_of(rows: [Row], period: sales.Period, name: Name) -> Fraction {
+  matching = rows.filter(row => row.period == period and row.name == name)
+  fraction(matching.sum(row => i128(row.units.units) * row.price.units), 10_000_000_000)
+}
+
+fn model_effect(rows: [Row], effect: Effect) -> Fraction {
+  both = Name.all.filter(name => sales.Period.all.all(period => units_of(rows, period, name) > 0))
+  all_before = both.sum(name => units_of(rows, :earlier, name))
+  all_after = both.sum(name => units_of(rows, :later, name))
+
+  var total = fraction(0)
+  for name in Name.all {
+    (q0, q1) = (units_of(rows, :earlier, name), units_of(rows, :later, name))
+    (r0, r1) = (revenue_of(rows, :earlier, name), revenue_of(rows, :later, name))
+    if not both.has(name) {
+      if effect == :launches and q0 == 0 { total = total.plus(r1) }
+      if effect == :withdrawals and q1 == 0 { total = total.minus(r0) }
+      continue
+    }
+
+    (p0, p1) = (r0.times(fraction(1, q0)), r1.times(fraction(1, q1)))
+    (share0, share1) = (fraction(q0, all_before), fraction(q1, all_after))
+    total = total.plus(match effect {
+      :price => p1.minus(p0).times(fraction(q1))
+      :volume => fraction(all_after - all_before).times(share0).times(p0)
+      :mix => share1.minus(share0).times(fraction(all_after)).times(p0)
+      :launches | :withdrawals => fraction(0)
+    })
+  }
+
+  total
+}
+
+test "the running total matches the textbook formulas" (rows: List<Row>) {
+  bridge = Bridge(samples.products_of(rows))
+  var exact = fraction(0), shown = bridge.opening
+  for name in Name.all { exact = exact.plus(revenue_of(rows, :earlier, name)) }
+  expect exact.rounds_to(shown)
+
+  for effect in Effect.all {
+    exact = exact.plus(model_effect(rows, effect))
+    shown += bridge.total(effect)
+    expect exact.rounds_to(shown)
+  }
+
+  expect shown == bridge.closing
+}
