@@ -13,10 +13,6 @@ pub table Problem | message: Str {
 
 pub data BadRow { line: Int, problem: Problem }
 
-BadRow is Shown {
-  fn text(self) -> Text { "line {@line}: {@problem.message}" }
-}
-
 pub fn read(text: Str, period: Period, edit into: Sales) {
   var reader = csv.named_reader(text, ',')
   reader.rename_columns(name => unicode.name_key(name))

@@ -1,0 +1,17 @@
+// The words that go with a bridge's figures, in any form of output.
+import ./bridge { Bridge }
+import ./money { Notation }
+
+// What the user calls the two periods, and their currency's symbol.
+pub data Names { earlier: Text, later: Text, currency: Text = "" }
+
+// As in "Revenue rose by $270.00 (+11.7%)".
+pub fn headline(bridge: Bridge, notation: Notation) -> Text {
+  change = bridge.closing - bridge.opening
+  if change == 0 { return "Revenue was unchanged" }
+
+  verb = if change > 0 { "rose" } else { "fell" }
+  words = "Revenue {verb} by {notation.amount(change.abs())}"
+  percent = money.percent_change(bridge.opening, bridge.closing) else return words
+  "{words} ({percent})"
+}
