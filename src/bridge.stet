@@ -1,9 +1,10 @@
 // The steps that lead from one period's revenue to the next.
+import ./contributors { Subject }
 import ./effects { Effect, Volume }
 import ./money { Cents, Exact }
 import ./sales { Product }
 
-pub data Step { effect: Effect, from: Cents, to: Cents }
+pub data Step { effect: Effect, subject: Subject, from: Cents, to: Cents }
 
 pub fn Step.amount(self) -> Cents { @to - @from }
 
@@ -14,18 +15,22 @@ pub type Bridge {
   pub readonly volume: Volume,
 }
 
+// `top` is how many products to break out of each effect.
+//
 // It's the running total that is rounded, and not each step. So no cent is left over at the end,
 // and each step is within a cent of its exact amount.
-pub fn Bridge.new(products: [Product]) -> Bridge {
+pub fn Bridge.new(products: [Product], top: Size = 0) -> Bridge {
   volume = effects.continuing_volume(products)
   opening = products.sum(product => product.earlier.revenue)
   closing = products.sum(product => product.later.revenue)
 
   var steps = List<Step>(), level: Exact = opening
   for effect in Effect.all {
-    amount = products.sum(product => effects.split(product, volume).of(effect))
-    steps.push(Step { effect, from: money.to_cents(level), to: money.to_cents(level + amount) })
-    level += amount
+    for part in contributors.break_out(products, volume, effect, top) {
+      (from, to) = (money.to_cents(level), money.to_cents(level + part.amount))
+      steps.push(Step { effect, subject: part.subject, from, to })
+      level += part.amount
+    }
   }
 
   Bridge { opening: money.to_cents(opening), steps, closing: money.to_cents(closing), volume }

@@ -26,6 +26,11 @@ test "the largest amounts fit" {
   expect bridge.closing == 0
 }
 
+test "breaking out products changes no effect's total" (rows: List<Row>) {
+  products = samples.products_of(rows)
+  expect totals(Bridge(products, each(1..5))) == totals(Bridge(products))
+}
+
 // The model works in exact fractions of a cent, from the textbook formulas.
 data Fraction { over: Integer, under: Integer }
 

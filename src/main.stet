@@ -15,6 +15,7 @@ data Options {
   earlier: cli.File,
   later: cli.File,
   out: cli.File?,   // save to this file, and print nothing
+  top: Size = 2,    // how many products to break out of each effect
   from: Text?,      // the earlier period's name, in place of its file's
   to: Text?,        // the later period's name, in place of its file's
   currency: Text?,  // a symbol to put before amounts
@@ -88,7 +89,7 @@ fn run(options: Options) {
   read_period(options.earlier.path(), :earlier, edit all_sales)
   read_period(options.later.path(), :later, edit all_sales)
 
-  output = render(options, Bridge(all_sales.products()))
+  output = render(options, Bridge(all_sales.products(), options.top))
   save(options, output) catch io.Error(e) {
     fail Failure { exit_code: output_lost, message: "{e.unquoted()}" }
   }

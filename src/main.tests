@@ -21,17 +21,32 @@ test "prints the steps as a table" with scenarios {
   expected = """
     Revenue rose by 270.00 (+11.7%)
 
-    2025          2,300.00
-    Price           −10.00
-    Volume         +500.00
-    Mix            −350.00
-    New products   +430.00
-    Discontinued   −300.00
-    2026          2,570.00
+    2025                   2,300.00
+    Price                    −10.00
+      Jam          −90.00
+      Tea          +80.00
+    Volume                  +500.00
+    Mix                     −350.00
+      Jam         −525.00
+      Tea         +175.00
+    New products            +430.00
+      Oats        +430.00
+    Discontinued            −300.00
+      Rye         −300.00
+    2026                   2,570.00
 
     """
   with_tool(() => {
     expect run_command("2025.csv 2026.csv") == CommandResult { stdout: expected }
+  })
+}
+
+test "--top says how many products to name" with scenarios {
+  with_tool(() => {
+    write_file("more.csv", sales_2026 + "Figs,1,2\nNuts,1,3\n")
+    expect run_command("2025.csv more.csv --top 1").stdout.contains("  2 others      +5.00\n")
+    expect not run_command("2025.csv more.csv --top 0").stdout.contains("Oats")
+    expect run_command("2025.csv more.csv --top -1").exit_code == 2
   })
 }
 

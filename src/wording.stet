@@ -1,5 +1,6 @@
 // The words that go with a bridge's figures, in any form of output.
 import ./bridge { Bridge }
+import ./contributors { Subject }
 import ./money { Notation }
 
 // What the user calls the two periods, and their currency's symbol.
@@ -14,4 +15,13 @@ pub fn headline(bridge: Bridge, notation: Notation) -> Text {
   words = "Revenue {verb} by {notation.amount(change.abs())}"
   percent = money.percent_change(bridge.opening, bridge.closing) else return words
   "{words} ({percent})"
+}
+
+// Returns none for a whole effect, whose title says it all.
+pub fn subject_name(subject: Subject) -> Text? {
+  match subject {
+    :whole => none
+    :product(name) => name
+    :others(count) => "{count.with_commas()} others"
+  }
 }

@@ -1,0 +1,29 @@
+import ./samples
+
+fn parts_of(effect: Effect, top: Size) -> List<(Subject, money.Cents)> {
+  products = samples.products([
+    ("small", 1, 10, 1, 11),
+    ("steady", 1, 10, 3, 10),
+    ("cut", 1, 10, 1, 1),
+    ("raised", 1, 10, 1, 15),
+    ("tied", 1, 10, 1, 5),
+  ])
+  parts = break_out(products, effects.continuing_volume(products), effect, top)
+  parts.map(part => (part.subject, money.to_cents(part.amount)))
+}
+
+test "the largest come first, whatever their sign, and a tie goes to the first in the files" {
+  expect parts_of(:price, 2)
+    == [(:product("cut"), -900), (:product("raised"), 500), (:others(2), -400)]
+}
+
+test "a single leftover is named, and a product with no effect isn't" {
+  expect parts_of(:price, each(3, 4, 99)).map(part => part.0)
+    == [:product("cut"), :product("raised"), :product("tied"), :product("small")]
+}
+
+test "some effects stay whole" {
+  expect parts_of(:price, 0) == [(:whole, -800)]
+  expect parts_of(:volume, 2) == [(:whole, 2000)]
+  expect parts_of(:launches, 2) == [(:whole, 0)]
+}
