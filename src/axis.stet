@@ -1,0 +1,71 @@
+// The vertical axis: the amounts that it spans, and its ticks.
+import ./bridge { Bridge }
+import ./money { Cents }
+
+const most_intervals = 6  // Rounding the two ends outward may add one more.
+
+// The scale runs evenly from `low` to `high`, which are multiples of `tick`.
+pub data Axis { low: Cents, high: Cents, tick: Cents } where low < high and tick > 0
+
+pub fn Axis.new(bridge: Bridge) -> Axis {
+  (lowest, highest) = extent(bridge)
+  spanning(min(lowest, 0), max(highest, 1))
+}
+
+// Returns the lowest and the highest of the running totals.
+fn extent(bridge: Bridge) -> (Cents, Cents) {
+  var lowest = min(bridge.opening, bridge.closing), highest = max(bridge.opening, bridge.closing)
+  for step in bridge.steps {
+    lowest = min(lowest, min(step.from, step.to))
+    highest = max(highest, max(step.from, step.to))
+  }
+
+  (lowest, highest)
+}
+
+fn spanning(low: Cents, high: Cents) -> Axis {
+  require low < high
+
+  tick = tick_for(high - low)
+  Axis { low: low - low.floor_mod(tick), high: high + (-high).floor_mod(tick), tick }
+}
+
+// Returns 1, 2 or 5 times a power of ten.
+fn tick_for(span: Cents) -> Cents {
+  var power: Cents = 1
+  loop {
+    for digit in [1, 2, 5] {
+      if power * digit * most_intervals >= span { return power * digit }
+    }
+
+    power *= 10
+  }
+}
+
+pub fn Axis.ticks(self) -> List<Cents> {
+  List.filled_by(Int((@high - @low) / @tick) + 1, index => @low + @tick * index)
+}
+
+// Shortens a tick's amount, as in $4.25M, but never rounds it.
+pub fn Axis.label(self, tick: Cents, symbol: Str) -> Text {
+  in_full = money.Notation { symbol, shows_cents: @tick % 100 != 0 }
+  if tick == 0 { return in_full.amount(0) }
+
+  for (size, suffix) in abbreviations {
+    if max(@high, -@low) >= size and @tick % (size / 100) == 0 {
+      in_units =
+        money.Notation { symbol, shows_cents: @tick % size != 0 }.amount(tick / (size / 100))
+      needs_one_place = @tick % size != 0 and @tick % (size / 10) == 0
+      return "{if needs_one_place { in_units.trim_suffix("0") } else { in_units[..] }}{suffix}"
+    }
+  }
+
+  in_full.amount(tick)
+}
+
+const abbreviations: List<(Cents, Text)> = [
+  (1_000_000_000_000 * 100, "T"),
+  (1_000_000_000 * 100, "B"),
+  (1_000_000 * 100, "M"),
+  (1000 * 100, "K"),
+]
