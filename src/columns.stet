@@ -1,0 +1,58 @@
+// What the chart shows, from left to right: a group of columns for each total and each effect.
+import ./axis { Axis }
+import ./bridge { Bridge, Step }
+import ./effects { Effect }
+import ./money { Cents, Notation }
+import ./plot { Bar }
+import ./wording { Names }
+
+pub type Kind = total | rise | fall | flat
+
+// `end_y` is where the running total stands after this column, and so where the next one joins it.
+pub data Column { kind: Kind, bar: Bar, end_y: Int, amount: Text, label: Text = "" }
+
+// There's a subtotal if there's more than one column to add up.
+pub data Group { title: Text, columns: List<Column>, subtotal: Text? = none }
+
+// Cents are left out only if every amount is whole, so the labels always add up as they stand.
+pub fn notation_for(bridge: Bridge, names: Names) -> Notation {
+  shows_cents = bridge.opening % 100 != 0 or bridge.steps.any(step => step.amount() % 100 != 0)
+  Notation { symbol: names.currency, shows_cents }
+}
+
+pub fn arrange(bridge: Bridge, axis: Axis, names: Names) -> List<Group> {
+  notation = notation_for(bridge, names)
+  var groups: List<Group> = [total_group(names.earlier, bridge.opening, axis, notation)]
+  for effect in Effect.all {
+    steps = bridge.steps.filter(step => step.effect == effect)
+    groups.push(Group {
+      title: effect.title,
+      columns: steps.map(step => step_column(step, label_for(step, bridge), axis, notation)),
+      subtotal: if steps.size > 1 { notation.change(bridge.total(effect)) } else { none },
+    })
+  }
+
+  groups.push(total_group(names.later, bridge.closing, axis, notation))
+  groups
+}
+
+fn total_group(title: Str, total: Cents, axis: Axis, notation: Notation) -> Group {
+  (bar, end_y) = (plot.total_bar(axis, total), plot.y_of(axis, total))
+  Group { title, columns: [Column { kind: :total, bar, end_y, amount: notation.amount(total) }] }
+}
+
+fn step_column(step: Step, label: Str, axis: Axis, notation: Notation) -> Column {
+  Column {
+    kind: if step.to > step.from { :rise } else if step.to < step.from { :fall } else { :flat },
+    bar: plot.step_bar(axis, step),
+    end_y: plot.y_of(axis, step.to),
+    amount: notation.change(step.amount()),
+    label,
+  }
+}
+
+fn label_for(step: Step, bridge: Bridge) -> Text {
+  if step.effect != :volume { return wording.subject_name(step.subject) else "" }
+  percent = money.percent_change(bridge.volume.earlier, bridge.volume.later) else return ""
+  "Units {percent}"
+}

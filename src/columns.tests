@@ -1,0 +1,36 @@
+import ./sales
+import ./samples
+
+fn outline(products: [sales.Product]) -> List<Text> {
+  bridge = Bridge(products, 2)
+  groups = arrange(bridge, Axis(bridge), Names { earlier: "Plan", later: "Actual" })
+  groups.map(group => {
+    columns =
+      group.columns.map(column => Text("{column.kind.name} {column.amount} {column.label}".trim()))
+    "{group.title}{group.subtotal else ""}: {columns.join(", ")}"
+  })
+}
+
+test "each effect is a group between the totals" {
+  expect outline(samples.shop()) == [
+    "Plan: total 2,300",
+    "Price−10: fall −90 Jam, rise +80 Tea",
+    "Volume: rise +500 Units +25.0%",
+    "Mix−350: fall −525 Jam, rise +175 Tea",
+    "New products: rise +430 Oats",
+    "Discontinued: fall −300 Rye",
+    "Actual: total 2,570",
+  ]
+}
+
+test "one amount with cents gives them all cents, and an empty effect keeps its place" {
+  expect outline(samples.products([("Tea", 0, 0, 1, 0.5)])) == [
+    "Plan: total 0.00",
+    "Price: flat 0.00",
+    "Volume: flat 0.00",
+    "Mix: flat 0.00",
+    "New products: rise +0.50 Tea",
+    "Discontinued: flat 0.00",
+    "Actual: total 0.50",
+  ]
+}

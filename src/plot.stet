@@ -1,0 +1,29 @@
+// How high things are drawn. A y is in pixels, and counts down from the top of the picture.
+import ./axis { Axis }
+import ./bridge { Step }
+import ./money { Cents }
+
+pub const top = 116
+pub const bottom = 476
+
+// A bar keeps this height however small its amount is, so that it can be seen.
+const least_height = 2
+
+pub data Bar { top: Int, bottom: Int }
+
+pub fn y_of(axis: Axis, level: Cents) -> Int {
+  require axis.low <= level <= axis.high
+
+  top + Int((axis.high - level) * (bottom - top) / (axis.high - axis.low))
+}
+
+pub fn step_bar(axis: Axis, step: Step) -> Bar {
+  bar_between(y_of(axis, step.from), y_of(axis, step.to))
+}
+
+pub fn total_bar(axis: Axis, total: Cents) -> Bar { bar_between(y_of(axis, 0), y_of(axis, total)) }
+
+fn bar_between(one_y: Int, other_y: Int) -> Bar {
+  lower_y = max(one_y, other_y)
+  Bar { top: min(min(one_y, other_y), lower_y - least_height), bottom: lower_y }
+}
