@@ -3,7 +3,9 @@ import cli
 import csv
 import io
 import system
+import ./axis { Axis }
 import ./bridge { Bridge }
+import ./chart
 import ./sales { Period, Sales }
 import ./sales_file
 import ./statement
@@ -15,6 +17,7 @@ data Options {
   earlier: cli.File,
   later: cli.File,
   out: cli.File?,   // save to this file, and print nothing
+  table: Bool,      // write a plain-text table, in place of the SVG chart
   top: Size = 2,    // how many products to break out of each effect
   from: Text?,      // the earlier period's name, in place of its file's
   to: Text?,        // the later period's name, in place of its file's
@@ -70,7 +73,8 @@ fn render(options: Options, bridge: Bridge) -> Text {
     currency: options.currency else "",
   }
 
-  statement.write(bridge, names)
+  if options.table { return statement.write(bridge, names) }
+  chart.draw(bridge, Axis(bridge), names)
 }
 
 fn save(options: Options, output: Str) {

@@ -37,14 +37,23 @@ test "prints the steps as a table" with scenarios {
 
     """
   with_tool(() => {
-    expect run_command("2025.csv 2026.csv") == CommandResult { stdout: expected }
+    expect run_command("2025.csv 2026.csv --table") == CommandResult { stdout: expected }
+  })
+}
+
+test "draws a chart unless it's asked for a table" with scenarios {
+  with_tool(() => {
+    drawn = run_command("2025.csv 2026.csv")
+    expect drawn.exit_code == 0 and drawn.stdout.starts_with("<svg ")
+    expect drawn.stdout.contains(">Revenue bridge from 2025 to 2026<")
   })
 }
 
 test "--top says how many products to name" with scenarios {
   with_tool(() => {
     write_file("more.csv", sales_2026 + "Figs,1,2\nNuts,1,3\n")
-    expect run_command("2025.csv more.csv --top 1").stdout.contains("  2 others      +5.00\n")
+    expect run_command("2025.csv more.csv --table --top 1").stdout
+      .contains("  2 others      +5.00\n")
     expect not run_command("2025.csv more.csv --top 0").stdout.contains("Oats")
     expect run_command("2025.csv more.csv --top -1").exit_code == 2
   })
@@ -52,7 +61,7 @@ test "--top says how many products to name" with scenarios {
 
 test "the periods and the currency can be named" with scenarios {
   with_tool(() => {
-    lines = run_command("2026.csv 2025.csv --from Plan --to Actual --currency €").stdout
+    lines = run_command("2026.csv 2025.csv --from Plan --to Actual --currency € --table").stdout
       .lines()
       .map(line => Text(line))
     expect lines[0] == "Revenue fell by €270.00 (−10.5%)"
@@ -66,8 +75,8 @@ expect period_names("a/sales.csv", "b/sales.csv") == ("a/sales.csv", "b/sales.cs
 test "a change from nothing has no percentage" with scenarios {
   with_tool(() => {
     write_file("none.csv", "product,units,price\n")
-    expect run_command("none.csv 2025.csv").stdout.starts_with("Revenue rose by 2,300.00\n")
-    expect run_command("none.csv none.csv").stdout.starts_with("Revenue was unchanged\n")
+    expect run_command("none.csv 2025.csv --table").stdout.starts_with("Revenue rose by 2,300.00\n")
+    expect run_command("none.csv none.csv --table").stdout.starts_with("Revenue was unchanged\n")
   })
 }
 

@@ -1,0 +1,151 @@
+// Draws a bridge as an SVG waterfall chart.
+import markup
+import ./axis { Axis }
+import ./bridge { Bridge }
+import ./columns { Column, Group, Kind }
+import ./lettering
+import ./plot
+import ./wording { Names }
+
+const margin = 28
+const small_font = 12
+const heading_font = 22
+const line_height = 15
+const least_column_width = 100
+
+const ink = "#1d2733"
+const faint_ink = "#5b6673"
+
+// Teal and orange stay distinct to readers who confuse red with green.
+table color(kind: Kind) -> Str {
+  :total => "#2f4562"
+  :rise  => "#13907f"
+  :fall  => "#dd5f32"
+  :flat  => "#8a94a0"
+}
+
+// The measures that depend on how much text there is. Group titles start at `titles_y`.
+data Frame { left: Int, right: Int, column_width: Int, titles_y: Int }
+
+fn frame_for(groups: [Group], axis: Axis, symbol: Str) -> Frame {
+  all_columns = groups.flat_map(group => group.columns)
+  left = margin + widest(axis.ticks().map(tick => axis.label(tick, symbol))) + 10
+  column_width = max(least_column_width, widest(all_columns.map(column => column.amount)) + 14)
+  label_lines = all_columns.map(column => wrap(column.label, column_width).size).max() else 0
+  Frame {
+    left,
+    right: left + all_columns.size * column_width,
+    column_width,
+    titles_y: plot.bottom + 30 + label_lines * line_height,
+  }
+}
+
+fn widest(texts: [Text]) -> Int {
+  texts.map(text => lettering.width(text, small_font)).max() else 0
+}
+
+fn wrap(text: Str, column_width: Int) -> List<Text> {
+  lettering.wrap(text, small_font, column_width - 8, 3)
+}
+
+pub fn draw(bridge: Bridge, axis: Axis, names: Names) -> Text {
+  groups = columns.arrange(bridge, axis, names)
+  frame = frame_for(groups, axis, names.currency)
+  heading = wording.headline(bridge, columns.notation_for(bridge, names))
+  subheading = "Revenue bridge from {names.earlier} to {names.later}"
+
+  text_width = max(lettering.width(heading, heading_font), lettering.width(subheading, 14))
+  width = max(frame.right, margin + text_width) + margin
+  height = frame.titles_y + 2 * line_height + margin
+  picture: Html = """
+    <svg xmlns="http://www.w3.org/2000/svg" width="{width}" height="{height}" viewBox="0 0 {width} {height}" role="img" font-family="Helvetica, Arial, sans-serif" font-size="{small_font}" fill="{ink}">
+    <title>{subheading}</title>
+    <rect width="{width}" height="{height}" fill="#fff"/>
+    <text x="{margin}" y="44" font-size="{heading_font}" font-weight="bold">{heading}</text>
+    <text x="{margin}" y="67" font-size="14" fill="{faint_ink}">{subheading}</text>
+    {draw_groups(groups, frame)}
+    {draw_grid(axis, frame, names.currency)}
+    {draw_columns(groups.flat_map(group => group.columns), frame)}
+    </svg>
+
+    """
+  picture.xml()
+}
+
+// Every other group is shaded, to show which columns belong together.
+fn draw_groups(groups: [Group], frame: Frame) -> List<Html> {
+  var shapes = List<Html>(), left = frame.left
+  for index, group in groups {
+    width = group.columns.size * frame.column_width
+    if index % 2 == 1 {
+      (top, bottom) = (plot.top - 28, frame.titles_y + line_height + 12)
+      shapes.push("""
+        <rect x="{left}" y="{top}" width="{width}" height="{bottom - top}" fill="#f3f5f8"/>
+
+        """)
+    }
+
+    var lines = wrap(group.title, width)
+    if group.subtotal is some(subtotal) { lines.push(subtotal) }
+    shapes.push("""
+      <g font-weight="bold">{draw_lines(lines, left + width / 2, frame.titles_y)}</g>
+
+      """)
+    left += width
+  }
+
+  shapes
+}
+
+fn draw_grid(axis: Axis, frame: Frame, symbol: Str) -> List<Html> {
+  axis.ticks().map(tick => {
+    draw_grid_line(axis.label(tick, symbol), plot.y_of(axis, tick), tick == 0, frame)
+  })
+}
+
+fn draw_grid_line(label: Str, y: Int, is_zero: Bool, frame: Frame) -> Html {
+  stroke = if is_zero { faint_ink } else { "#dde2e8" }
+  """
+    <line x1="{frame.left}" y1="{y}" x2="{frame.right}" y2="{y}" stroke="{stroke}" shape-rendering="crispEdges"/>
+    <text x="{frame.left - 8}" y="{y + 4}" text-anchor="end" fill="{faint_ink}">{label}</text>
+
+    """
+}
+
+fn draw_columns(all_columns: [Column], frame: Frame) -> List<Html> {
+  var shapes = List<Html>()
+  bar_width = frame.column_width * 2 / 3
+  for index, column in all_columns {
+    middle = frame.left + index * frame.column_width + frame.column_width / 2
+    left = middle - bar_width / 2
+    if index + 1 < all_columns.size {
+      shapes.push("""
+        <line class="connector" x1="{left + bar_width}" y1="{column.end_y}" x2="{left + frame.column_width}" y2="{column.end_y}" stroke="{faint_ink}" shape-rendering="crispEdges"/>
+
+        """)
+    }
+
+    // The <title> is a tooltip, which has all of a name that was cut short.
+    bar = column.bar
+    tooltip = "{column.label} {column.amount}"
+    shapes.push("""
+      <rect class="{column.kind.name}" x="{left}" y="{bar.top}" width="{bar_width}" height="{bar.bottom - bar.top}" fill="{color(column.kind)}"><title>{tooltip.trim()}</title></rect>
+      <text class="amount" x="{middle}" y="{bar.top - 7}" text-anchor="middle" font-weight="bold">{column.amount}</text>
+      {draw_lines(wrap(column.label, frame.column_width), middle, plot.bottom + 20)}
+
+      """)
+  }
+
+  shapes
+}
+
+fn draw_lines(lines: [Text], middle: Int, first_y: Int) -> List<Html> {
+  var shapes = List<Html>()
+  for index, line in lines {
+    shapes.push("""
+      <text x="{middle}" y="{first_y + index * line_height}" text-anchor="middle">{line}</text>
+      """)
+  }
+
+  shapes
+}
