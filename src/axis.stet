@@ -7,10 +7,22 @@ const most_intervals = 6  // Rounding the two ends outward may add one more.
 // The scale runs evenly from `low` to `high`, which are multiples of `tick`.
 pub data Axis { low: Cents, high: Cents, tick: Cents } where low < high and tick > 0
 
-pub fn Axis.new(bridge: Bridge) -> Axis {
+// A cut leaves out the amounts between zero and `low`.
+pub fn Axis.is_cut(self) -> Bool { @low > 0 }
+
+pub fn Axis.new(bridge: Bridge, may_cut: Bool = true) -> Axis {
   (lowest, highest) = extent(bridge)
+  span = highest - lowest
+  if may_cut and totals_dwarf_steps(highest, span) {
+    // Some room is left under the lowest step, so that it still floats.
+    return spanning(lowest - span / 10 - 1, highest)
+  }
+
   spanning(min(lowest, 0), max(highest, 1))
 }
+
+// True if the steps would fill no more than a quarter of the height of an axis from zero.
+fn totals_dwarf_steps(highest: Cents, span: Cents) -> Bool { span > 0 and 4 * span <= highest }
 
 // Returns the lowest and the highest of the running totals.
 fn extent(bridge: Bridge) -> (Cents, Cents) {

@@ -30,3 +30,19 @@ test "every running total is on the axis, whose few labels all differ" (rows: Li
   expect 2 <= axis.ticks().size <= 8
   expect Set.of(axis.ticks().map(tick => axis.label(tick, ""))).size == axis.ticks().size
 }
+
+test "the axis is cut once the steps would fill only a quarter of it" {
+  expect Axis(Bridge(samples.products([("a", 1, 75, 1, 100)])))
+    == Axis { low: 7000, high: 10_000, tick: 500 }
+  expect not Axis(Bridge(samples.products([("a", 1, 74.99, 1, 100)]))).is_cut()
+}
+
+test "there's no cut without steps to enlarge" {
+  expect not Axis(Bridge(samples.products([("a", 5, 100, 5, 100)]))).is_cut()
+}
+
+test "a cut allows for steps that dip below both totals" {
+  // Both totals are 1,000, and the price step goes down to 900, or to 0.
+  expect Axis(Bridge(samples.products([("a", 1, 1000, 1, 900), ("b", 0, 0, 1, 100)]))).low == 88_000
+  expect not Axis(Bridge(samples.products([("a", 1, 1000, 1, 0), ("b", 0, 0, 1, 1000)]))).is_cut()
+}

@@ -56,7 +56,8 @@ pub fn draw(bridge: Bridge, axis: Axis, names: Names) -> Text {
 
   text_width = max(lettering.width(heading, heading_font), lettering.width(subheading, 14))
   width = max(frame.right, margin + text_width) + margin
-  height = frame.titles_y + 2 * line_height + margin
+  height = frame.titles_y + 3 * line_height + margin
+  cut: Html = if axis.is_cut() { draw_cut(axis, frame, names.currency, height - 16) } else { "" }
   picture: Html = """
     <svg xmlns="http://www.w3.org/2000/svg" width="{width}" height="{height}" viewBox="0 0 {width} {height}" role="img" font-family="Helvetica, Arial, sans-serif" font-size="{small_font}" fill="{ink}">
     <title>{subheading}</title>
@@ -66,6 +67,7 @@ pub fn draw(bridge: Bridge, axis: Axis, names: Names) -> Text {
     {draw_groups(groups, frame)}
     {draw_grid(axis, frame, names.currency)}
     {draw_columns(groups.flat_map(group => group.columns), frame)}
+    {cut}
     </svg>
 
     """
@@ -98,9 +100,15 @@ fn draw_groups(groups: [Group], frame: Frame) -> List<Html> {
 }
 
 fn draw_grid(axis: Axis, frame: Frame, symbol: Str) -> List<Html> {
-  axis.ticks().map(tick => {
+  var lines = axis.ticks().map(tick => {
     draw_grid_line(axis.label(tick, symbol), plot.y_of(axis, tick), tick == 0, frame)
   })
+
+  if axis.is_cut() {
+    lines.push(draw_grid_line(axis.label(0, symbol), plot.bottom, true, frame))
+  }
+
+  lines
 }
 
 fn draw_grid_line(label: Str, y: Int, is_zero: Bool, frame: Frame) -> Html {
@@ -137,6 +145,23 @@ fn draw_columns(all_columns: [Column], frame: Frame) -> List<Html> {
   }
 
   shapes
+}
+
+// The cut is a zigzag tear across the plot, with a footnote at `note_y`.
+fn draw_cut(axis: Axis, frame: Frame, symbol: Str, note_y: Int) -> Html {
+  (tooth_width, tooth_height) = (10, 6)
+  var upper_edge = List<Text>(), lower_edge = List<Text>()
+  for tooth in 0..=(frame.right - frame.left) / tooth_width {
+    (x, rise) = (frame.left + tooth * tooth_width, tooth % 2 * tooth_height)
+    upper_edge.push("{x},{plot.cut_top + tooth_height - rise}")
+    lower_edge.push("{x},{plot.cut_bottom - rise}")
+  }
+
+  skipped = "{axis.label(0, symbol)} and {axis.label(axis.low, symbol)}"
+  """
+    <polygon class="cut" points="{(upper_edge + lower_edge.reversed()).join(" ")}" fill="#fff" stroke="#aab3be"/>
+    <text x="{margin}" y="{note_y}" fill="{faint_ink}">The axis is cut between {skipped}. The totals are not to scale.</text>
+    """
 }
 
 fn draw_lines(lines: [Text], middle: Int, first_y: Int) -> List<Html> {

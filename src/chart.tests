@@ -1,3 +1,4 @@
+import ./sales
 import ./samples { Row }
 
 const plain_names = Names { earlier: "Plan", later: "Actual" }
@@ -52,4 +53,38 @@ test "names can't put markup in the picture" {
   svg = draw(bridge, Axis(bridge), Names { earlier: "<b>", later: "<b>", currency: "<b>" })
   expect svg.contains("&lt;b&gt;R&amp;D\u{fffd}")
   expect not svg.contains("<b>")
+}
+
+// Returns whether there's a cut.
+fn check_cut(products: [sales.Product]) -> Bool {
+  bridge = Bridge(products, 2)
+  svg = draw(bridge, Axis(bridge), plain_names)
+  [cut] = elements(svg, ["cut"]) else {
+    expect not Axis(bridge).is_cut()
+    return false
+  }
+
+  for point in between(cut, "points=\"", "\"").words() {
+    y = (point.cut(',').1 else "").to_int() else panic("not a point")
+    for step in elements(svg, ["rise", "fall", "flat"]) {
+      expect number(step, "y") + number(step, "height") < y
+    }
+
+    for total in elements(svg, ["total"]) {
+      expect number(total, "y") < y < number(total, "y") + number(total, "height")
+    }
+  }
+
+  true
+}
+
+test "a cut crosses both totals and no step" (rows: List<Row>, price: sales.Price) {
+  _ = check_cut(samples.beside_steady_seller(rows, price))
+}
+
+test "a step of one cent on a huge total is cut clear too" {
+  expect check_cut(samples.products([
+    ("a", 1_000_000_000, 1_000_000_000, 1_000_000_000, 1_000_000_000),
+    ("b", 1, 0.01, 0, 0),
+  ]))
 }

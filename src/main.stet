@@ -19,6 +19,7 @@ data Options {
   out: cli.File?,   // save to this file, and print nothing
   table: Bool,      // write a plain-text table, in place of the SVG chart
   top: Size = 2,    // how many products to break out of each effect
+  no_cut: Bool,     // keep the whole axis, even if the totals dwarf the steps
   from: Text?,      // the earlier period's name, in place of its file's
   to: Text?,        // the later period's name, in place of its file's
   currency: Text?,  // a symbol to put before amounts
@@ -74,7 +75,7 @@ fn render(options: Options, bridge: Bridge) -> Text {
   }
 
   if options.table { return statement.write(bridge, names) }
-  chart.draw(bridge, Axis(bridge), names)
+  chart.draw(bridge, Axis(bridge, may_cut: not options.no_cut), names)
 }
 
 fn save(options: Options, output: Str) {

@@ -49,6 +49,14 @@ test "draws a chart unless it's asked for a table" with scenarios {
   })
 }
 
+test "--no-cut keeps the whole axis" with scenarios {
+  with_tool(() => {
+    write_file("close.csv", sales_2025 + "Figs,1,2\n")
+    expect run_command("2025.csv close.csv").stdout.contains("The axis is cut")
+    expect not run_command("2025.csv close.csv --no-cut").stdout.contains("cut")
+  })
+}
+
 test "--top says how many products to name" with scenarios {
   with_tool(() => {
     write_file("more.csv", sales_2026 + "Figs,1,2\nNuts,1,3\n")

@@ -6,6 +6,11 @@ import ./money { Cents }
 pub const top = 116
 pub const bottom = 476
 
+// On a cut axis, the scale stops early, and the cut's mark lies between it and the zero line.
+const cut_scale_bottom = 424
+pub const cut_top = 440
+pub const cut_bottom = 456
+
 // A bar keeps this height however small its amount is, so that it can be seen.
 const least_height = 2
 
@@ -14,14 +19,19 @@ pub data Bar { top: Int, bottom: Int }
 pub fn y_of(axis: Axis, level: Cents) -> Int {
   require axis.low <= level <= axis.high
 
-  top + Int((axis.high - level) * (bottom - top) / (axis.high - axis.low))
+  scale_bottom = if axis.is_cut() { cut_scale_bottom } else { bottom }
+  top + Int((axis.high - level) * (scale_bottom - top) / (axis.high - axis.low))
+}
+
+fn zero_y(axis: Axis) -> Int {
+  if axis.is_cut() { bottom } else { y_of(axis, 0) }
 }
 
 pub fn step_bar(axis: Axis, step: Step) -> Bar {
   bar_between(y_of(axis, step.from), y_of(axis, step.to))
 }
 
-pub fn total_bar(axis: Axis, total: Cents) -> Bar { bar_between(y_of(axis, 0), y_of(axis, total)) }
+pub fn total_bar(axis: Axis, total: Cents) -> Bar { bar_between(zero_y(axis), y_of(axis, total)) }
 
 fn bar_between(one_y: Int, other_y: Int) -> Bar {
   lower_y = max(one_y, other_y)

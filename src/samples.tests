@@ -39,3 +39,8 @@ pub fn shop() -> List<Product> {
     ("Rye", 30, 10, 0, 0),
   ])
 }
+
+// Adds a product that sells steadily, which may be large enough to dwarf the others' steps.
+pub fn beside_steady_seller(rows: [Row], price: Price) -> List<Product> {
+  products_of(rows) + products([("steady", 1_000_000_000, price, 1_000_000_000, price)])
+}
