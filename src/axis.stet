@@ -61,10 +61,11 @@ pub fn Axis.ticks(self) -> List<Cents> {
 // Shortens a tick's amount, as in $4.25M, but never rounds it.
 pub fn Axis.label(self, tick: Cents, symbol: Str) -> Text {
   in_full = money.Notation { symbol, shows_cents: @tick % 100 != 0 }
-  if tick == 0 { return in_full.amount(0) }
+  largest = max(@high, -@low)
+  if tick == 0 or largest < shortest_abbreviated { return in_full.amount(tick) }
 
   for (size, suffix) in abbreviations {
-    if max(@high, -@low) >= size and @tick % (size / 100) == 0 {
+    if largest >= size and @tick % (size / 100) == 0 {
       in_units =
         money.Notation { symbol, shows_cents: @tick % size != 0 }.amount(tick / (size / 100))
       needs_one_place = @tick % size != 0 and @tick % (size / 10) == 0
@@ -74,6 +75,8 @@ pub fn Axis.label(self, tick: Cents, symbol: Str) -> Text {
 
   in_full.amount(tick)
 }
+
+const shortest_abbreviated = 100_000 * 100
 
 const abbreviations: List<(Cents, Text)> = [
   (1_000_000_000_000 * 100, "T"),

@@ -133,12 +133,13 @@ fn draw_columns(all_columns: [Column], frame: Frame) -> List<Html> {
         """)
     }
 
-    // The <title> is a tooltip, which has all of a name that was cut short.
+    // The <title> is a tooltip, which has all of a name that was cut short. The amount's pale
+    // outline keeps grid lines from striking through it.
     bar = column.bar
     tooltip = "{column.label} {column.amount}"
     shapes.push("""
       <rect class="{column.kind.name}" x="{left}" y="{bar.top}" width="{bar_width}" height="{bar.bottom - bar.top}" fill="{color(column.kind)}"><title>{tooltip.trim()}</title></rect>
-      <text class="amount" x="{middle}" y="{bar.top - 7}" text-anchor="middle" font-weight="bold">{column.amount}</text>
+      <text class="amount" x="{middle}" y="{bar.top - 7}" text-anchor="middle" font-weight="bold" stroke="#fafbfc" stroke-width="4" stroke-linejoin="round" paint-order="stroke">{column.amount}</text>
       {draw_lines(wrap(column.label, frame.column_width), middle, plot.bottom + 20)}
 
       """)

@@ -11,7 +11,7 @@ pub type Kind = total | rise | fall | flat
 // `end_y` is where the running total stands after this column, and so where the next one joins it.
 pub data Column { kind: Kind, bar: Bar, end_y: Int, amount: Text, label: Text = "" }
 
-// There's a subtotal if there's more than one column to add up.
+// Effects show their subtotals if any of them has more than one column to add up.
 pub data Group { title: Text, columns: List<Column>, subtotal: Text? = none }
 
 // Cents are left out only if every amount is whole, so the labels always add up as they stand.
@@ -22,13 +22,14 @@ pub fn notation_for(bridge: Bridge, names: Names) -> Notation {
 
 pub fn arrange(bridge: Bridge, axis: Axis, names: Names) -> List<Group> {
   notation = notation_for(bridge, names)
+  has_subtotals = bridge.steps.size > Effect.all.size
   var groups: List<Group> = [total_group(names.earlier, bridge.opening, axis, notation)]
   for effect in Effect.all {
     steps = bridge.steps.filter(step => step.effect == effect)
     groups.push(Group {
       title: effect.title,
       columns: steps.map(step => step_column(step, label_for(step, bridge), axis, notation)),
-      subtotal: if steps.size > 1 { notation.change(bridge.total(effect)) } else { none },
+      subtotal: if has_subtotals { notation.change(bridge.total(effect)) } else { none },
     })
   }
 
