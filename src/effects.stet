@@ -47,6 +47,23 @@ pub fn Split.of(self, effect: Effect) -> Exact {
 }
 
 pub fn split(product: Product, volume: Volume) -> Split {
+  // Nothing is left unexplained.
+  claim result.price + result.volume + result.mix + result.launches + result.withdrawals
+    == product.later.revenue - product.earlier.revenue
+
+  // A product that's sold in only one period is new or discontinued, and nothing else.
+  claim if product.earlier.units == 0 or product.later.units == 0 {
+    result.price == 0 and result.volume == 0 and result.mix == 0
+  }
+
+  claim result.launches == if product.earlier.units == 0 { product.later.revenue } else { 0 }
+  claim result.withdrawals == if product.later.units == 0 { -product.earlier.revenue } else { 0 }
+
+  // What didn't change has no effect.
+  claim if has_same_price(product) { result.price == 0 }
+  claim if volume.later == volume.earlier { result.volume == 0 }
+  claim if has_same_share(product, volume) { result.mix == 0 }
+
   (earlier, later) = (product.earlier, product.later)
   if not product.is_continuing() {
     return Split { launches: later.revenue, withdrawals: -earlier.revenue }
@@ -64,8 +81,18 @@ pub fn split(product: Product, volume: Volume) -> Split {
   }
 }
 
+spec fn has_same_price(product: Product) -> Bool {
+  product.later.revenue * product.earlier.units.units
+    == product.earlier.revenue * product.later.units.units
+}
+
+spec fn has_same_share(product: Product, volume: Volume) -> Bool {
+  product.later.units.units * volume.earlier == product.earlier.units.units * volume.later
+}
+
 fn scale(revenue: Exact, to_units: Int, from_units: Int) -> Exact {
   require from_units > 0
+  claim result * from_units <= revenue * to_units < (result + 1) * from_units
 
   revenue.mul_div(to_units, from_units, :floor) else panic("the limits on sales keep this in range")
 }
