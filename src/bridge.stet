@@ -21,12 +21,13 @@ pub type Bridge {
 // and each step is within a cent of its exact amount.
 pub fn Bridge.new(products: [Product], top: Size = 0) -> Bridge {
   volume = effects.continuing_volume(products)
+  splits = effects.split_all(products, volume)
   opening = products.sum(product => product.earlier.revenue)
   closing = products.sum(product => product.later.revenue)
 
   var steps = List<Step>(), level: Exact = opening
   for effect in Effect.all {
-    for part in contributors.break_out(products, volume, effect, top) {
+    for part in contributors.break_out(splits, effect, top) {
       (from, to) = (money.to_cents(level), money.to_cents(level + part.amount))
       steps.push(Step { effect, subject: part.subject, from, to })
       level += part.amount

@@ -1,7 +1,6 @@
 // Divides an effect among the products that contribute most to it.
-import ./effects { Effect, Volume }
+import ./effects { Effect, Split }
 import ./money { Exact }
-import ./sales { Product }
 
 // What a part of an effect stands for. `others` holds how many products it sums up.
 pub type Subject = whole | product(Text) | others(Int)
@@ -9,8 +8,8 @@ pub type Subject = whole | product(Text) | others(Int)
 pub data Part { subject: Subject, amount: Exact }
 
 // Returns the `top` largest contributions, up or down, and then one part for the rest.
-pub fn break_out(products: [Product], volume: Volume, effect: Effect, top: Size) -> List<Part> {
-  var parts = contributions(products, volume, effect)
+pub fn break_out(splits: [Split], effect: Effect, top: Size) -> List<Part> {
+  var parts = contributions(splits, effect)
 
   // Volume is the same percentage of every product's revenue, so no product stands out in it.
   if top == 0 or effect == :volume or parts.is_empty() {
@@ -28,11 +27,11 @@ pub fn break_out(products: [Product], volume: Volume, effect: Effect, top: Size)
   parts
 }
 
-fn contributions(products: [Product], volume: Volume, effect: Effect) -> List<Part> {
+fn contributions(splits: [Split], effect: Effect) -> List<Part> {
   var parts = List<Part>()
-  for product in products {
-    amount = effects.split(product, volume).of(effect)
-    if amount != 0 { parts.push(Part { subject: :product(product.name), amount }) }
+  for split in splits {
+    amount = split.of(effect)
+    if amount != 0 { parts.push(Part { subject: :product(split.name), amount }) }
   }
 
   parts

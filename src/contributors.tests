@@ -8,8 +8,8 @@ fn parts_of(effect: Effect, top: Size) -> List<(Subject, money.Cents)> {
     ("raised", 1, 10, 1, 15),
     ("tied", 1, 10, 1, 5),
   ])
-  parts = break_out(products, effects.continuing_volume(products), effect, top)
-  parts.map(part => (part.subject, money.to_cents(part.amount)))
+  splits = effects.split_all(products, effects.continuing_volume(products))
+  break_out(splits, effect, top).map(part => (part.subject, money.to_cents(part.amount)))
 }
 
 test "the largest come first, whatever their sign, and a tie goes to the first in the files" {

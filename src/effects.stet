@@ -28,7 +28,9 @@ pub fn continuing_volume(products: [Product]) -> Volume {
   }
 }
 
+// One product's part in each effect.
 pub data Split {
+  name: Text,
   price: Exact = 0,
   volume: Exact = 0,
   mix: Exact = 0,
@@ -46,7 +48,11 @@ pub fn Split.of(self, effect: Effect) -> Exact {
   }
 }
 
-pub fn split(product: Product, volume: Volume) -> Split {
+pub fn split_all(products: [Product], volume: Volume) -> List<Split> {
+  products.map(product => split(product, volume))
+}
+
+fn split(product: Product, volume: Volume) -> Split {
   // Nothing is left unexplained.
   claim result.price + result.volume + result.mix + result.launches + result.withdrawals
     == product.later.revenue - product.earlier.revenue
@@ -66,7 +72,7 @@ pub fn split(product: Product, volume: Volume) -> Split {
 
   (earlier, later) = (product.earlier, product.later)
   if not product.is_continuing() {
-    return Split { launches: later.revenue, withdrawals: -earlier.revenue }
+    return Split { name: product.name, launches: later.revenue, withdrawals: -earlier.revenue }
   }
 
   // Revenue goes from earlier to later by way of two amounts at the earlier price: what the product
@@ -75,6 +81,7 @@ pub fn split(product: Product, volume: Volume) -> Split {
   at_same_share = scale(earlier.revenue, volume.later, volume.earlier)
   at_same_price = scale(earlier.revenue, later.units.units, earlier.units.units)
   Split {
+    name: product.name,
     volume: at_same_share - earlier.revenue,
     mix: at_same_price - at_same_share,
     price: later.revenue - at_same_price,
