@@ -9,6 +9,8 @@ pub data Part { subject: Subject, amount: Exact }
 
 // Returns the `top` largest contributions, up or down, and then one part for the rest.
 pub fn break_out(splits: [Split], effect: Effect, top: Size) -> List<Part> {
+  claim result.sum(part => part.amount) == effects.exact_total(splits, effect)
+
   var parts = contributions(splits, effect)
 
   // Volume is the same percentage of every product's revenue, so no product stands out in it.
@@ -28,6 +30,8 @@ pub fn break_out(splits: [Split], effect: Effect, top: Size) -> List<Part> {
 }
 
 fn contributions(splits: [Split], effect: Effect) -> List<Part> {
+  claim result.sum(part => part.amount) == effects.exact_total(splits, effect)
+
   var parts = List<Part>()
   for split in splits {
     amount = split.of(effect)

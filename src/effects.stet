@@ -48,8 +48,22 @@ pub fn Split.of(self, effect: Effect) -> Exact {
   }
 }
 
+pub spec fn exact_total(splits: [Split], effect: Effect) -> Int {
+  splits.sum(each_split => each_split.of(effect))
+}
+
 pub fn split_all(products: [Product], volume: Volume) -> List<Split> {
-  products.map(product => split(product, volume))
+  claim Effect.all.sum(effect => exact_total(result, effect)) == revenue_change(products)
+
+  var splits = List<Split>()
+  for done, product in products {
+    invariant Effect.all.sum(effect => exact_total(splits, effect))
+      == revenue_change(products[..done])
+
+    splits.push(split(product, volume))
+  }
+
+  splits
 }
 
 fn split(product: Product, volume: Volume) -> Split {
@@ -86,6 +100,10 @@ fn split(product: Product, volume: Volume) -> Split {
     mix: at_same_price - at_same_share,
     price: later.revenue - at_same_price,
   }
+}
+
+spec fn revenue_change(products: [Product]) -> Int {
+  products.sum(product => product.later.revenue) - products.sum(product => product.earlier.revenue)
 }
 
 spec fn has_same_price(product: Product) -> Bool {
