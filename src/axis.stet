@@ -10,7 +10,15 @@ pub data Axis { low: Cents, high: Cents, tick: Cents } where low < high and tick
 // A cut leaves out the amounts between zero and `low`.
 pub fn Axis.is_cut(self) -> Bool { @low > 0 }
 
+pub fn Axis.holds(self, level: Cents) -> Bool { @low <= level <= @high }
+
 pub fn Axis.new(bridge: Bridge, may_cut: Bool = true) -> Axis {
+  // The scale holds every step whole, so none reaches into what a cut leaves out.
+  claim every step in bridge.steps { result.holds(step.from) and result.holds(step.to) }
+  claim result.holds(bridge.opening) and result.holds(bridge.closing)
+  claim result.is_cut() or result.holds(0)
+  claim may_cut or not result.is_cut()
+
   (lowest, highest) = extent(bridge)
   span = highest - lowest
   if may_cut and totals_dwarf_steps(highest, span) {
@@ -26,6 +34,11 @@ fn totals_dwarf_steps(highest: Cents, span: Cents) -> Bool { span > 0 and 4 * sp
 
 // Returns the lowest and the highest of the running totals.
 fn extent(bridge: Bridge) -> (Cents, Cents) {
+  claim result.0 <= bridge.opening <= result.1 and result.0 <= bridge.closing <= result.1
+  claim every step in bridge.steps {
+    result.0 <= step.from <= result.1 and result.0 <= step.to <= result.1
+  }
+
   var lowest = min(bridge.opening, bridge.closing), highest = max(bridge.opening, bridge.closing)
   for step in bridge.steps {
     lowest = min(lowest, min(step.from, step.to))
@@ -37,6 +50,7 @@ fn extent(bridge: Bridge) -> (Cents, Cents) {
 
 fn spanning(low: Cents, high: Cents) -> Axis {
   require low < high
+  claim result.low <= low and high <= result.high
 
   tick = tick_for(high - low)
   Axis { low: low - low.floor_mod(tick), high: high + (-high).floor_mod(tick), tick }

@@ -21,6 +21,12 @@ pub fn notation_for(bridge: Bridge, names: Names) -> Notation {
 }
 
 pub fn arrange(bridge: Bridge, axis: Axis, names: Names) -> List<Group> {
+  claim if axis.is_cut() {
+    every group in result {
+      every column in group.columns { column.kind == :total or column.bar.bottom < plot.cut_top }
+    }
+  }
+
   notation = notation_for(bridge, names)
   has_subtotals = bridge.steps.size > Effect.all.size
   var groups: List<Group> = [total_group(names.earlier, bridge.opening, axis, notation)]

@@ -17,7 +17,7 @@ const least_height = 2
 pub data Bar { top: Int, bottom: Int }
 
 pub fn y_of(axis: Axis, level: Cents) -> Int {
-  require axis.low <= level <= axis.high
+  require axis.holds(level)
 
   scale_bottom = if axis.is_cut() { cut_scale_bottom } else { bottom }
   top + Int((axis.high - level) * (scale_bottom - top) / (axis.high - axis.low))
@@ -28,6 +28,12 @@ fn zero_y(axis: Axis) -> Int {
 }
 
 pub fn step_bar(axis: Axis, step: Step) -> Bar {
+  require axis.holds(step.from) and axis.holds(step.to)
+
+  // A floating step is wholly above the cut's mark.
+  claim result.top < result.bottom
+  claim if axis.is_cut() { result.bottom < cut_top }
+
   bar_between(y_of(axis, step.from), y_of(axis, step.to))
 }
 
