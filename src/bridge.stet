@@ -1,5 +1,5 @@
 // The steps that lead from one period's revenue to the next.
-import ./contributors { Subject }
+import ./contributors { Part, Subject }
 import ./effects { Effect, Volume }
 import ./money { Cents, Exact }
 import ./sales { Product }
@@ -18,24 +18,18 @@ pub type Bridge {
   claim leads(@opening, @steps, @closing)
   claim @opening + @steps.sum(step => step.to - step.from) == @closing
 
-spec fn leads(start: Int, steps: [Step], end: Int) -> Bool {
-  if steps.size == 0 { return start == end }
-  steps[0].from == start
-    and steps[steps.size - 1].to == end
-    and every index in 1..steps.size { steps[index].from == steps[index - 1].to }
-}
-
-spec fn is_nearest_cent(cents: Int, exact: Int) -> Bool {
-  2 * (cents * money.exact_per_cent - exact).abs() <= money.exact_per_cent
-}
-
 // `top` is how many products to break out of each effect.
-//
-// It's the running total that is rounded, and not each step. So no cent is left over at the end,
-// and each step is within a cent of its exact amount.
 pub fn Bridge.new(products: [Product], top: Size = 0) -> Bridge {
   claim is_nearest_cent(result.opening, products.sum(product => product.earlier.revenue))
   claim is_nearest_cent(result.closing, products.sum(product => product.later.revenue))
+
+  // However many products are broken out, each effect's steps are less than a cent from its total.
+  claim every effect: Effect {
+    is_within_a_cent(
+      shown_total(result.steps, effect),
+      effects.exact_total(effects.split_all(products, result.volume), effect),
+    )
+  }
 
   volume = effects.continuing_volume(products)
   splits = effects.split_all(products, volume)
@@ -44,28 +38,74 @@ pub fn Bridge.new(products: [Product], top: Size = 0) -> Bridge {
 
   var steps = List<Step>(), level: Exact = opening
   for done, effect in Effect.all {
-    invariant leads(money.to_cents(opening), steps, money.to_cents(level))
-    invariant money.to_cents(opening) + steps.sum(step => step.to - step.from)
-      == money.to_cents(level)
+    invariant leads(rounded(opening), steps, rounded(level))
+    invariant rounded(opening) + steps.sum(step => step.to - step.from) == rounded(level)
     invariant level == opening + Effect.all[..done].sum(past => effects.exact_total(splits, past))
+    invariant every other: Effect {
+      if Int(other) < done {
+        is_within_a_cent(shown_total(steps, other), effects.exact_total(splits, other))
+      } else {
+        shown_total(steps, other) == 0
+      }
+    }
 
     parts = contributors.break_out(splits, effect, top)
-    spec start = level
-    for index, part in parts {
-      invariant leads(money.to_cents(opening), steps, money.to_cents(level))
-      invariant money.to_cents(opening) + steps.sum(step => step.to - step.from)
-        == money.to_cents(level)
-      invariant level == start + parts[..index].sum(past => past.amount)
-
-      (from, to) = (money.to_cents(level), money.to_cents(level + part.amount))
-      steps.push(Step { effect, subject: part.subject, from, to })
-      level += part.amount
-    }
+    steps.append(stack(parts, effect, level))
+    level += parts.sum(part => part.amount)
   }
 
   Bridge { opening: money.to_cents(opening), steps, closing: money.to_cents(closing), volume }
 }
 
+// It's the running total that is rounded, and not each step, so no cent is left over at the end.
+fn stack(parts: [Part], effect: Effect, start: Exact) -> List<Step> {
+  spec end = start + parts.sum(part => part.amount)
+  claim leads(rounded(start), result, rounded(end))
+  claim result.sum(step => step.to - step.from) == rounded(end) - rounded(start)
+  claim every other: Effect {
+    shown_total(result, other) == if other == effect { rounded(end) - rounded(start) } else { 0 }
+  }
+
+  var steps = List<Step>(), level = start
+  for done, part in parts {
+    invariant level == start + parts[..done].sum(past => past.amount)
+    invariant leads(rounded(start), steps, rounded(level))
+    invariant steps.sum(step => step.to - step.from) == rounded(level) - rounded(start)
+    invariant every other: Effect {
+      shown_total(steps, other) == if other == effect { rounded(level) - rounded(start) } else { 0 }
+    }
+
+    (from, to) = (money.to_cents(level), money.to_cents(level + part.amount))
+    steps.push(Step { effect, subject: part.subject, from, to })
+    level += part.amount
+  }
+
+  steps
+}
+
 pub fn Bridge.total(self, effect: Effect) -> Cents {
   @steps.sum(step => if step.effect == effect { step.amount() } else { 0 })
+}
+
+spec fn leads(start: Int, steps: [Step], end: Int) -> Bool {
+  if steps.size == 0 { return start == end }
+  steps[0].from == start
+    and steps[steps.size - 1].to == end
+    and every index in 1..steps.size { steps[index].from == steps[index - 1].to }
+}
+
+spec fn shown_total(steps: [Step], effect: Effect) -> Int {
+  steps.sum(step => if step.effect == effect { step.to - step.from } else { 0 })
+}
+
+spec fn is_within_a_cent(cents: Int, exact: Int) -> Bool {
+  (cents * money.exact_per_cent - exact).abs() < money.exact_per_cent
+}
+
+spec fn rounded(exact: Int) -> Int {
+  (exact + money.exact_per_cent / 2).floor_div(money.exact_per_cent)
+}
+
+spec fn is_nearest_cent(cents: Int, exact: Int) -> Bool {
+  2 * (cents * money.exact_per_cent - exact).abs() <= money.exact_per_cent
 }

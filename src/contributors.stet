@@ -7,9 +7,33 @@ pub type Subject = whole | product(Text) | others(Int)
 
 pub data Part { subject: Subject, amount: Exact }
 
+spec fn magnitude(amount: Int) -> Int { max(amount, -amount) }
+
+spec fn is_part_of(part: Part, split: Split, effect: Effect) -> Bool {
+  part.subject is :product(name) and name == split.name and part.amount == split.of(effect)
+}
+
+spec fn is_contribution(part: Part, splits: [Split], effect: Effect) -> Bool {
+  part.amount != 0 and any split in splits { is_part_of(part, split, effect) }
+}
+
 // Returns the `top` largest contributions, up or down, and then one part for the rest.
 pub fn break_out(splits: [Split], effect: Effect, top: Size) -> List<Part> {
   claim result.sum(part => part.amount) == effects.exact_total(splits, effect)
+
+  // A named part is all of that product's contribution, and no other is larger unless it's named
+  // too.
+  claim every part in result {
+    part.subject is not :product(_) or is_contribution(part, splits, effect)
+  }
+
+  claim every part in result {
+    every split in splits {
+      if part.subject is :product(_) and magnitude(split.of(effect)) > magnitude(part.amount) {
+        any larger in result { is_part_of(larger, split, effect) }
+      }
+    }
+  }
 
   var parts = contributions(splits, effect)
 
@@ -31,6 +55,10 @@ pub fn break_out(splits: [Split], effect: Effect, top: Size) -> List<Part> {
 
 fn contributions(splits: [Split], effect: Effect) -> List<Part> {
   claim result.sum(part => part.amount) == effects.exact_total(splits, effect)
+  claim every part in result { is_contribution(part, splits, effect) }
+  claim every split in splits {
+    split.of(effect) == 0 or any part in result { is_part_of(part, split, effect) }
+  }
 
   var parts = List<Part>()
   for split in splits {

@@ -54,6 +54,10 @@ pub spec fn exact_total(splits: [Split], effect: Effect) -> Int {
 
 pub fn split_all(products: [Product], volume: Volume) -> List<Split> {
   claim Effect.all.sum(effect => exact_total(result, effect)) == revenue_change(products)
+  claim result.size == products.size
+  claim every index, product in products {
+    if product.earlier.units == 0 or product.later.units == 0 { result[index].price == 0 }
+  }
 
   var splits = List<Split>()
   for done, product in products {
