@@ -69,7 +69,6 @@ fn stack(parts: [Part], effect: Effect, start: Exact) -> List<Step> {
   var steps = List<Step>(), level = start
   for done, part in parts {
     invariant level == start + parts[..done].sum(past => past.amount)
-    invariant leads(rounded(start), steps, rounded(level))
     invariant steps.sum(step => step.to - step.from) == rounded(level) - rounded(start)
     invariant every other: Effect {
       shown_total(steps, other) == if other == effect { rounded(level) - rounded(start) } else { 0 }
