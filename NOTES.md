@@ -19,3 +19,20 @@
    contributor while it names a smaller one.
 6. A row that can't be read stops the run. It's never skipped or guessed at.
 7. Saving a chart never overwrites my sales figures.
+
+## Other rules
+- A product is sold in a period if its units there are above zero, even at a price of zero. A row with
+  no units may leave its price blank.
+- Names of products and columns match whatever their case, surrounding spaces or way of encoding
+  accents. A product is shown as it was first spelled.
+- A product with several rows in a period has their average price, weighted by units.
+- Blank rows are ignored, and a file with only a header is a period with no sales.
+- All five effects always appear, in the spec's order, even if they come to nothing.
+- Contributors are ranked by size, up or down, and a tie goes to the one that's first in the files.
+  The rest are summed as "N others", but a single leftover is named.
+- Half a cent rounds upward.
+- The chart leaves out cents only if every amount on it is whole. The table always shows them.
+- A running total may dip below zero. The axis then reaches down to it, and isn't cut.
+- Every bar is at least two pixels high. A long name is cut short after three lines, and a product's
+  is given in full in its bar's tooltip.
+- If both files have the same name, the periods are named by their whole paths.
