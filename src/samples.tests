@@ -44,3 +44,38 @@ pub fn shop() -> List<Product> {
 pub fn beside_steady_seller(rows: [Row], price: Price) -> List<Product> {
   products_of(rows) + products([("steady", 1_000_000_000, price, 1_000_000_000, price)])
 }
+
+// A row of everyday size. Generated `Row`s tend to be tiny or huge, so that one step hides the
+// rest.
+pub data ShopRow { period: Period, name: Name, units: u8, price_in_tenths_of_a_cent: u16 }
+
+pub fn products_of_shop(rows: [ShopRow]) -> List<Product> {
+  var all_sales = Sales.new()
+  for row in rows {
+    units = sales.read_units("{row.units}") else panic("in range")
+    price = sales.read_price("{row.price_in_tenths_of_a_cent}e-3") else panic("in range")
+    all_sales.add(row.period, row.name.name, units, price)
+  }
+
+  all_sales.products()
+}
+
+// Cases that generated rows may miss.
+pub type Case = shop | cut | fall_with_cents | below_zero | no_sales | largest
+
+pub fn Case.products(self) -> List<Product> {
+  most: Units = 1_000_000_000_000
+  match self {
+    :shop => shop()
+    :cut => shop() + products([("Milk", 100, 45_000.01, 100, 45_000.01), ("Figs", 0, 0, 1, 2)])
+    :fall_with_cents => products([
+      ("Tea", 7, 5.55, 3, 5.01),
+      ("Jam", 9, 1.99, 8, 1.97),
+      ("Oats", 4, 0.33, 5, 0.32),
+      ("Rye", 2, 3.005, 1, 3),
+    ])
+    :below_zero => products([("Tea", 1, 10, 100, 1)])
+    :no_sales => []
+    :largest => products([("Tea", 0.000001, most, most, 0)])
+  }
+}

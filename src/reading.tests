@@ -1,0 +1,41 @@
+// Reads figures back from the output, as a person would, without the code that wrote them.
+import ./bridge { Step }
+import ./money { Cents }
+
+// Reads an amount such as −$1,250.00 or $1,250.
+pub fn amount(text: Str) -> Cents {
+  if text.strip_prefix("−") is some(rest) { return -amount(rest) }
+  digits = text.strip_prefix("$") else panic("an amount has its symbol")
+  (whole, fraction) = digits.replace(",", "").cut('.')
+  cents = fraction else "00"
+  expect cents.size == 2
+  i128.parse("{whole}{cents}")
+}
+
+// Reads a change, which has a plus sign just if it's a rise.
+pub fn change(text: Str) -> Cents {
+  cents = amount(text.trim_prefix("+"))
+  expect text.starts_with("+") == (cents > 0)
+  cents
+}
+
+// Reads the change from a headline such as "Revenue fell by $270.00 (−10.5%)".
+pub fn headline(text: Str) -> Cents {
+  match text.words().list() {
+    ["Revenue", "was", "unchanged"] => 0
+    ["Revenue", "rose", "by", size, ..] => amount(size)
+    ["Revenue", "fell", "by", size, ..] => -amount(size)
+    else => panic("not a headline")
+  }
+}
+
+// Returns the name that a step should be shown with, which is empty for a whole effect.
+pub fn name_of(step: Step) -> Text {
+  match step.subject {
+    :whole => ""
+    :product(name) => name
+    :others(count) => "{count} others"
+  }
+}
+
+pub const effect_titles: List<Text> = ["Price", "Volume", "Mix", "New products", "Discontinued"]
