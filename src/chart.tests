@@ -1,5 +1,7 @@
+import ./money { Cents }
+import ./reading
 import ./sales
-import ./samples { Row }
+import ./samples { Case, Row, ShopRow }
 
 const plain_names = Names { earlier: "Plan", later: "Actual" }
 
@@ -88,3 +90,126 @@ test "a step of one cent on a huge total is cut clear too" {
     ("b", 1, 0.01, 0, 0),
   ]))
 }
+
+// A line of text in the picture. `y` is its baseline.
+data Label { x: Int, y: Int, words: Text }
+
+fn labels(markup: Str) -> List<Label> {
+  markup.split_text("<text").list()[1..].map(element => Label {
+    x: number(element, "x"),
+    y: number(element, "y"),
+    words: between(element, ">", "<"),
+  })
+}
+
+data Rectangle { left: Int, top: Int, right: Int, bottom: Int }
+
+fn rectangle(element: Str) -> Rectangle {
+  (left, top) = (number(element, "x"), number(element, "y"))
+  (width, height) = (number(element, "width"), number(element, "height"))
+  Rectangle { left, top, right: left + width, bottom: top + height }
+}
+
+const bar_classes: [Str] = ["total", "rise", "fall", "flat"]
+
+fn bars_in(svg: Str) -> List<Rectangle> { elements(svg, bar_classes).map(bar => rectangle(bar)) }
+
+data Tick { y: Int, level: Cents }
+
+// Returns the grid's lines from the bottom up, each with the amount that's written beside it.
+fn ticks_in(svg: Str) -> List<Tick> {
+  bars = bars_in(svg)
+  lines = svg.lines().filter(line => line.starts_with("<line x1="))
+  ticks = lines.map(line => {
+    (left, y) = (number(line, "x1"), number(line, "y1"))
+    expect number(line, "y2") == y
+    expect left < bars[0].left and bars[bars.size - 1].right < number(line, "x2")
+
+    beside = labels(svg).filter(label => 0 < label.x < left and y < label.y < y + small_font / 2)
+    expect beside.size == 1
+    Tick { y, level: reading.tick(beside[0].words) }
+  })
+
+  ticks.sorted_by(tick => -tick.y)
+}
+
+// Reads the scale from the grid alone, and measures every bar against it.
+fn check_scale(svg: Str, bridge: Bridge) {
+  ticks = ticks_in(svg)
+  zero = ticks.first_where(tick => tick.level == 0) else panic("there's always a zero line")
+  scale = if elements(svg, ["cut"]).is_empty() { ticks[..] } else { ticks[1..] }
+  for tick in scale { expect is_at(tick.y, tick.level, scale) }
+
+  bars = bars_in(svg)
+  for (bar, total) in [(bars[0], bridge.opening), (bars[bars.size - 1], bridge.closing)] {
+    expect bar.bottom == zero.y and has_top_at(bar, total, scale)
+  }
+
+  for index, step in bridge.steps {
+    expect is_at(bars[index + 1].bottom, min(step.from, step.to), scale)
+    expect has_top_at(bars[index + 1], max(step.from, step.to), scale)
+  }
+}
+
+// True if `y` is less than a pixel from where the scale puts `level`.
+fn is_at(y: Int, level: Cents, scale: [Tick]) -> Bool {
+  (low, high) = (scale[0], scale[scale.size - 1])
+  span = high.level - low.level
+  error = span * (low.y - y) - (level - low.level) * (low.y - high.y)
+  low.level <= level <= high.level and error.abs() < span
+}
+
+// A bar that's too thin to see grows upward to two pixels.
+fn has_top_at(bar: Rectangle, level: Cents, scale: [Tick]) -> Bool {
+  height = bar.bottom - bar.top
+  if height == 2 {
+    return [0, 1, 2].any(below => is_at(bar.top + below, level, scale))
+  }
+
+  height > 2 and is_at(bar.top, level, scale)
+}
+
+// The cut lies between the zero line and the next one, and the footnote names those two.
+fn check_footnote(svg: Str) {
+  notes = labels(svg).filter(label => label.words.starts_with("The axis is cut"))
+  expect notes.size == elements(svg, ["cut"]).size
+  [cut] = elements(svg, ["cut"]) else return
+
+  ticks = ticks_in(svg)
+  expect ticks[0].level == 0
+  expect reading.tick(between(notes[0].words, " between ", " and ")) == 0
+  expect reading.tick(between(notes[0].words, " and ", ". ")) == ticks[1].level
+  expect labels(svg).all(label => label == notes[0] or label.y + small_font <= notes[0].y)
+
+  var xs = List<Int>()
+  for point in between(cut, "points=\"", "\"").words() {
+    (x, some(y)) = point.cut(',') else panic("not a point")
+    expect y.to_int() is some(down) and ticks[1].y < down < ticks[0].y
+    xs.push(x.to_int() else panic("not a point"))
+  }
+
+  bars = bars_in(svg)
+  expect xs.any(x => x < bars[0].left) and xs.any(x => x > bars[bars.size - 1].right)
+}
+
+fn check_chart(products: [sales.Product], top: Size, may_cut: Bool) {
+  bridge = Bridge(products, top)
+  svg = draw(bridge, Axis(bridge, may_cut), Names { ..plain_names, currency: "$" })
+  check_scale(svg, bridge)
+  check_footnote(svg)
+}
+
+test "the chart reads as the bridge that it was drawn from" {
+  check_chart(each(Case.all).products(), each(0..3), may_cut: each(true, false))
+}
+
+test "so does the chart of any shop" (rows: List<ShopRow>, top: u8) {
+  check_chart(samples.products_of_shop(rows), top % 4, may_cut: true)
+}
+
+test "and of any sales beside a steady seller" (rows: List<Row>, price: sales.Price, top: u8) {
+  check_chart(samples.beside_steady_seller(rows, price), top % 4, may_cut: true)
+}
+
+expect Axis(Bridge(Case.cut.products(), 2)).is_cut()
+expect Axis(Bridge(Case.below_zero.products(), 2)).low < 0

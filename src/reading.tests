@@ -19,6 +19,17 @@ pub fn change(text: Str) -> Cents {
   cents
 }
 
+// Reads a label on the axis, which may be shortened, as in $4.25M.
+pub fn tick(text: Str) -> Cents {
+  for (suffix, zeros) in [("K", 3), ("M", 6), ("B", 9), ("T", 12)] {
+    short = text.strip_suffix(suffix) else continue
+    (whole, fraction) = short.cut('.')
+    return amount("{whole}{(fraction else "").pad_end(zeros, '0')}")
+  }
+
+  amount(text)
+}
+
 // Reads the change from a headline such as "Revenue fell by $270.00 (−10.5%)".
 pub fn headline(text: Str) -> Cents {
   match text.words().list() {
