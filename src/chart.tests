@@ -1,3 +1,4 @@
+import ./effects { Effect }
 import ./money { Cents }
 import ./reading
 import ./sales
@@ -192,11 +193,102 @@ fn check_footnote(svg: Str) {
   expect xs.any(x => x < bars[0].left) and xs.any(x => x > bars[bars.size - 1].right)
 }
 
+fn middle_of(bars: [Rectangle]) -> Int { (bars[0].left + bars[bars.size - 1].right) / 2 }
+
+// Returns the lines of text that are centered on these bars, from the top down.
+fn centered_on(bars: [Rectangle], all_labels: [Label]) -> List<Label> {
+  all_labels.filter(label => (label.x - middle_of(bars)).abs() <= 1).sorted_by(label => label.y)
+}
+
+// Returns the lines of the picture that hold the groups' titles.
+fn title_blocks(svg: Str) -> List<Str> { svg.lines().filter(line => line.starts_with("<g ")) }
+
+// Finds each bar's amount and name by where they stand, and not by their order in the file.
+fn check_columns(svg: Str, bridge: Bridge) {
+  (bars, shapes) = (bars_in(svg), elements(svg, bar_classes))
+  expect bars.size == bridge.steps.size + 2
+  for index in 1..bars.size { expect bars[index - 1].right < bars[index].left }
+
+  titles_y = labels(title_blocks(svg)[0])[0].y
+  column_labels = labels(svg).filter(label => label.x > bars[0].left and label.y < titles_y)
+  for index, bar in bars {
+    [amount, ..] = centered_on([bar], column_labels) else panic("a bar has an amount")
+    expect bar.top - small_font < amount.y < bar.top
+
+    name_lines = centered_on([bar], column_labels)[1..]
+    expect name_lines.all(line => plot.bottom < line.y - small_font)
+    name = name_lines.map(line => line.words).join(" ")
+    expect between(shapes[index], "<title>", "</title>") == "{name} {amount.words}".trim()
+
+    kind = between(shapes[index], "class=\"", "\"")
+    if index == 0 or index == bars.size - 1 {
+      expect reading.amount(amount.words)
+        == if index == 0 { bridge.opening } else { bridge.closing }
+      expect kind == "total" and name == ""
+    } else {
+      step = bridge.steps[index - 1]
+      expect reading.change(amount.words) == step.to - step.from
+      expect kind == ["fall", "flat", "rise"][Int((step.to - step.from).clamp(-1, 1)) + 1]
+      expect name
+        == if step.effect == :volume { units_label(bridge) } else { reading.name_of(step) }
+    }
+
+    // Bars have the same color just if they're of the same kind.
+    color = between(shapes[index], "fill=\"", "\"")
+    expect shapes.all(other => other.contains("\"{kind}\"") == other.contains(color))
+  }
+}
+
+// Volume isn't broken out, and has the change in units in place of a name.
+fn units_label(bridge: Bridge) -> Text {
+  percent = money.percent_change(bridge.volume.earlier, bridge.volume.later) else return ""
+  "Units {percent}"
+}
+
+// Each title is centered under its own bars, and its subtotal is what they add up to.
+fn check_groups(svg: Str, bridge: Bridge) {
+  bars = bars_in(svg)
+  titles = title_blocks(svg).flat_map(block => labels(block))
+  expect centered_on(bars[..1], titles).map(label => label.words) == ["Plan"]
+  expect centered_on(bars[bars.size - 1..], titles).map(label => label.words) == ["Actual"]
+
+  var first = 1
+  for index, effect in Effect.all {
+    steps = bridge.steps.filter(step => step.effect == effect)
+    lines = centered_on(bars[first..first + steps.size], titles)
+    expect lines.size == if bridge.steps.size > 5 { 2 } else { 1 }
+    expect lines[0].words == reading.effect_titles[index]
+    if lines.get(1) is some(subtotal) {
+      expect reading.change(subtotal.words) == steps.sum(step => step.to - step.from)
+    }
+
+    first += steps.size
+  }
+}
+
+// The headline gives the whole change, and nothing is drawn outside the picture or over other text.
+fn check_page(svg: Str, bridge: Bridge) {
+  all_labels = labels(svg)
+  expect reading.headline(all_labels[0].words) == bridge.closing - bridge.opening
+
+  (width, height) = (number(svg, "width"), number(svg, "height"))
+  expect svg.contains("viewBox=\"0 0 {width} {height}\"")
+  expect bars_in(svg).all(bar => 0 < bar.left and bar.right < width and bar.bottom < height)
+  for label in all_labels {
+    expect 0 < label.x < width and small_font <= label.y < height
+    expect all_labels.count(other => other.x == label.x and (other.y - label.y).abs() < small_font)
+      == 1
+  }
+}
+
 fn check_chart(products: [sales.Product], top: Size, may_cut: Bool) {
   bridge = Bridge(products, top)
   svg = draw(bridge, Axis(bridge, may_cut), Names { ..plain_names, currency: "$" })
   check_scale(svg, bridge)
   check_footnote(svg)
+  check_columns(svg, bridge)
+  check_groups(svg, bridge)
+  check_page(svg, bridge)
 }
 
 test "the chart reads as the bridge that it was drawn from" {
@@ -213,3 +305,12 @@ test "and of any sales beside a steady seller" (rows: List<Row>, price: sales.Pr
 
 expect Axis(Bridge(Case.cut.products(), 2)).is_cut()
 expect Axis(Bridge(Case.below_zero.products(), 2)).low < 0
+
+test "a long name is cut short after three lines, and is whole in its tooltip" {
+  name = "Espresso beans, dark roast, in bags of one kilogram"
+  bridge = Bridge(samples.products([(name, 0, 0, 1, 5)]), 2)
+  svg = draw(bridge, Axis(bridge), plain_names)
+  expect centered_on(bars_in(svg)[4..5], labels(svg)).map(label => label.words)
+    == ["+5", "Espresso", "beans, dark", "roast, in bags…", "New products"]
+  expect svg.contains("<title>{name} +5</title>")
+}
