@@ -13,7 +13,34 @@ pub table Effect | title: Str {
 // The total units of the products that sold in both periods, in millionths.
 pub data Volume { earlier: Int, later: Int }
 
+// These terms are for claims. They share nothing with the code, so that one slip can't change both.
+pub spec fn is_sold_in_both(product: Product) -> Bool {
+  product.earlier.units != 0 and product.later.units != 0
+}
+
+pub spec fn earlier_volume(products: [Product]) -> Int {
+  products.filter(product => is_sold_in_both(product)).sum(product => product.earlier.units.units)
+}
+
+pub spec fn later_volume(products: [Product]) -> Int {
+  products.filter(product => is_sold_in_both(product)).sum(product => product.later.units.units)
+}
+
+pub spec fn is_volume_of(volume: Volume, products: [Product]) -> Bool {
+  volume.earlier == earlier_volume(products) and volume.later == later_volume(products)
+}
+
 pub fn continuing_volume(products: [Product]) -> Volume {
+  claim is_volume_of(result, products)
+
+  // No product's share is more than the whole, so there's never a share of nothing.
+  claim every product in products {
+    if is_sold_in_both(product) {
+      0 < product.earlier.units.units <= result.earlier
+        and 0 < product.later.units.units <= result.later
+    }
+  }
+
   Volume {
     earlier: products.sum(product => if product.is_continuing() {
       product.earlier.units.units
