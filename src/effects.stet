@@ -79,6 +79,54 @@ pub spec fn exact_total(splits: [Split], effect: Effect) -> Int {
   splits.sum(each_split => each_split.of(effect))
 }
 
+// What one product adds to an effect, by the formulas in README.md.
+pub spec fn contribution(product: Product, effect: Effect, volume: Volume) -> Int {
+  (earlier, later) = (product.earlier, product.later)
+  if earlier.units == 0 {
+    return if effect == :launches { later.revenue } else { 0 }
+  }
+
+  if later.units == 0 {
+    return if effect == :withdrawals { -earlier.revenue } else { 0 }
+  }
+
+  // These are the earlier price times the later units, and times the earlier units after growth.
+  repriced = quotient(earlier.revenue * later.units.units, earlier.units.units)
+  grown = quotient(earlier.revenue * volume.later, volume.earlier)
+  match effect {
+    :price => later.revenue - repriced
+    :volume => grown - earlier.revenue
+    :mix => repriced - grown
+    :launches | :withdrawals => 0
+  }
+}
+
+spec fn quotient(over: Int, under: Int) -> Int {
+  if under > 0 { over.floor_div(under) } else { 0 }
+}
+
+pub spec fn effect_total(products: [Product], effect: Effect, volume: Volume) -> Int {
+  products.sum(product => contribution(product, effect, volume))
+}
+
+// Whether a product has any reason to show under an effect. This says nothing of the formulas.
+pub spec fn has_cause(product: Product, effect: Effect, volume: Volume) -> Bool {
+  match effect {
+    :price => is_sold_in_both(product) and not has_same_price(product)
+    :volume => is_sold_in_both(product) and volume.later != volume.earlier
+    :mix => is_sold_in_both(product) and not has_same_share(product, volume)
+    :launches => product.earlier.units == 0 and product.later.units != 0
+    :withdrawals => product.earlier.units != 0 and product.later.units == 0
+  }
+}
+
+pub spec fn is_split_of(each_split: Split, product: Product, volume: Volume) -> Bool {
+  each_split.name == product.name and every effect: Effect {
+    each_split.of(effect) == contribution(product, effect, volume)
+      and (each_split.of(effect) == 0 or has_cause(product, effect, volume))
+  }
+}
+
 pub fn split_all(products: [Product], volume: Volume) -> List<Split> {
   claim Effect.all.sum(effect => exact_total(result, effect)) == revenue_change(products)
   claim result.size == products.size
@@ -86,10 +134,18 @@ pub fn split_all(products: [Product], volume: Volume) -> List<Split> {
     if product.earlier.units == 0 or product.later.units == 0 { result[index].price == 0 }
   }
 
+  claim every index, product in products { is_split_of(result[index], product, volume) }
+  claim every effect: Effect {
+    exact_total(result, effect) == effect_total(products, effect, volume)
+  }
+
   var splits = List<Split>()
   for done, product in products {
     invariant Effect.all.sum(effect => exact_total(splits, effect))
       == revenue_change(products[..done])
+    invariant every effect: Effect {
+      exact_total(splits, effect) == effect_total(products[..done], effect, volume)
+    }
 
     splits.push(split(product, volume))
   }
@@ -98,6 +154,10 @@ pub fn split_all(products: [Product], volume: Volume) -> List<Split> {
 }
 
 fn split(product: Product, volume: Volume) -> Split {
+  claim result.name == product.name
+  claim every effect: Effect { result.of(effect) == contribution(product, effect, volume) }
+  claim every effect: Effect { result.of(effect) == 0 or has_cause(product, effect, volume) }
+
   // Nothing is left unexplained.
   claim result.price + result.volume + result.mix + result.launches + result.withdrawals
     == product.later.revenue - product.earlier.revenue
@@ -149,6 +209,7 @@ spec fn has_same_share(product: Product, volume: Volume) -> Bool {
 fn scale(revenue: Exact, to_units: Int, from_units: Int) -> Exact {
   require from_units > 0
   claim result * from_units <= revenue * to_units < (result + 1) * from_units
+  claim result == quotient(revenue * to_units, from_units)
 
   revenue.mul_div(to_units, from_units, :floor) else panic("the limits on sales keep this in range")
 }
