@@ -23,11 +23,36 @@ pub fn Bridge.new(products: [Product], top: Size = 0) -> Bridge {
   claim is_nearest_cent(result.opening, products.sum(product => product.earlier.revenue))
   claim is_nearest_cent(result.closing, products.sum(product => product.later.revenue))
 
+  claim effects.is_volume_of(result.volume, products)
+
+  // No effect is invented: a step is flat unless some product gives it a cause.
+  claim every step in result.steps { is_explained(step, products, result.volume) }
+
+  // A step that names a product shows that product's own contribution, which has such a cause.
+  claim every step in result.steps { is_rightly_named(step, products, result.volume) }
+
+  // A product that's sold in only one period is never named under price, volume or mix.
+  claim every step in result.steps {
+    if step.effect is :price | :volume | :mix and step.subject is :product(name) {
+      any product in products { product.name == name and effects.is_sold_in_both(product) }
+    }
+  }
+
+  // Nor is it among their unnamed products, since all of its revenue is new or discontinued.
+  claim every effect: Effect {
+    is_within_a_cent(
+      shown_total(result.steps, effect),
+      effects.eligible_total(products, effect, result.volume),
+    )
+  } by {
+    effects.only_eligible_products_count(products, effect, result.volume)
+  }
+
   // However many products are broken out, each effect's steps are less than a cent from its total.
   claim every effect: Effect {
     is_within_a_cent(
       shown_total(result.steps, effect),
-      effects.exact_total(effects.split_all(products, result.volume), effect),
+      effects.effect_total(products, effect, result.volume),
     )
   }
 
@@ -49,6 +74,9 @@ pub fn Bridge.new(products: [Product], top: Size = 0) -> Bridge {
       }
     }
 
+    invariant every step in steps { is_explained(step, products, volume) }
+    invariant every step in steps { is_rightly_named(step, products, volume) }
+
     parts = contributors.break_out(splits, effect, top)
     steps.append(stack(parts, effect, level))
     level += parts.sum(part => part.amount)
@@ -65,6 +93,9 @@ fn stack(parts: [Part], effect: Effect, start: Exact) -> List<Step> {
   claim every other: Effect {
     shown_total(result, other) == if other == effect { rounded(end) - rounded(start) } else { 0 }
   }
+
+  claim result.size == parts.size
+  claim every index, step in result { shows(step, parts[index], effect) }
 
   var steps = List<Step>(), level = start
   for done, part in parts {
@@ -91,6 +122,28 @@ spec fn leads(start: Int, steps: [Step], end: Int) -> Bool {
   steps[0].from == start
     and steps[steps.size - 1].to == end
     and every index in 1..steps.size { steps[index].from == steps[index - 1].to }
+}
+
+spec fn shows(step: Step, part: Part, effect: Effect) -> Bool {
+  step.effect == effect
+    and step.subject == part.subject
+    and is_within_a_cent(step.to - step.from, part.amount)
+}
+
+spec fn is_explained(step: Step, products: [Product], volume: Volume) -> Bool {
+  step.from == step.to
+    or any product in products { effects.has_cause(product, step.effect, volume) }
+}
+
+spec fn is_rightly_named(step: Step, products: [Product], volume: Volume) -> Bool {
+  step.subject is not :product(_) or any product in products { stands_for(step, product, volume) }
+}
+
+spec fn stands_for(step: Step, product: Product, volume: Volume) -> Bool {
+  step.subject is :product(name)
+    and name == product.name
+    and effects.has_cause(product, step.effect, volume)
+    and is_within_a_cent(step.to - step.from, effects.contribution(product, step.effect, volume))
 }
 
 spec fn shown_total(steps: [Step], effect: Effect) -> Int {

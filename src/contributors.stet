@@ -9,17 +9,21 @@ pub data Part { subject: Subject, amount: Exact }
 
 spec fn magnitude(amount: Int) -> Int { max(amount, -amount) }
 
-spec fn is_part_of(part: Part, split: Split, effect: Effect) -> Bool {
+pub spec fn is_part_of(part: Part, split: Split, effect: Effect) -> Bool {
   part.subject is :product(name) and name == split.name and part.amount == split.of(effect)
 }
 
-spec fn is_contribution(part: Part, splits: [Split], effect: Effect) -> Bool {
+pub spec fn is_contribution(part: Part, splits: [Split], effect: Effect) -> Bool {
   part.amount != 0 and any split in splits { is_part_of(part, split, effect) }
 }
 
 // Returns the `top` largest contributions, up or down, and then one part for the rest.
 pub fn break_out(splits: [Split], effect: Effect, top: Size) -> List<Part> {
   claim result.sum(part => part.amount) == effects.exact_total(splits, effect)
+
+  claim every part in result {
+    part.amount == 0 or any split in splits { split.of(effect) != 0 }
+  }
 
   // A named part is all of that product's contribution, and no other is larger unless it's named
   // too.

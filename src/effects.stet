@@ -109,6 +109,22 @@ pub spec fn effect_total(products: [Product], effect: Effect, volume: Volume) ->
   products.sum(product => contribution(product, effect, volume))
 }
 
+// An effect's total, from just the products that may count toward it.
+pub spec fn eligible_total(products: [Product], effect: Effect, volume: Volume) -> Int {
+  match effect {
+    :price | :volume | :mix =>
+      effect_total(products.filter(product => is_sold_in_both(product)), effect, volume)
+    :launches =>
+      products.filter(product => product.earlier.units == 0).sum(product => product.later.revenue)
+    :withdrawals =>
+      products.filter(product => product.later.units == 0).sum(product => -product.earlier.revenue)
+  }
+}
+
+pub proof fn only_eligible_products_count(products: [Product], effect: Effect, volume: Volume) {
+  claim effect_total(products, effect, volume) == eligible_total(products, effect, volume)
+}
+
 // Whether a product has any reason to show under an effect. This says nothing of the formulas.
 pub spec fn has_cause(product: Product, effect: Effect, volume: Volume) -> Bool {
   match effect {
