@@ -22,6 +22,8 @@ pub type Bridge {
 pub fn Bridge.new(products: [Product], top: Size = 0) -> Bridge {
   claim is_nearest_cent(result.opening, products.sum(product => product.earlier.revenue))
   claim is_nearest_cent(result.closing, products.sum(product => product.later.revenue))
+  claim result.opening == rounded(products.sum(product => product.earlier.revenue))
+  claim result.closing == rounded(products.sum(product => product.later.revenue))
 
   claim effects.is_volume_of(result.volume, products)
 
@@ -56,6 +58,11 @@ pub fn Bridge.new(products: [Product], top: Size = 0) -> Bridge {
     )
   }
 
+  // In fact it's what the rounded running total moves by, which doesn't depend on `top` at all.
+  claim every effect: Effect {
+    shown_total(result.steps, effect) == rounded_total(products, effect, result.volume)
+  }
+
   volume = effects.continuing_volume(products)
   splits = effects.split_all(products, volume)
   opening = products.sum(product => product.earlier.revenue)
@@ -68,7 +75,7 @@ pub fn Bridge.new(products: [Product], top: Size = 0) -> Bridge {
     invariant level == opening + Effect.all[..done].sum(past => effects.exact_total(splits, past))
     invariant every other: Effect {
       if Int(other) < done {
-        is_within_a_cent(shown_total(steps, other), effects.exact_total(splits, other))
+        shown_total(steps, other) == rounded_total(products, other, volume)
       } else {
         shown_total(steps, other) == 0
       }
@@ -83,6 +90,15 @@ pub fn Bridge.new(products: [Product], top: Size = 0) -> Bridge {
   }
 
   Bridge { opening: money.to_cents(opening), steps, closing: money.to_cents(closing), volume }
+}
+
+// Breaking out products never changes what an effect adds up to, nor either total.
+pub proof fn breaking_out_changes_no_total(products: [Product], top: Size, other_top: Size) {
+  claim if Bridge(products, top) returns one and Bridge(products, other_top) returns other {
+    one.opening == other.opening and one.closing == other.closing and every effect: Effect {
+      shown_total(one.steps, effect) == shown_total(other.steps, effect)
+    }
+  }
 }
 
 // It's the running total that is rounded, and not each step, so no cent is left over at the end.
@@ -114,6 +130,8 @@ fn stack(parts: [Part], effect: Effect, start: Exact) -> List<Step> {
 }
 
 pub fn Bridge.total(self, effect: Effect) -> Cents {
+  claim result == shown_total(@steps, effect)
+
   @steps.sum(step => if step.effect == effect { step.amount() } else { 0 })
 }
 
@@ -148,6 +166,12 @@ spec fn stands_for(step: Step, product: Product, volume: Volume) -> Bool {
 
 spec fn shown_total(steps: [Step], effect: Effect) -> Int {
   steps.sum(step => if step.effect == effect { step.to - step.from } else { 0 })
+}
+
+spec fn rounded_total(products: [Product], effect: Effect, volume: Volume) -> Int {
+  start = products.sum(product => product.earlier.revenue)
+    + Effect.all[..Int(effect)].sum(past => effects.effect_total(products, past, volume))
+  rounded(start + effects.effect_total(products, effect, volume)) - rounded(start)
 }
 
 spec fn is_within_a_cent(cents: Int, exact: Int) -> Bool {
