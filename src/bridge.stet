@@ -33,6 +33,20 @@ pub fn Bridge.new(products: [Product], top: Size = 0) -> Bridge {
   // A step that names a product shows that product's own contribution, which has such a cause.
   claim every step in result.steps { is_rightly_named(step, products, result.volume) }
 
+  // No product is named while a larger contributor to the same effect isn't.
+  claim hides_none_larger(result.steps, products, result.volume)
+
+  // As many products are named as were asked for, and the others are counted.
+  claim every effect: Effect {
+    named_count(result.steps, effect) == contributors.named_count(
+      effects.contributor_count(products, effect, result.volume),
+      effect,
+      top,
+    )
+  }
+
+  claim every step in result.steps { counts_the_others(step, products, result.volume, top) }
+
   // A product that's sold in only one period is never named under price, volume or mix.
   claim every step in result.steps {
     if step.effect is :price | :volume | :mix and step.subject is :product(name) {
@@ -83,9 +97,22 @@ pub fn Bridge.new(products: [Product], top: Size = 0) -> Bridge {
 
     invariant every step in steps { is_explained(step, products, volume) }
     invariant every step in steps { is_rightly_named(step, products, volume) }
+    invariant hides_none_larger(steps, products, volume)
+    invariant every step in steps { counts_the_others(step, products, volume, top) }
+    invariant every other: Effect {
+      named_count(steps, other)
+        == if Int(other) < done {
+          contributors.named_count(effects.contributor_count(products, other, volume), other, top)
+        } else {
+          0
+        }
+    }
 
     parts = contributors.break_out(splits, effect, top)
-    steps.append(stack(parts, effect, level))
+    added = stack(parts, effect, level)
+    proof ranking_carries_over(products, volume, splits, effect, parts, added)
+    proof joining_hides_nothing(steps, added, products, volume)
+    steps.append(added)
     level += parts.sum(part => part.amount)
   }
 
@@ -111,6 +138,11 @@ fn stack(parts: [Part], effect: Effect, start: Exact) -> List<Step> {
   }
 
   claim result.size == parts.size
+  claim every other: Effect {
+    named_count(result, other)
+      == if other == effect { parts.count(part => part.subject is :product(_)) } else { 0 }
+  }
+
   claim every index, step in result { shows(step, parts[index], effect) }
 
   var steps = List<Step>(), level = start
@@ -119,6 +151,15 @@ fn stack(parts: [Part], effect: Effect, start: Exact) -> List<Step> {
     invariant steps.sum(step => step.to - step.from) == rounded(level) - rounded(start)
     invariant every other: Effect {
       shown_total(steps, other) == if other == effect { rounded(level) - rounded(start) } else { 0 }
+    }
+
+    invariant every other: Effect {
+      named_count(steps, other)
+        == if other == effect {
+          parts[..done].count(part => part.subject is :product(_))
+        } else {
+          0
+        }
     }
 
     (from, to) = (money.to_cents(level), money.to_cents(level + part.amount))
@@ -157,6 +198,45 @@ spec fn is_rightly_named(step: Step, products: [Product], volume: Volume) -> Boo
   step.subject is not :product(_) or any product in products { stands_for(step, product, volume) }
 }
 
+spec fn hides_none_larger(steps: [Step], products: [Product], volume: Volume) -> Bool {
+  every step in steps {
+    every product in products {
+      if step.subject is :product(_) and not is_named(product, step.effect, steps, volume) {
+        names_one_as_large(step, product, products, volume)
+      }
+    }
+  }
+}
+
+spec fn is_named(product: Product, effect: Effect, steps: [Step], volume: Volume) -> Bool {
+  any step in steps { step.effect == effect and stands_for(step, product, volume) }
+}
+
+spec fn names_one_as_large(
+  step: Step,
+  other: Product,
+  products: [Product],
+  volume: Volume,
+) -> Bool {
+  any product in products {
+    stands_for(step, product, volume)
+      and effects.contribution(product, step.effect, volume).abs()
+        >= effects.contribution(other, step.effect, volume).abs()
+  }
+}
+
+spec fn named_count(steps: [Step], effect: Effect) -> Int {
+  steps.count(step => step.effect == effect and step.subject is :product(_))
+}
+
+spec fn counts_the_others(step: Step, products: [Product], volume: Volume, top: Int) -> Bool {
+  if step.subject is :others(count) {
+    count == effects.contributor_count(products, step.effect, volume) - top
+  } else {
+    true
+  }
+}
+
 spec fn stands_for(step: Step, product: Product, volume: Volume) -> Bool {
   step.subject is :product(name)
     and name == product.name
@@ -184,4 +264,24 @@ spec fn rounded(exact: Int) -> Int {
 
 spec fn is_nearest_cent(cents: Int, exact: Int) -> Bool {
   2 * (cents * money.exact_per_cent - exact).abs() <= money.exact_per_cent
+}
+
+proof fn ranking_carries_over(
+  products: [Product],
+  volume: Volume,
+  splits: [effects.Split],
+  effect: Effect,
+  parts: [Part],
+  steps: [Step],
+) {
+  require splits.size == products.size and steps.size == parts.size
+  require every index, product in products { effects.is_split_of(splits[index], product, volume) }
+  require every index, step in steps { shows(step, parts[index], effect) }
+  require contributors.names_the_largest(parts, splits, effect)
+  claim hides_none_larger(steps, products, volume)
+}
+
+proof fn joining_hides_nothing(first: [Step], second: [Step], products: [Product], volume: Volume) {
+  require hides_none_larger(first, products, volume) and hides_none_larger(second, products, volume)
+  claim hides_none_larger(first + second, products, volume)
 }

@@ -9,12 +9,30 @@ pub data Part { subject: Subject, amount: Exact }
 
 spec fn magnitude(amount: Int) -> Int { max(amount, -amount) }
 
-pub spec fn is_part_of(part: Part, split: Split, effect: Effect) -> Bool {
+spec fn is_part_of(part: Part, split: Split, effect: Effect) -> Bool {
   part.subject is :product(name) and name == split.name and part.amount == split.of(effect)
 }
 
-pub spec fn is_contribution(part: Part, splits: [Split], effect: Effect) -> Bool {
+spec fn is_contribution(part: Part, splits: [Split], effect: Effect) -> Bool {
   part.amount != 0 and any split in splits { is_part_of(part, split, effect) }
+}
+
+// A named part is all of that product's contribution, and no other is larger unless it's named too.
+pub spec fn names_the_largest(parts: [Part], splits: [Split], effect: Effect) -> Bool {
+  every part in parts {
+    if part.subject is :product(_) {
+      is_contribution(part, splits, effect) and every split in splits {
+        if magnitude(split.of(effect)) > magnitude(part.amount) {
+          any larger in parts { is_part_of(larger, split, effect) }
+        }
+      }
+    }
+  }
+}
+
+// How many of an effect's `count` contributors should be named.
+pub spec fn named_count(count: Int, effect: Effect, top: Int) -> Int {
+  if top == 0 or effect == :volume { 0 } else if count <= top + 1 { count } else { top }
 }
 
 // Returns the `top` largest contributions, up or down, and then one part for the rest.
@@ -25,18 +43,14 @@ pub fn break_out(splits: [Split], effect: Effect, top: Size) -> List<Part> {
     part.amount == 0 or any split in splits { split.of(effect) != 0 }
   }
 
-  // A named part is all of that product's contribution, and no other is larger unless it's named
-  // too.
-  claim every part in result {
-    part.subject is not :product(_) or is_contribution(part, splits, effect)
-  }
+  claim names_the_largest(result, splits, effect)
 
+  // As many are named as were asked for, and the others are counted.
+  spec count = splits.count(split => split.of(effect) != 0)
+  claim result.size > 0
+  claim result.count(part => part.subject is :product(_)) == named_count(count, effect, top)
   claim every part in result {
-    every split in splits {
-      if part.subject is :product(_) and magnitude(split.of(effect)) > magnitude(part.amount) {
-        any larger in result { is_part_of(larger, split, effect) }
-      }
-    }
+    if part.subject is :others(others) { others == count - top }
   }
 
   var parts = contributions(splits, effect)
@@ -59,6 +73,7 @@ pub fn break_out(splits: [Split], effect: Effect, top: Size) -> List<Part> {
 
 fn contributions(splits: [Split], effect: Effect) -> List<Part> {
   claim result.sum(part => part.amount) == effects.exact_total(splits, effect)
+  claim result.size == splits.count(split => split.of(effect) != 0)
   claim every part in result { is_contribution(part, splits, effect) }
   claim every split in splits {
     split.of(effect) == 0 or any part in result { is_part_of(part, split, effect) }

@@ -109,6 +109,10 @@ pub spec fn effect_total(products: [Product], effect: Effect, volume: Volume) ->
   products.sum(product => contribution(product, effect, volume))
 }
 
+pub spec fn contributor_count(products: [Product], effect: Effect, volume: Volume) -> Int {
+  products.count(product => contribution(product, effect, volume) != 0)
+}
+
 // An effect's total, from just the products that may count toward it.
 pub spec fn eligible_total(products: [Product], effect: Effect, volume: Volume) -> Int {
   match effect {
@@ -155,8 +159,18 @@ pub fn split_all(products: [Product], volume: Volume) -> List<Split> {
     exact_total(result, effect) == effect_total(products, effect, volume)
   }
 
+  claim every effect: Effect {
+    result.count(each_split => each_split.of(effect) != 0)
+      == contributor_count(products, effect, volume)
+  }
+
   var splits = List<Split>()
   for done, product in products {
+    invariant every effect: Effect {
+      splits.count(each_split => each_split.of(effect) != 0)
+        == contributor_count(products[..done], effect, volume)
+    }
+
     invariant Effect.all.sum(effect => exact_total(splits, effect))
       == revenue_change(products[..done])
     invariant every effect: Effect {
