@@ -18,6 +18,12 @@ pub type Bridge {
   claim leads(@opening, @steps, @closing)
   claim @opening + @steps.sum(step => step.to - step.from) == @closing
 
+  // All five effects appear, in order, so showing the steps effect by effect keeps them joined.
+  claim is_in_order(@steps)
+  claim every effect: Effect {
+    any step in @steps { step.effect == effect }
+  }
+
 // `top` is how many products to break out of each effect.
 pub fn Bridge.new(products: [Product], top: Size = 0) -> Bridge {
   claim is_nearest_cent(result.opening, products.sum(product => product.earlier.revenue))
@@ -85,6 +91,11 @@ pub fn Bridge.new(products: [Product], top: Size = 0) -> Bridge {
   var steps = List<Step>(), level: Exact = opening
   for done, effect in Effect.all {
     invariant leads(rounded(opening), steps, rounded(level))
+    invariant is_in_order(steps) and every step in steps { Int(step.effect) < done }
+    invariant every past: Effect {
+      Int(past) >= done or any step in steps { step.effect == past }
+    }
+
     invariant rounded(opening) + steps.sum(step => step.to - step.from) == rounded(level)
     invariant level == opening + Effect.all[..done].sum(past => effects.exact_total(splits, past))
     invariant every other: Effect {
@@ -181,6 +192,10 @@ spec fn leads(start: Int, steps: [Step], end: Int) -> Bool {
   steps[0].from == start
     and steps[steps.size - 1].to == end
     and every index in 1..steps.size { steps[index].from == steps[index - 1].to }
+}
+
+spec fn is_in_order(steps: [Step]) -> Bool {
+  every index in 1..steps.size { Int(steps[index - 1].effect) <= Int(steps[index].effect) }
 }
 
 spec fn shows(step: Step, part: Part, effect: Effect) -> Bool {
