@@ -40,6 +40,18 @@ const bad_sales: u8 = 1
 const bad_arguments: u8 = 2
 const output_lost: u8 = 3
 
+// Saving never overwrites the sales figures. There's one way to write a file, and it's only taken
+// once the system has said that this isn't any of the files that were read.
+claim never uses files except [io.read_text, io.is_same_file, io.save_or_print]
+
+claim before io.save_or_print(out, _) {
+  if out is some(target) {
+    every io.read_text(input, _) returned _ {
+      any io.is_same_file(one, other) returned false { one == target and other == input }
+    }
+  }
+}
+
 fn read_period(file: Path, period: Period, edit into: Sales) {
   text = io.read_text(file) catch e {
     fail Failure { exit_code: bad_arguments, message: "{e.unquoted()}" }

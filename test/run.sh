@@ -13,8 +13,11 @@ grep -qF 'Revenue rose by 100' saved
 # An input is safe under another name, too.
 cp 2025.csv original
 ln -s 2025.csv link
-code=0
-"$PROGRAM" 2025.csv 2026.csv -o link 2> message || code=$?
-test "$code" = 2
-grep -qF 'is one of the inputs' message
-cmp 2025.csv original
+ln 2025.csv hard-link
+for name in link hard-link; do
+  code=0
+  "$PROGRAM" 2025.csv 2026.csv -o "$name" 2> message || code=$?
+  test "$code" = 2
+  grep -qF 'is one of the inputs' message
+  cmp 2025.csv original
+done
