@@ -34,8 +34,8 @@ fn add_row(reader: csv.Reader, period: Period, edit into: Sales) {
 
   // What didn't sell needs no price.
   price_text = cell(reader, "price")
-  if units == 0 and price_text.is_empty() { return }
-  price = sales.read_price(price_text) else fail Problem.bad_price
+  needs_price = units > 0 or not price_text.is_empty()
+  price = sales.read_price(if needs_price { price_text } else { "0" }) else fail Problem.bad_price
 
   into.add(period, name, units, price) catch _ { fail Problem.too_many_units }
 }

@@ -17,7 +17,7 @@ test "reads what a spreadsheet saves" {
 
 test "a period may have no sales" {
   expect revenues(header).is_empty()
-  expect revenues(header + "Tea,0,").is_empty()
+  expect revenues(header + "Tea,0,") == [("Tea", 0)]
 }
 
 test "every column is needed" {
@@ -50,4 +50,8 @@ test "a damaged file is read or refused, without a panic" (position: u16, new_by
   index = Int(position) % input.size
   if new_byte is some(byte) { input[index] = byte } else { input.truncate(index) }
   _ = revenues(input.utf8_lossy()) catch _ {}
+}
+
+test "a row with no units gives a product its spelling and its place, with or without a price" {
+  expect revenues("{header}TEA,0,{each("", "9")}\nJam,1,5\ntea,1,5") == [("TEA", 500), ("Jam", 500)]
 }
