@@ -13,33 +13,59 @@ pub table Problem | message: Str {
 
 pub data BadRow { line: Int, problem: Problem }
 
+// Where each value is in a row, and how many cells a row has.
+data Columns { product: Size, units: Size, price: Size, count: Size }
+
+// This doesn't use `csv.named_reader`, which refuses a blank row that's short of cells, and a
+// repeated name even if that column is ignored.
 pub fn read(text: Str, period: Period, edit into: Sales) {
-  var reader = csv.named_reader(text, ',')
-  reader.rename_columns(name => unicode.name_key(name))
-  if not ["product", "units", "price"].all(column => reader.names.has(column)) {
-    fail BadRow { line: reader.line, problem: :missing_columns }
+  var reader = csv.reader(text, ',')
+  if not next_row(edit reader) { fail BadRow { line: 1, problem: :missing_columns } }
+  columns = Columns {
+    product: find_column(reader, "product"),
+    units: find_column(reader, "units"),
+    price: find_column(reader, "price"),
+    count: reader.row.size,
   }
 
-  while reader.next() {
-    // This is how a spreadsheet saves a blank row.
-    if reader.row.all(each_cell => each_cell.is_blank()) { continue }
-    add_row(reader, period, edit into) catch problem { fail BadRow { line: reader.line, problem } }
+  while next_row(edit reader) {
+    if reader.row.size != columns.count {
+      fail csv.ParseError { line: reader.line, kind: :wrong_cell_count }
+    }
+
+    add_row(reader.row, columns, period, edit into) catch problem {
+      fail BadRow { line: reader.line, problem }
+    }
   }
 }
 
-fn add_row(reader: csv.Reader, period: Period, edit into: Sales) {
-  name = cell(reader, "product")
+// Moves to the next row that isn't blank. A spreadsheet saves a blank row as just its commas.
+fn next_row(edit reader: csv.Reader) -> Bool {
+  while reader.next() {
+    if not reader.row.all(cell => cell.is_blank()) { return true }
+  }
+
+  false
+}
+
+fn find_column(header: csv.Reader, name: Str) -> Size {
+  names = header.row.map(cell => unicode.name_key(cell))
+  if names.count(other => other == name) > 1 {
+    fail csv.ParseError { line: header.line, kind: :duplicate_column }
+  }
+
+  names.find(name) else fail BadRow { line: header.line, problem: :missing_columns }
+}
+
+fn add_row(row: [Text], columns: Columns, period: Period, edit into: Sales) {
+  name = unicode.trim(row[columns.product])
   if name.is_empty() { fail Problem.no_product }
-  units = sales.read_units(cell(reader, "units")) else fail Problem.bad_units
+  units = sales.read_units(unicode.trim(row[columns.units])) else fail Problem.bad_units
 
   // What didn't sell needs no price.
-  price_text = cell(reader, "price")
+  price_text = unicode.trim(row[columns.price])
   needs_price = units > 0 or not price_text.is_empty()
   price = sales.read_price(if needs_price { price_text } else { "0" }) else fail Problem.bad_price
 
   into.add(period, name, units, price) catch _ { fail Problem.too_many_units }
-}
-
-fn cell(reader: csv.Reader, column: Str) -> Str {
-  unicode.trim(reader.get(column) else panic("the header was checked"))
 }

@@ -55,3 +55,25 @@ test "a damaged file is read or refused, without a panic" (position: u16, new_by
 test "a row with no units gives a product its spelling and its place, with or without a price" {
   expect revenues("{header}TEA,0,{each("", "9")}\nJam,1,5\ntea,1,5") == [("TEA", 500), ("Jam", 500)]
 }
+
+test "a blank row is ignored wherever it is, however many cells it has" {
+  blank = each("", "   ", ",", ",,", " ,\t, , ")
+  expect revenues("{blank}\n{header}{blank}\nTea,1,5\n{blank}\n") == [("Tea", 500)]
+  expect revenues("{blank}\n{header}{blank}\nTea,1,\n") fails BadRow {
+    line: 4,
+    problem: :bad_price,
+  }
+}
+
+test "a row that's only partly blank is refused" {
+  expect revenues(header + each("Tea", ",1", "Tea,1", "Tea,1,1,", ",,,x")) fails csv.ParseError {
+    line: 2,
+    kind: :wrong_cell_count,
+  }
+
+  expect revenues("note,{header}x,,,") fails BadRow { line: 2, problem: :no_product }
+}
+
+test "other columns are ignored, even if they share a name" {
+  expect revenues("note,Note, , ,{header}a,b,c,d,Tea,1,5") == [("Tea", 500)]
+}
