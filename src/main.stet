@@ -52,6 +52,13 @@ claim before io.save_or_print(out, _) {
   }
 }
 
+// No bridge is printed or saved unless both files were accepted.
+claim never uses Stdout except [io.save_or_print, cli.read, cli.report]
+
+claim before io.save_or_print(_, _) {
+  sales_file.read.calls.size == 2 and sales_file.read never failed
+}
+
 fn read_period(file: Path, period: Period, edit into: Sales) {
   text = io.read_text(file) catch e {
     fail Failure { exit_code: bad_arguments, message: "{e.unquoted()}" }

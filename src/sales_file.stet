@@ -19,6 +19,11 @@ data Columns { product: Size, units: Size, price: Size, count: Size }
 // This doesn't use `csv.named_reader`, which refuses a blank row that's short of cells, and a
 // repeated name even if that column is ignored.
 pub fn read(text: Str, period: Period, edit into: Sales) {
+  // A file is accepted only if it was read to its end, and each row but the header was added.
+  claim if succeeds { last next_row returned false }
+  claim if succeeds { Sales.add.calls.size == next_row.calls.size - 2 }
+  claim if succeeds { next_row never failed and Sales.add never failed }
+
   var reader = csv.reader(text, ',')
   if not next_row(edit reader) { fail BadRow { line: 1, problem: :missing_columns } }
   columns = Columns {
@@ -41,6 +46,9 @@ pub fn read(text: Str, period: Period, edit into: Sales) {
 
 // Moves to the next row that isn't blank. A spreadsheet saves a blank row as just its commas.
 fn next_row(edit reader: csv.Reader) -> Bool {
+  claim if succeeds { result or last csv.Reader.next returned false }
+  claim if succeeds { csv.Reader.next never failed }
+
   while reader.next() {
     if not reader.row.all(cell => cell.is_blank()) { return true }
   }
