@@ -29,11 +29,31 @@ pub type Sales {
   earlier_units: Units = 0,
   later_units: Units = 0,
 }
+  claim every key, product in @by_key { key == unicode.name_key(product.name) }
+
+  // The totals that are limited are those of the products.
+  claim @earlier_units.units == @by_key.values().sum(product => product.earlier.units.units)
+  claim @later_units.units == @by_key.values().sum(product => product.later.units.units)
 
 pub fn Sales.new() -> Sales { Sales {} }
 
 // Adds to whatever the product has sold already. The product keeps the first spelling of its name.
 pub fn Sales.add(edit self, period: Period, name: Str, units: Units, price: Price) {
+  spec key = unicode.name_key(name)
+  spec period_units = if period == :earlier { old @earlier_units } else { old @later_units }
+  claim fails == (period_units.units + units.units > 1_000_000_000_000_000_000)
+  claim if fails { identical(self, old self) }
+
+  // The row counts once, toward its own product and period, and changes no other.
+  claim if succeeds {
+    @by_key.get(key) is some(product)
+      and has_gained(product, (old @by_key).get(key) else Product { name }, period, units, price)
+  }
+
+  claim every other: Text {
+    other == key or @by_key.get(other) == (old @by_key).get(other)
+  }
+
   edit total_units = if period == :earlier { @earlier_units } else { @later_units }
   total_units = Units.of(total_units + units) else fail TooManyUnits {}
 
@@ -42,4 +62,25 @@ pub fn Sales.add(edit self, period: Period, name: Str, units: Units, price: Pric
   sold = Sold { units: sold.units + units, revenue: sold.revenue + i128(units.units) * price.units }
 }
 
-pub fn Sales.products(self) -> List<Product> { @by_key.values() }
+spec fn has_gained(now: Product, was: Product, period: Period, units: Units, price: Price) -> Bool {
+  (earlier_units, later_units) = if period == :earlier {
+    (units.units, 0)
+  } else {
+    (0, units.units)
+  }
+
+  now.name == was.name
+    and now.earlier.units.units == was.earlier.units.units + earlier_units
+    and now.earlier.revenue == was.earlier.revenue + earlier_units * price.units
+    and now.later.units.units == was.later.units.units + later_units
+    and now.later.revenue == was.later.revenue + later_units * price.units
+}
+
+pub fn Sales.products(self) -> List<Product> {
+  // A name in the bridge can mean only one product.
+  claim every index, product in result {
+    every earlier in result[..index] { earlier.name != product.name }
+  }
+
+  @by_key.values()
+}
