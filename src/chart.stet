@@ -150,12 +150,13 @@ fn draw_columns(all_columns: [Column], frame: Frame) -> List<Html> {
 
 // The cut is a zigzag tear across the plot, with a footnote at `note_y`.
 fn draw_cut(axis: Axis, frame: Frame, symbol: Str, note_y: Int) -> Html {
-  (tooth_width, tooth_height) = (10, 6)
+  tooth_width = 10
   var upper_edge = List<Text>(), lower_edge = List<Text>()
-  for tooth in 0..=(frame.right - frame.left) / tooth_width {
-    (x, rise) = (frame.left + tooth * tooth_width, tooth % 2 * tooth_height)
-    upper_edge.push("{x},{plot.cut_top + tooth_height - rise}")
-    lower_edge.push("{x},{plot.cut_bottom - rise}")
+  for corner in 0..=(frame.right - frame.left) / tooth_width {
+    x = frame.left + corner * tooth_width
+    (upper_y, lower_y) = plot.cut_edges(corner)
+    upper_edge.push("{x},{upper_y}")
+    lower_edge.push("{x},{lower_y}")
   }
 
   skipped = "{axis.label(0, symbol)} and {axis.label(axis.low, symbol)}"

@@ -49,6 +49,8 @@ fn total_group(title: Str, total: Cents, axis: Axis, notation: Notation) -> Grou
 }
 
 fn step_column(step: Step, label: Str, axis: Axis, notation: Notation) -> Column {
+  claim result.kind != :total  // The cut may cross a total, and no step passes for one.
+
   Column {
     kind: if step.to > step.from { :rise } else if step.to < step.from { :fall } else { :flat },
     bar: plot.step_bar(axis, step),
