@@ -16,7 +16,7 @@ pub fn Axis.new(bridge: Bridge, may_cut: Bool = true) -> Axis {
   // The scale holds every step whole, so none reaches into what a cut leaves out.
   claim every step in bridge.steps { result.holds(step.from) and result.holds(step.to) }
   claim result.holds(bridge.opening) and result.holds(bridge.closing)
-  claim result.is_cut() or result.holds(0)
+  claim result.is_cut() == not result.holds(0)
   claim may_cut or not result.is_cut()
 
   (lowest, highest) = extent(bridge)

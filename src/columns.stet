@@ -27,10 +27,19 @@ pub fn arrange(bridge: Bridge, axis: Axis, names: Names) -> List<Group> {
     }
   }
 
+  // Between the two totals, each effect has a column for each of its steps.
+  claim result.size == Effect.all.size + 2
+  claim every effect: Effect { has_steps_of(result[Int(effect) + 1], bridge, effect) }
+
   notation = notation_for(bridge, names)
   has_subtotals = bridge.steps.size > Effect.all.size
   var groups: List<Group> = [total_group(names.earlier, bridge.opening, axis, notation)]
-  for effect in Effect.all {
+  for done, effect in Effect.all {
+    invariant groups.size == done + 1
+    invariant every past: Effect {
+      Int(past) >= done or has_steps_of(groups[Int(past) + 1], bridge, past)
+    }
+
     steps = bridge.steps.filter(step => step.effect == effect)
     groups.push(Group {
       title: effect.title,
@@ -41,6 +50,11 @@ pub fn arrange(bridge: Bridge, axis: Axis, names: Names) -> List<Group> {
 
   groups.push(total_group(names.later, bridge.closing, axis, notation))
   groups
+}
+
+spec fn has_steps_of(group: Group, bridge: Bridge, effect: Effect) -> Bool {
+  group.columns.size == bridge.steps.count(step => step.effect == effect)
+    and every column in group.columns { column.kind != :total }
 }
 
 fn total_group(title: Str, total: Cents, axis: Axis, notation: Notation) -> Group {

@@ -77,6 +77,8 @@ spec fn has_gained(now: Product, was: Product, period: Period, units: Units, pri
 }
 
 pub fn Sales.products(self) -> List<Product> {
+  claim every _, product in @by_key { result.has(product) }
+
   // A name in the bridge can mean only one product.
   claim every index, product in result {
     every earlier in result[..index] { earlier.name != product.name }
