@@ -4,6 +4,8 @@
 mix, new products and discontinued ones, and draws it as an SVG waterfall chart. The largest
 contributors get steps of their own, and the axis is cut if the totals would dwarf the steps.
 
+![The bridge between the two files in examples/](examples/bridge.svg)
+
 ## Running it
 
     stet build -o tmp/bridge

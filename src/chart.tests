@@ -43,6 +43,7 @@ test "each bar is joined to the next" (rows: List<Row>) {
 
   for index, connector in connectors {
     expect number(connector, "x1") == number(bars[index], "x") + number(bars[index], "width")
+    expect number(connector, "y2") == number(connector, "y1")
     expect number(connector, "x2") == number(bars[index + 1], "x")
     for bar in bars[index..index + 2] {
       (top, height) = (number(bar, "y"), number(bar, "height"))
@@ -128,6 +129,7 @@ fn ticks_in(svg: Str) -> List<Tick> {
 
     beside = labels(svg).filter(label => 0 < label.x < left and y < label.y < y + small_font / 2)
     expect beside.size == 1
+    expect lettering.width(beside[0].words, small_font) < beside[0].x
     Tick { y, level: reading.tick(beside[0].words) }
   })
 
@@ -281,6 +283,18 @@ fn check_page(svg: Str, bridge: Bridge) {
   }
 }
 
+// What comes later in the file is painted on top. So no shading hides a bar, and no bar the cut.
+fn check_layers(svg: Str) {
+  layers = svg.lines().filter_map(line => {
+    if line.starts_with("<rect x=") { return 0 }
+    if line.starts_with("<line x1=") { return 1 }
+    if line.starts_with("<rect class=") { return 2 }
+    if line.starts_with("<polygon ") { 3 } else { none }
+  })
+
+  expect layers.is_sorted()
+}
+
 fn check_chart(products: [sales.Product], top: Size, may_cut: Bool) {
   bridge = Bridge(products, top)
   svg = draw(bridge, Axis(bridge, may_cut), Names { ..plain_names, currency: "$" })
@@ -289,6 +303,7 @@ fn check_chart(products: [sales.Product], top: Size, may_cut: Bool) {
   check_columns(svg, bridge)
   check_groups(svg, bridge)
   check_page(svg, bridge)
+  check_layers(svg)
 }
 
 test "the chart reads as the bridge that it was drawn from" {
@@ -313,4 +328,11 @@ test "a long name is cut short after three lines, and is whole in its tooltip" {
   expect centered_on(bars_in(svg)[4..5], labels(svg)).map(label => label.words)
     == ["+5", "Espresso", "beans, dark", "roast, in bags…", "New products"]
   expect svg.contains("<title>{name} +5</title>")
+}
+
+test "the picture widens to hold long names of periods" {
+  bridge = Bridge(samples.shop())
+  svg = draw(bridge, Axis(bridge), Names { earlier: "Plan ".repeat(40), later: "Actual" })
+  subheading = labels(svg)[1]
+  expect subheading.x + lettering.width(subheading.words, 14) < number(svg, "width")
 }

@@ -34,3 +34,8 @@ test "one amount with cents gives them all cents, and an empty effect keeps its 
     "Actual: total 0.50",
   ]
 }
+
+test "totals with cents show them, even if every step is whole" {
+  expect outline(samples.products([("Tea", 1, 0.5, 1, 1.5)]))[..2]
+    == ["Plan: total 0.50", "Price: rise +1.00 Tea"]
+}

@@ -49,6 +49,20 @@ test "draws a chart unless it's asked for a table" with scenarios {
   })
 }
 
+// This holds the looks, which the tests in chart.tests leave open. After a change to them, draw
+// examples/bridge.svg again as README.md does, and look at it.
+const example_2025: [u8] = embed "../examples/2025.csv"
+const example_2026: [u8] = embed "../examples/2026.csv"
+const example_chart: [u8] = embed "../examples/bridge.svg"
+
+test "draws the example as it's shown in README.md" with scenarios {
+  with_tool(() => {
+    write_file("2025.csv", example_2025)
+    write_file("2026.csv", example_2026)
+    expect run_command("2025.csv 2026.csv --currency $").stdout == example_chart.utf8_lossy()
+  })
+}
+
 test "--no-cut keeps the whole axis" with scenarios {
   with_tool(() => {
     write_file("close.csv", sales_2025 + "Figs,1,2\n")

@@ -25,3 +25,5 @@ pub fn subject_name(subject: Subject) -> Text? {
     :others(count) => "{count.with_commas()} others"
   }
 }
+
+expect subject_name(:others(1200)) == "1,200 others"
