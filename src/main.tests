@@ -141,3 +141,18 @@ test "each failure has its message and its exit code, and saves nothing" with sc
     expect read_file("saved") is none
   })
 }
+
+test "a bad row stops the run, however many good ones are around it" with scenarios {
+  with_tool(() => {
+    write_file("saved", "last month's")
+    write_file("bad.csv", sales_2025 + "Figs,1,2\n".repeat(100) + "Figs,one,2\nNuts,1,3\n")
+    for files in ["bad.csv 2026.csv", "2025.csv bad.csv"] {
+      for options in ["", " --table", " -o saved"] {
+        expect run_command("{files}{options}")
+          == refusal(1, "bad.csv: line 105: {sales_file.Problem.bad_units.message}")
+      }
+    }
+
+    expect read_file("saved") == "last month's"
+  })
+}

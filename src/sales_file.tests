@@ -1,4 +1,5 @@
 import ./money
+import ./samples { Row }
 
 const header = "product,units,price\n"
 
@@ -76,4 +77,45 @@ test "a row that's only partly blank is refused" {
 
 test "other columns are ignored, even if they share a name" {
   expect revenues("note,Note, , ,{header}a,b,c,d,Tea,1,5") == [("Tea", 500)]
+}
+
+test "a price is read even if nothing sold" {
+  expect revenues(header + "Tea,0,n/a") fails BadRow { line: 2, problem: :bad_price }
+}
+
+test "spaces of any kind around a cell don't count" {
+  space = each(" ", "\u{a0}")
+  expect revenues("{header}{space}Tea{space},{space}2{space},{space}5{space}") == [("Tea", 1000)]
+}
+
+fn lines_of(rows: [Row]) -> List<Text> {
+  rows.map(row => "{row.name.name},{row.units},{row.price}\n")
+}
+
+test "every row counts, toward its own product" (rows: List<Row>) {
+  var all_sales = Sales.new()
+  for period in Period.all {
+    read(
+      header + lines_of(rows.filter(row => row.period == period)).join(""),
+      period,
+      edit all_sales,
+    )
+  }
+
+  products = all_sales.products()
+  expect products.size == Set.of(rows.map(row => row.name)).size
+  for product in products {
+    for (period, sold) in [(Period.earlier, product.earlier), (Period.later, product.later)] {
+      own = rows.filter(row => row.period == period and row.name.name == product.name)
+      expect sold.units.units == own.sum(row => row.units.units)
+      expect sold.revenue == own.sum(row => i128(row.units.units) * row.price.units)
+    }
+  }
+}
+
+test "a bad row is refused with its line, wherever it is" (rows: List<Row>, position: u16) {
+  var lines = lines_of(rows)
+  index = Int(position) % (lines.size + 1)
+  lines.insert(index, "tea,1,?\n")
+  expect revenues(header + lines.join("")) fails BadRow { line: index + 2, problem: :bad_price }
 }
