@@ -1,4 +1,6 @@
 // The steps that lead from one period's revenue to the next.
+part proofs/bridge
+
 import ./contributors { Part, Subject }
 import ./effects { Effect, Volume }
 import ./money { Cents, Exact }
@@ -164,15 +166,6 @@ fn stack(parts: [Part], effect: Effect, start: Exact) -> List<Step> {
       shown_total(steps, other) == if other == effect { rounded(level) - rounded(start) } else { 0 }
     }
 
-    invariant every other: Effect {
-      named_count(steps, other)
-        == if other == effect {
-          parts[..done].count(part => part.subject is :product(_))
-        } else {
-          0
-        }
-    }
-
     (from, to) = (money.to_cents(level), money.to_cents(level + part.amount))
     steps.push(Step { effect, subject: part.subject, from, to })
     level += part.amount
@@ -279,24 +272,4 @@ spec fn rounded(exact: Int) -> Int {
 
 spec fn is_nearest_cent(cents: Int, exact: Int) -> Bool {
   2 * (cents * money.exact_per_cent - exact).abs() <= money.exact_per_cent
-}
-
-proof fn ranking_carries_over(
-  products: [Product],
-  volume: Volume,
-  splits: [effects.Split],
-  effect: Effect,
-  parts: [Part],
-  steps: [Step],
-) {
-  require splits.size == products.size and steps.size == parts.size
-  require every index, product in products { effects.is_split_of(splits[index], product, volume) }
-  require every index, step in steps { shows(step, parts[index], effect) }
-  require contributors.names_the_largest(parts, splits, effect)
-  claim hides_none_larger(steps, products, volume)
-}
-
-proof fn joining_hides_nothing(first: [Step], second: [Step], products: [Product], volume: Volume) {
-  require hides_none_larger(first, products, volume) and hides_none_larger(second, products, volume)
-  claim hides_none_larger(first + second, products, volume)
 }
