@@ -7,7 +7,7 @@ test "ticks are round, and their labels are short but exact" {
   expect labels(spanning(0, 140_000_000)) == "$0 $0.5M $1.0M $1.5M"
   expect labels(spanning(420_000_000, 435_000_000)) == "$4.20M $4.25M $4.30M $4.35M"
   expect labels(spanning(-100, 700)) == "−$2 $0 $2 $4 $6 $8"
-  expect labels(spanning(-300_000_000, 1)) == "−$3M −$2M −$1M $0 $1M"
+  expect labels(spanning(-20_000_000, 1)) == "−$200K −$150K −$100K −$50K $0 $50K"
   expect labels(spanning(0, 2)) == "$0.00 $0.01 $0.02"
   expect labels(spanning(0, 4_000_000_000)) == "$0 $10M $20M $30M $40M"
   expect labels(spanning(420_000_000, 423_000_000))
