@@ -8,6 +8,10 @@
 - **Should returns be accepted as negative rows?** They're refused, since a product whose units net
   to nothing has no price. Net them off first.
 - **When do totals "dwarf" the steps?** Here, when the steps would fill a quarter of the height or less.
+- **Should a number such as 1.2E+11 be accepted?** It is, as exactly that. But a spreadsheet that
+  saves a number this way may have dropped digits from it.
+- **Should `-o` refuse a sales file that isn't one of this run's inputs?** It doesn't. Rule 7 is taken
+  to mean the two inputs, and any other file is replaced.
 
 ## Rules that must always hold
 1. The steps lead from the opening total to the closing total, to the cent.
@@ -22,11 +26,13 @@
 
 ## Other rules
 - A product is sold in a period if its units there are above zero, even at a price of zero. A row with
-  no units may leave its price blank.
+  no units may leave its price blank, and still counts as a mention of its product.
 - Names of products and columns match whatever their case, surrounding spaces or way of encoding
   accents. A product is shown as it was first spelled.
 - A product with several rows in a period has their average price, weighted by units.
-- Blank rows are ignored, and a file with only a header is a period with no sales.
+- Blank rows are ignored, even above the header, and a file with only a header is a period with no
+  sales. Any other row has to have as many cells as the header.
+- A file that has two columns for product, units or price is refused. Other names may be repeated.
 - All five effects always appear, in the spec's order, even if they come to nothing.
 - Contributors are ranked by size, up or down, and a tie goes to the one that's first in the files.
   The rest are summed as "N others", but a single leftover is named.

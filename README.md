@@ -63,27 +63,49 @@ Amounts are worked out to twelve decimal places, and the running total is rounde
 each step. So the steps always add up, and a step may be a cent from its formula rounded by itself.
 
 ## What's proved, and what's tested
-These are proved of the calculation, for any products' units and revenues:
+The proofs cover the figures from the rows' numbers to the bars' heights. They stop where text is
+read or written, and say nothing of a run that panics.
+
+Proved of the steps, for any products and any `--top`:
 - Each step starts where the last ended, and they lead from the opening total to the closing total
-  to the cent. Each total is the products' revenue, to the nearest cent.
-- A product sold in only one period gets no price, volume or mix effect. All its revenue counts as
-  new or discontinued.
+  to the cent. Each total is the products' revenue, to the nearest cent. All five effects appear, in
+  order.
+- Each effect, and each named product's step, is less than a cent from the formulas above, taken to
+  twelve places. Growth counts the units of just those products that sold in both periods.
+- A product sold in only one period is never named under price, volume or mix, and has no term in
+  their totals. All its revenue counts as new or discontinued.
 - A product whose price is unchanged has no price effect, and one whose share of the units is
-  unchanged has no mix effect. If total units are unchanged, there's no volume effect. Counting the
-  total units is only tested.
-- However many products are broken out, an effect's steps add up to less than a cent from its
-  unrounded total. No product is picked to be named while a larger contributor isn't.
-- The axis holds both ends of every step, and if it's cut, each step's bar is placed wholly above
-  the band that's kept for the cut's mark.
+  unchanged has no mix effect. If that's so of every product, those steps are exactly zero. So is
+  volume, if total units are unchanged.
+- Each effect adds up to the very same cents for any `--top`. As many products are named as were
+  asked for, or one more if it's the only one left, and "N others" has the right count. No product
+  is named while a larger contributor isn't.
+
+Proved of the layout:
+- The axis holds both ends of every step, and each effect has a column for each of its steps.
+- If the axis is cut, each step's bar is placed wholly above the cut's band. The heights of the
+  zigzag lie within that band, and a total's bar spans it. Writing these as SVG is only tested.
+
+Proved of reading and saving:
+- Once a row's name and numbers are read, adding it changes only that product and period, by its
+  units and its units times its price. No two products have the same name.
+- No bridge is printed or saved unless two files were read to their ends, and every row that was
+  found below their headers was added. Finding the rows, and which are blank, is only tested.
+- The only file that's saved is one that the system has just said isn't either input. Another
+  program could still swap the files after that check.
 
 These are only tested:
-- Reading the files, matching products' names and adding up their rows.
-- That the effects follow the formulas above, against a model in exact fractions.
-- That each effect's rounded total is the very same for any `--top`, and that each step has the
-  right name.
-- When the axis is cut, and the SVG and the table themselves. The tests read generated charts back,
-  and check that the labels add up, the bars join, and the cut crosses both totals and no step.
-- That a save is all or nothing, and never overwrites an input.
+- Splitting the CSV into cells, reading its numbers, and which spellings of a name match.
+- That the command passes on the right files, periods and options.
+- The order of the named products within an effect, and how ties are settled.
+- When the axis is cut, its ticks, and that the bars are to scale.
+- The table and the SVG themselves. The tests read both back, for fixed and generated sales, and
+  compare each amount, sign, name and subtotal with the bridge. They measure the bars against the
+  axis as it's drawn, find each label by where it stands, and check the cut and its footnote.
+  Percentages and the chart's looks are tested on examples alone, such as examples/bridge.svg.
+- That a save is all or nothing, and that a link to an input is seen for what it is.
+
+The tests also compare the effects with a separate model in exact fractions.
 
 Overflow is checked at run time. The limits on the input are meant to rule it out, and tests try
 amounts at those limits.
