@@ -63,8 +63,7 @@ Amounts are worked out to twelve decimal places, and the running total is rounde
 each step. So the steps always add up, and a step may be a cent from its formula rounded by itself.
 
 ## What's proved, and what's tested
-The proofs cover the figures from the rows' numbers to the bars' heights. They stop where text is
-read or written, and say nothing of a run that panics.
+The proofs stop where text is parsed or written, and say nothing of a run that panics.
 
 Proved of the steps, for any products and any `--top`:
 - Each step starts where the last ended, and they lead from the opening total to the closing total
@@ -77,9 +76,9 @@ Proved of the steps, for any products and any `--top`:
 - A product whose price is unchanged has no price effect, and one whose share of the units is
   unchanged has no mix effect. If that's so of every product, those steps are exactly zero. So is
   volume, if total units are unchanged.
-- Each effect adds up to the very same cents for any `--top`. As many products are named as were
-  asked for, or one more if it's the only one left, and "N others" has the right count. No product
-  is named while a larger contributor isn't.
+- Each effect adds up to the very same cents for any `--top`. Each but volume names as many of its
+  contributors as were asked for, or all of them if at most one would be left, and none for
+  `--top 0`. "N others" has the right count. No product is named while a larger contributor isn't.
 
 Proved of the layout:
 - The axis holds both ends of every step, and each effect has a column for each of its steps.
