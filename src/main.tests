@@ -126,6 +126,14 @@ test "an input is never overwritten" with scenarios {
   })
 }
 
+test "nor is another year's file, as when -o *.csv leaves out the chart's name" with scenarios {
+  with_tool(() => {
+    write_file("2024.csv", sales_2025)
+    expect run_command("-o 2024.csv 2025.csv 2026.csv") == refusal(2, "--out holds sales figures")
+    expect read_file("2024.csv") == sales_2025
+  })
+}
+
 test "each failure has its message and its exit code, and saves nothing" with scenarios {
   with_tool(() => {
     write_file("bad.csv", "product,units,price\nTea,1,1\n,1,1\n")

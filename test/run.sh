@@ -21,3 +21,10 @@ for name in link hard-link; do
   grep -qF 'is one of the inputs' message
   cmp 2025.csv original
 done
+
+# And when the command sees only a pipe from it.
+code=0
+grep -v Total 2025.csv | "$PROGRAM" /dev/stdin 2026.csv -o 2025.csv 2> message || code=$?
+test "$code" = 2
+grep -qF 'holds sales figures' message
+cmp 2025.csv original
