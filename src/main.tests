@@ -134,6 +134,40 @@ test "nor is another year's file, as when -o *.csv leaves out the chart's name" 
   })
 }
 
+// The ways that a sales file may be laid out, whether or not its rows can be read.
+data Layout { has_mark: Bool, blank_rows: u8, first_column: u8, is_quoted: Bool, rows: List<u8> }
+
+fn Layout.contents(self, other_column: [u8]) -> List<u8> {
+  names = ["Product", " units", "PRICE "]
+  quote = if @is_quoted { "\"" } else { "" }
+  header = [0, 1, 2].map(index => "{quote}{names[(index + @first_column) % 3]}{quote}").join(",")
+  mark = if @has_mark { "\u{feff}" } else { "" }
+  concat([mark, ",,\r\n".repeat(@blank_rows), header, other_column, "\r\n", @rows])
+}
+
+test "nor any file with a sales header, whatever its name" (layout: Layout) with scenarios {
+  // The last is "Année" in Windows-1252, which has to be converted before it can be an input.
+  other_columns: List<List<u8>> = [[], copy ",price".bytes, concat([",Ann", [0xe9], "e"])]
+  with_tool(() => {
+    for other_column in other_columns {
+      write_file("export", layout.contents(other_column))
+      expect run_command("2025.csv 2026.csv -o export") == refusal(2, "--out holds sales figures")
+      expect scenarios.read_file_bytes("export") == layout.contents(other_column)
+    }
+  })
+}
+
+test "other files are replaced, even if they mention the columns" with scenarios {
+  with_tool(() => {
+    write_file("odd.csv", sales_2026 + "\"product,units,price\",1,1\n")
+    write_file("saved", each("", "product,units\n", "Needs:\nproduct,units,price\n"))
+    for options in ["", "", " --table", " --table", ""] {
+      expect run_command("2025.csv odd.csv -o saved{options}") == CommandResult {}
+      expect read_file("saved") == run_command("2025.csv odd.csv{options}").stdout
+    }
+  })
+}
+
 test "each failure has its message and its exit code, and saves nothing" with scenarios {
   with_tool(() => {
     write_file("bad.csv", "product,units,price\nTea,1,1\n,1,1\n")
