@@ -10,8 +10,8 @@
 - **When do totals "dwarf" the steps?** Here, when the steps would fill a quarter of the height or less.
 - **Should a number such as 1.2E+11 be accepted?** It is, as exactly that. But a spreadsheet that
   saves a number this way may have dropped digits from it.
-- **Should `-o` refuse a sales file that isn't one of this run's inputs?** It doesn't. Rule 7 is taken
-  to mean the two inputs, and any other file is replaced.
+- **Should `-o` replace only the command's own output?** Today it refuses just the files that it can
+  tell are sales. A workbook, or a CSV with semicolons or other column names, is replaced.
 
 ## Rules that must always hold
 1. The steps lead from the opening total to the closing total, to the cent.

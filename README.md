@@ -26,7 +26,7 @@ The last command prints:
 
 | Option | What it does |
 |-|-|
-| `-o FILE` | Saves the output, which is otherwise printed |
+| `-o FILE` | Saves the output, which is otherwise printed. It won't replace a file that has a sales header |
 | `--table` | Writes a plain-text table in place of the chart |
 | `--top N` | Names the N largest contributors to each effect but volume. It's 2 by default |
 | `--no-cut` | Keeps the whole axis |
@@ -90,8 +90,8 @@ Proved of reading and saving:
   units and its units times its price. No two products have the same name.
 - No bridge is printed or saved unless two files were read to their ends, and every row that was
   found below their headers was added. Finding the rows, and which are blank, is only tested.
-- The only file that's saved is one that the system has just said isn't either input. Another
-  program could still swap the files after that check.
+- The only file that's saved is one that the system has just said isn't either input, and in which
+  no sales header was found. Another program could still swap the files after those checks.
 
 These are only tested:
 - Splitting the CSV into cells, reading its numbers, and which spellings of a name match.
@@ -102,7 +102,8 @@ These are only tested:
   compare each amount, sign, name and subtotal with the bridge. They measure the bars against the
   axis as it's drawn, find each label by where it stands, and check the cut and its footnote.
   Percentages and the chart's looks are tested on examples alone, such as examples/bridge.svg.
-- That a save is all or nothing, and that a link to an input is seen for what it is.
+- That a save is all or nothing, and that a link to an input, or a file with a sales header, is seen
+  for what it is.
 
 The tests also compare the effects with a separate model in exact fractions.
 

@@ -41,8 +41,9 @@ const bad_arguments: u8 = 2
 const output_lost: u8 = 3
 
 // Saving never overwrites the sales figures. There's one way to write a file, and it's only taken
-// once the system has said that this isn't any of the files that were read.
-claim never uses files except [io.read_text, io.is_same_file, io.save_or_print]
+// once the system has said that this isn't any of the files that were read, and a look inside has
+// found no other sales.
+claim never uses files except [io.read_text, io.is_same_file, holds_sales, io.save_or_print]
 
 claim before io.save_or_print(out, _) {
   if out is some(target) {
@@ -50,6 +51,10 @@ claim before io.save_or_print(out, _) {
       any io.is_same_file(one, other) returned false { one == target and other == input }
     }
   }
+}
+
+claim before io.save_or_print(out, _) {
+  if out is some(target) { holds_sales(target) returned false }
 }
 
 // No bridge is printed or saved unless both files were accepted.
@@ -97,11 +102,22 @@ fn render(options: Options, bridge: Bridge) -> Text {
   chart.draw(bridge, Axis(bridge, may_cut: not options.no_cut), names)
 }
 
+// A pipe or a device isn't read, since that could wait for ever, and it has nothing to lose.
+fn holds_sales(file: Path) -> Bool uses files.read {
+  io.stat(file) is some(stat)
+    and stat.kind == :file
+    and sales_file.has_header(io.read(file).utf8_lossy())
+}
+
 fn save(options: Options, output: Str) {
   if options.out is some(out) {
     if io.is_same_file(out.path(), options.earlier.path())
         or io.is_same_file(out.path(), options.later.path()) {
       fail Failure { exit_code: bad_arguments, message: "--out is one of the inputs" }
+    }
+
+    if holds_sales(out.path()) {
+      fail Failure { exit_code: bad_arguments, message: "--out holds sales figures" }
     }
   }
 

@@ -44,6 +44,13 @@ pub fn read(text: Str, period: Period, edit into: Sales) {
   }
 }
 
+// True if the first row names the three columns, whether or not the rest can be read.
+pub fn has_header(text: Str) -> Bool {
+  var reader = csv.reader(text, ',')
+  has_row = next_row(edit reader) catch _ { false }
+  has_row and ["product", "units", "price"].all(name => column_names(reader).has(name))
+}
+
 // Moves to the next row that isn't blank. A spreadsheet saves a blank row as just its commas.
 fn next_row(edit reader: csv.Reader) -> Bool {
   claim if succeeds { result or last csv.Reader.next returned false }
@@ -56,8 +63,10 @@ fn next_row(edit reader: csv.Reader) -> Bool {
   false
 }
 
+fn column_names(header: csv.Reader) -> List<Text> { header.row.map(cell => unicode.name_key(cell)) }
+
 fn find_column(header: csv.Reader, name: Str) -> Size {
-  names = header.row.map(cell => unicode.name_key(cell))
+  names = column_names(header)
   if names.count(other => other == name) > 1 {
     fail csv.ParseError { line: header.line, kind: :duplicate_column }
   }

@@ -28,3 +28,12 @@ grep -v Total 2025.csv | "$PROGRAM" /dev/stdin 2026.csv -o 2025.csv 2> message |
 test "$code" = 2
 grep -qF 'holds sales figures' message
 cmp 2025.csv original
+
+# Looking for sales in the output doesn't get in the way of a pipe or a standard stream.
+mkfifo pipe
+timeout 20 cat pipe > piped &
+timeout 20 "$PROGRAM" 2025.csv 2026.csv -o pipe
+wait
+cmp printed piped
+"$PROGRAM" 2025.csv 2026.csv -o /dev/stdout > redirected
+cmp printed redirected
