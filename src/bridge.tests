@@ -19,6 +19,18 @@ test "steps that each round to nothing still reach the closing total" {
   expect bridge.opening == 100 and bridge.closing == 101 and totals(bridge) == [0, 0, 0, 1, 0]
 }
 
+test "a shift between products at one price is no mix, even from a total on half a cent" {
+  // Revenue goes from 7.035 to 3.015, by exactly −4.02 of volume.
+  bridge = Bridge(samples.products([("a", 4, 1.005, 2, 1.005), ("b", 3, 1.005, 1, 1.005)]))
+  expect totals(bridge) == [0, -402, 0, 0, 0]
+}
+
+test "half a cent of volume rounds upward" {
+  // Units grow by a sixth, and a sixth of 6.03 is 1.005.
+  bridge = Bridge(samples.products([("a", 5, 1, 6, 1), ("b", 1, 1.03, 1, 1.03)]))
+  expect totals(bridge) == [0, 101, -1, 0, 0]
+}
+
 test "the largest amounts fit" {
   most: sales.Units = 1_000_000_000_000
   bridge = Bridge(samples.products([("a", 0.000001, most, most, 0)]))
