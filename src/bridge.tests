@@ -61,10 +61,12 @@ fn Fraction.times(self, other: Fraction) -> Fraction {
 
 fn Fraction.minus(self, other: Fraction) -> Fraction { @plus(other.times(fraction(-1))) }
 
-// Allows half a cent, and a trillionth of a currency unit for each of the five products.
+// Half a cent has to round upward. So may an amount that's short of it by a trillionth of a
+// currency unit for each of the five products.
 fn Fraction.rounds_to(self, cents: Cents) -> Bool {
   error = @minus(fraction(cents))
-  error.over.abs().mul_int(10_000_000_000).compare(error.under.mul_int(5_000_000_005)) <= 0
+  error.over.mul_int(2).compare(error.under) < 0
+    and error.over.mul_int(10_000_000_000).compare(error.under.mul_int(-5_000_000_005)) >= 0
 }
 
 fn units_of(rows: [Row], period: sales.Period, name: Name) -> Int {
@@ -104,7 +106,7 @@ fn model_effect(rows: [Row], effect: Effect) -> Fraction {
   total
 }
 
-test "the running total matches the textbook formulas" (rows: List<Row>) {
+fn check_running_total(rows: [Row]) {
   bridge = Bridge(samples.products_of(rows))
   var exact = fraction(0), shown = bridge.opening
   for name in Name.all { exact = exact.plus(revenue_of(rows, :earlier, name)) }
@@ -117,4 +119,18 @@ test "the running total matches the textbook formulas" (rows: List<Row>) {
   }
 
   expect shown == bridge.closing
+}
+
+test "the running total matches the textbook formulas" (rows: List<Row>) {
+  check_running_total(rows)
+}
+
+// With few units, and prices in half cents, the total often lands right between two cents.
+test "and does so where it's a close call" (rows: List<samples.ShopRow>, has_one_price: Bool) {
+  check_running_total(rows.map(row => {
+    half_cents = if has_one_price { 201 } else { row.price_in_tenths_of_a_cent % 4 }
+    units = sales.read_units("{row.units % 8}") else panic("in range")
+    price = sales.read_price("{5 * half_cents}e-3") else panic("in range")
+    Row { period: row.period, name: row.name, units, price }
+  }))
 }

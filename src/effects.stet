@@ -205,6 +205,21 @@ fn split(product: Product, volume: Volume) -> Split {
   claim if volume.later == volume.earlier { result.volume == 0 }
   claim if has_same_share(product, volume) { result.mix == 0 }
 
+  // Rounding never leaves the running total short, or an exact half cent would round down. Price
+  // comes first, so it may only be too high. Mix ends on an exact amount, so it may only be too
+  // low.
+  spec earlier_units = product.earlier.units.units
+  spec later_units = product.later.units.units
+  claim if is_sold_in_both(product) {
+    result.price * earlier_units
+      >= product.later.revenue * earlier_units - product.earlier.revenue * later_units
+  }
+
+  claim if is_sold_in_both(product) {
+    result.mix * (earlier_units * volume.earlier)
+      <= product.earlier.revenue * (later_units * volume.earlier - earlier_units * volume.later)
+  }
+
   (earlier, later) = (product.earlier, product.later)
   if not product.is_continuing() {
     return Split { name: product.name, launches: later.revenue, withdrawals: -earlier.revenue }
