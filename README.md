@@ -105,7 +105,8 @@ These are only tested:
 - That a save is all or nothing, and that a link to an input, or a file with a sales header, is seen
   for what it is.
 
-The tests also compare the effects with a separate model in exact fractions.
+The tests also compare the effects with a separate model in exact fractions, and check there that
+half a cent rounds upward.
 
 Overflow is checked at run time. The limits on the input are meant to rule it out, and tests try
 amounts at those limits.

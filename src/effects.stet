@@ -92,7 +92,12 @@ pub spec fn contribution(product: Product, effect: Effect, volume: Volume) -> In
 
   // These are the earlier price times the later units, and times the earlier units after growth.
   repriced = quotient(earlier.revenue * later.units.units, earlier.units.units)
-  grown = quotient(earlier.revenue * volume.later, volume.earlier)
+  grown = if has_same_share(product, volume) {
+    repriced
+  } else {
+    -quotient(-earlier.revenue * volume.later, volume.earlier)
+  }
+
   match effect {
     :price => later.revenue - repriced
     :volume => grown - earlier.revenue
@@ -184,6 +189,8 @@ pub fn split_all(products: [Product], volume: Volume) -> List<Split> {
 }
 
 fn split(product: Product, volume: Volume) -> Split {
+  require volume.earlier > 0 or not product.is_continuing()
+
   claim result.name == product.name
   claim every effect: Effect { result.of(effect) == contribution(product, effect, volume) }
   claim every effect: Effect { result.of(effect) == 0 or has_cause(product, effect, volume) }
@@ -206,8 +213,7 @@ fn split(product: Product, volume: Volume) -> Split {
   claim if has_same_share(product, volume) { result.mix == 0 }
 
   // Rounding never leaves the running total short, or an exact half cent would round down. Price
-  // comes first, so it may only be too high. Mix ends on an exact amount, so it may only be too
-  // low.
+  // comes first, so it may only err high. Mix ends on an exact amount, so it may only err low.
   spec earlier_units = product.earlier.units.units
   spec later_units = product.later.units.units
   claim if is_sold_in_both(product) {
@@ -227,9 +233,15 @@ fn split(product: Product, volume: Volume) -> Split {
 
   // Revenue goes from earlier to later by way of two amounts at the earlier price: what the product
   // would have made if it had kept its share of the units, and what its later units would have
-  // made.
-  at_same_share = scale(earlier.revenue, volume.later, volume.earlier)
+  // made. The first is rounded up and the second down, unless they're the same amount.
   at_same_price = scale(earlier.revenue, later.units.units, earlier.units.units)
+  kept_share = i128(later.units.units) * volume.earlier == i128(earlier.units.units) * volume.later
+  at_same_share = if kept_share {
+    at_same_price
+  } else {
+    -scale(-earlier.revenue, volume.later, volume.earlier)
+  }
+
   Split {
     name: product.name,
     volume: at_same_share - earlier.revenue,
