@@ -67,3 +67,8 @@ test "any text fits its box" (words: List<Text>) {
   expect lines.size <= 3
   expect lines.all(line => width(line, 12) <= 80 or unicode.grapheme_count(line) <= 2)
 }
+
+test "a long run of characters with no width is wrapped quickly" {
+  name = "Tea{"\u{200b}".repeat(100_000)}"
+  expect wrap(name, 12, 80, 3) == [name]
+}
