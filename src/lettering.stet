@@ -5,7 +5,12 @@ import unicode/wrapping
 
 // Returns the width in pixels.
 pub fn width(text: Str, font_size: Int) -> Int {
-  (text.char_list().sum(char => percent_of_font_size(char)) * font_size).ceil_div(100)
+  width_in_hundredths(text, font_size).ceil_div(100)
+}
+
+// These widths aren't rounded, so those of a text's pieces add up to its own.
+fn width_in_hundredths(text: Str, font_size: Int) -> Int {
+  text.char_list().sum(char => percent_of_font_size(char)) * font_size
 }
 
 fn percent_of_font_size(char: Char) -> Int {
@@ -41,13 +46,16 @@ pub fn wrap(text: Str, font_size: Int, max_width: Int, max_lines: Size) -> List<
 
 // Returns at least one line.
 fn break_anywhere(text: Str, font_size: Int, max_width: Int) -> List<Text> {
-  var lines = List<Text>(), line = ""
+  var lines = List<Text>(), line = "", line_width = 0
   for letter in unicode.graphemes(text) {
-    if not line.is_empty() and width("{line}{letter}", font_size) > max_width {
+    letter_width = width_in_hundredths(letter, font_size)
+    if not line.is_empty() and line_width + letter_width > 100 * max_width {
       lines.push(replace(edit line, ""))
+      line_width = 0
     }
 
     line.add(letter)
+    line_width += letter_width
   }
 
   lines.push(line)
