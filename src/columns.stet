@@ -23,7 +23,7 @@ pub fn notation_for(bridge: Bridge, names: Names) -> Notation {
 pub fn arrange(bridge: Bridge, axis: Axis, names: Names) -> List<Group> {
   claim if axis.is_cut() {
     every group in result {
-      every column in group.columns { column.kind == :total or column.bar.bottom < plot.cut_top }
+      every column in group.columns { suits_a_cut(column) }
     }
   }
 
@@ -50,6 +50,15 @@ pub fn arrange(bridge: Bridge, axis: Axis, names: Names) -> List<Group> {
 
   groups.push(total_group(names.later, bridge.closing, axis, notation))
   groups
+}
+
+// A cut crosses a total, and passes below a step.
+spec fn suits_a_cut(column: Column) -> Bool {
+  if column.kind == :total {
+    column.bar.top < plot.cut_top and plot.cut_bottom < column.bar.bottom
+  } else {
+    column.bar.bottom < plot.cut_top
+  }
 }
 
 spec fn has_steps_of(group: Group, bridge: Bridge, effect: Effect) -> Bool {

@@ -9,7 +9,7 @@ pub const bottom = 476
 // On a cut axis, the scale stops early, and the cut's mark lies between it and the zero line.
 const cut_scale_bottom = 424
 pub const cut_top = 440
-const cut_bottom = 456
+pub const cut_bottom = 456
 const tooth_height = 6
 
 // A bar keeps this height however small its amount is, so that it can be seen.

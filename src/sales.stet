@@ -78,6 +78,7 @@ spec fn has_gained(now: Product, was: Product, period: Period, units: Units, pri
 
 pub fn Sales.products(self) -> List<Product> {
   claim every _, product in @by_key { result.has(product) }
+  claim result.size == @by_key.size
 
   // A name in the bridge can mean only one product.
   claim every index, product in result {
