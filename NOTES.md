@@ -3,13 +3,19 @@
 ## Open questions
 - **Which split of price, volume and mix is wanted?** The spec names no formula. This uses the
   textbook one: price at the later period's units, and volume and mix at the earlier period's prices.
+- **Should "total volume" count new and discontinued products?** It doesn't, since they have steps of
+  their own. So if 100 Tea and 50 Rye become 150 Tea, volume rises and is labeled "Units +50.0%".
+- **Should a row named Total be refused?** If it has units and a price, it's a product like any
+  other, so a spreadsheet's total row doubles the revenue without a warning.
+- **Should names that look alike be one product?** "Green tea" with two spaces, a no-break space or an
+  invisible character is another product, so one is shown as new and the other as discontinued.
 - **Should volume be broken out by product?** It isn't. The spec calls it a change in *total* volume,
   and a product that did better or worse than the total shows under mix.
 - **Should returns be accepted as negative rows?** They're refused, since a product whose units net
   to nothing has no price. Net them off first.
 - **When do totals "dwarf" the steps?** Here, when the steps would fill a quarter of the height or less.
-- **Should a number such as 1.2E+11 be accepted?** It is, as exactly that. But a spreadsheet that
-  saves a number this way may have dropped digits from it.
+- **Should a number such as 1.2E+11 be accepted?** It is, as exactly that. A spreadsheet that
+  saves a number this way may have dropped digits, but other programs write 100,000 as 1e+05.
 - **Should `-o` replace only the command's own output?** Today it refuses just the files that it can
   tell are sales. A workbook, or a CSV with semicolons or other column names, is replaced.
 
@@ -17,8 +23,8 @@
 1. The steps lead from the opening total to the closing total, to the cent.
 2. A product sold in only one period never gets a price effect.
 3. An axis cut never passes through a floating step.
-4. No effect is invented: the same prices give no price effect, the same total units no volume
-   effect, and the same shares no mix effect.
+4. No effect is invented. Among the products that sold in both periods, the same prices give no price
+   effect, the same total units no volume effect, and the same shares no mix effect.
 5. Breaking out products never changes what an effect adds up to, and never hides a larger
    contributor while it names a smaller one.
 6. A row that can't be read stops the run. It's never skipped or guessed at.
@@ -35,7 +41,8 @@
 - A file that has two columns for product, units or price is refused. Other names may be repeated.
 - All five effects always appear, in the spec's order, even if they come to nothing.
 - Contributors are ranked by size, up or down, and a tie goes to the one that's first in the files.
-  The rest are summed as "N others", but a single leftover is named.
+  Sizes are compared at twelve places, where a rise and a fall of a third differ by their rounding,
+  and so don't tie. The rest are summed as "N others", but a single leftover is named.
 - Half a cent rounds upward.
 - The chart leaves out cents only if every amount on it is whole. The table always shows them.
 - A running total may dip below zero. The axis then reaches down to it, and isn't cut.

@@ -43,9 +43,10 @@ ignored.
     product,units,price
     Espresso beans,84200,18.50
 
-Rows for the same product are added up, so invoice lines will do. Numbers are plain, with no
-thousands separators or symbols, and have up to six decimal places. A price, and a period's total
-units, can be from 0 to a trillion. A million products take about a second.
+Rows for the same product are added up, so invoice lines will do. Leave out any row of totals, which
+would count as a product. Numbers have no thousands separators or symbols, and up to six decimal
+places, and may be written as 1e+05. A price, and a period's total units, can be from 0 to a
+trillion. A million products take about a second.
 
 ## The effects
 The first three are summed over the products that sold in both periods. *Growth* is those products'
@@ -73,9 +74,9 @@ Proved of the steps, for any products and any `--top`:
   twelve places. Growth counts the units of just those products that sold in both periods.
 - A product sold in only one period is never named under price, volume or mix, and has no term in
   their totals. All its revenue counts as new or discontinued.
-- A product whose price is unchanged has no price effect, and one whose share of the units is
-  unchanged has no mix effect. If that's so of every product, those steps are exactly zero. So is
-  volume, if total units are unchanged.
+- Among the products that sold in both periods, one whose average price is unchanged has no price
+  effect, and one whose share of their units is unchanged has no mix effect. If that's so of them
+  all, those steps are exactly zero. So is volume, if their total units are unchanged.
 - Each effect adds up to the very same cents for any `--top`. Each but volume names as many of its
   contributors as were asked for, or all of them if at most one would be left, and none for
   `--top 0`. "N others" has the right count. No product is named while a larger contributor isn't.
