@@ -134,6 +134,19 @@ test "nor is another year's file, as when -o *.csv leaves out the chart's name" 
   })
 }
 
+fn spared(file: Str) -> CommandResult {
+  refusal(2, "{file} isn't a chart or a table from bridge. To replace it, delete it first")
+}
+
+test "nor is a workbook, or a file with semicolons" with scenarios {
+  with_tool(() => {
+    contents = each("PK\u{3}\u{4}\u{14}\u{0}", "product;units;price\nTea;90;2\n")
+    write_file("2024", contents)
+    expect run_command("2025.csv 2026.csv -o 2024") == spared("2024")
+    expect read_file("2024") == contents
+  })
+}
+
 // The ways that a sales file may be laid out, whether or not its rows can be read.
 data Layout { has_mark: Bool, blank_rows: u8, first_column: u8, is_quoted: Bool, rows: List<u8> }
 
