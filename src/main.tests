@@ -3,6 +3,7 @@ import server/scenarios { CommandResult, check_all_or_nothing, read_file, run_co
 
 const sales_2025 = "product,units,price\nTea,100,5\nJam,100,15\nRye,30,10\n"
 const sales_2026 = "product,units,price\nTea,160,5.50\nJam,90,14\nOats,43,10\n"
+const last_months = "Revenue was unchanged\n"
 
 fn with_tool(scene: fn()) {
   scenarios.run(
@@ -111,7 +112,7 @@ test "saves what it would print" with scenarios {
 
 test "whatever fails, the saved file is the old one or the new one" with scenarios {
   with_tool(() => {
-    write_file("saved", "last month's")
+    write_file("saved", last_months)
     check_all_or_nothing("2025.csv 2026.csv -o saved")
   })
 }
@@ -170,13 +171,70 @@ test "nor any file with a sales header, whatever its name" (layout: Layout) with
   })
 }
 
-test "other files are replaced, even if they mention the columns" with scenarios {
+const own_starts: [Str] = ["<svg", "Revenue rose by", "Revenue fell by", "Revenue was unchanged"]
+
+fn check_saving_over(contents: [u8]) {
+  write_file("old", contents)
+  outcome = run_command("2025.csv 2026.csv --table -o old")
+  if contents.is_empty() or own_starts.any(start => contents.starts_with(start)) {
+    expect outcome == CommandResult {}
+    expect read_file("old") == run_command("2025.csv 2026.csv --table").stdout
+  } else {
+    expect outcome == spared("old")
+    expect scenarios.read_file_bytes("old") == contents
+  }
+}
+
+test "a file is replaced just if it's empty or begins as the output does" (
+  noise: List<u8>,
+  choice: u8,
+  length: u8,
+) with scenarios {
+  start = own_starts[choice % own_starts.size].bytes
+  with_tool(() => {
+    check_saving_over(noise)
+    check_saving_over(concat([start, noise]))
+    check_saving_over(concat([noise, start]))
+    check_saving_over(concat([start[..length % start.size], noise]))
+  })
+}
+
+test "a near miss is spared" with scenarios {
+  with_tool(() => {
+    for contents in ["\n", " <svg", "<SVG", "\u{feff}<svg", "Revenue", "Revenue by product\n"] {
+      check_saving_over(contents)
+    }
+
+    for start in own_starts { check_saving_over(start[..start.size - 1]) }
+  })
+}
+
+test "so is a file that can't be read" with scenarios {
+  with_tool(() => {
+    write_file("locked", "Revenue was unchanged\n")
+    scenarios.main_host().edit_disk(disk => { disk.denied = ["locked"] })
+    expect run_command("2025.csv 2026.csv -o locked") == spared("locked")
+  })
+}
+
+test "so are sales whose header begins as the output does" with scenarios {
+  with_tool(() => {
+    contents = "{each(own_starts)},product,units,price\n5%,Tea,90,2\n"
+    write_file("2024.csv", contents)
+    expect run_command("2025.csv 2026.csv -o 2024.csv") == spared("2024.csv")
+    expect read_file("2024.csv") == contents
+  })
+}
+
+test "whatever the command saves can be replaced, even if it mentions the columns" with scenarios {
   with_tool(() => {
     write_file("odd.csv", sales_2026 + "\"product,units,price\",1,1\n")
-    write_file("saved", each("", "product,units\n", "Needs:\nproduct,units,price\n"))
-    for options in ["", "", " --table", " --table", ""] {
-      expect run_command("2025.csv odd.csv -o saved{options}") == CommandResult {}
-      expect read_file("saved") == run_command("2025.csv odd.csv{options}").stdout
+    write_file("saved", "")
+    for files in ["2025.csv odd.csv", "odd.csv 2025.csv", "odd.csv odd.csv"] {
+      for options in ["", "", " --table", " --table", ""] {
+        expect run_command("{files} -o saved{options}") == CommandResult {}
+        expect read_file("saved") == run_command("{files}{options}").stdout
+      }
     }
   })
 }
@@ -199,7 +257,7 @@ test "each failure has its message and its exit code, and saves nothing" with sc
 
 test "a bad row stops the run, however many good ones are around it" with scenarios {
   with_tool(() => {
-    write_file("saved", "last month's")
+    write_file("saved", last_months)
     write_file("bad.csv", sales_2025 + "Figs,1,2\n".repeat(100) + "Figs,one,2\nNuts,1,3\n")
     for files in ["bad.csv 2026.csv", "2025.csv bad.csv"] {
       for options in ["", " --table", " -o saved"] {
@@ -208,6 +266,6 @@ test "a bad row stops the run, however many good ones are around it" with scenar
       }
     }
 
-    expect read_file("saved") == "last month's"
+    expect read_file("saved") == last_months
   })
 }

@@ -29,7 +29,7 @@ test "$code" = 2
 grep -qF 'holds sales figures' message
 cmp 2025.csv original
 
-# Looking for sales in the output doesn't get in the way of a pipe or a standard stream.
+# Looking inside the output doesn't get in the way of a pipe or a standard stream.
 mkfifo pipe
 timeout 20 cat pipe > piped &
 timeout 20 "$PROGRAM" 2025.csv 2026.csv -o pipe
@@ -37,3 +37,23 @@ wait
 cmp printed piped
 "$PROGRAM" 2025.csv 2026.csv -o /dev/stdout > redirected
 cmp printed redirected
+
+# Nor of a stream that's being added to a file, since nothing is replaced.
+{ echo 'Notes'; cat printed; } > expected
+for name in /dev/stdout /dev/stderr /dev/fd/1 /dev/fd/2 /proc/self/fd/1 /proc/self/fd/2; do
+  echo 'Notes' > log
+  "$PROGRAM" 2025.csv 2026.csv -o "$name" >> log 2>&1
+  cmp expected log
+done
+
+# That file is spared if it's named itself, or by a link.
+ln -s log log-link
+for name in log log-link; do
+  code=0
+  "$PROGRAM" 2025.csv 2026.csv -o "$name" >> log 2> message || code=$?
+  test "$code" = 2
+  grep -qF 'delete it first' message
+  cmp expected log
+done
+
+"$PROGRAM" 2025.csv 2026.csv -o /dev/null
