@@ -16,8 +16,6 @@
 - **When do totals "dwarf" the steps?** Here, when the steps would fill a quarter of the height or less.
 - **Should a number such as 1.2E+11 be accepted?** It is, as exactly that. A spreadsheet that
   saves a number this way may have dropped digits, but other programs write 100,000 as 1e+05.
-- **Should `-o` replace only the command's own output?** Today it refuses just the files that it can
-  tell are sales. A workbook, or a CSV with semicolons or other column names, is replaced.
 
 ## Rules that must always hold
 1. The steps lead from the opening total to the closing total, to the cent.
@@ -29,6 +27,8 @@
    contributor while it names a smaller one.
 6. A row that can't be read stops the run. It's never skipped or guessed at.
 7. Saving a chart never overwrites my sales figures.
+8. Saving never replaces a file that has anything in it, unless it begins as this command's output
+   does.
 
 ## Other rules
 - A product is sold in a period if its units there are above zero, even at a price of zero. A row with
@@ -49,3 +49,7 @@
 - Every bar is at least two pixels high. A long name is cut short after three lines, and a product's
   is given in full in its bar's tooltip.
 - If both files have the same name, the periods are named by their whole paths.
+- `-o` also refuses a file that it isn't allowed to read, and one with a sales header, however that
+  begins.
+- `-o /dev/stdout` and `-o /dev/stderr` may add to a file that the stream is redirected to, unless it
+  has a sales header. A link of your own to one of those counts as the file.

@@ -26,12 +26,16 @@ The last command prints:
 
 | Option | What it does |
 |-|-|
-| `-o FILE` | Saves the output, which is otherwise printed. It won't replace a file that has a sales header |
+| `-o FILE` | Saves the output, which is otherwise printed. It replaces only earlier output, as below |
 | `--table` | Writes a plain-text table in place of the chart |
 | `--top N` | Names the N largest contributors to each effect but volume. It's 2 by default |
 | `--no-cut` | Keeps the whole axis |
 | `--from NAME`, `--to NAME` | Names the periods, which otherwise take their files' names |
 | `--currency SYMBOL` | Puts a symbol before amounts |
+
+`-o` replaces a file only if it's empty, or begins with `<svg`, `Revenue rose by`, `Revenue fell by`
+or `Revenue was unchanged`, and never replaces an input. Any other file is left untouched, with exit
+code 2, so delete it first if you mean to replace it.
 
 It exits with 1 for a mistake in the figures, naming the file and line, with 2 for a wrong argument
 or a file that can't be read, and with 3 if the output can't be written.
@@ -92,7 +96,9 @@ Proved of reading and saving:
 - No bridge is printed or saved unless two files were read to their ends, and every row that was
   found below their headers was added. Finding the rows, and which are blank, is only tested.
 - The only file that's saved is one that the system has just said isn't either input, and in which
-  no sales header was found. Another program could still swap the files after those checks.
+  no sales header was found. If it's an ordinary file that exists, it was just read, and was empty or
+  began in one of the four ways above. Standard output and error are let off that last check. Another
+  program could still swap the files after the checks.
 
 These are only tested:
 - Splitting the CSV into cells, reading its numbers, and which spellings of a name match.
@@ -104,7 +110,8 @@ These are only tested:
   axis as it's drawn, find each label by where it stands, and check the cut and its footnote.
   Percentages and the chart's looks are tested on examples alone, such as examples/bridge.svg.
 - That a save is all or nothing, and that a link to an input, or a file with a sales header, is seen
-  for what it is.
+  for what it is. That the command's own output can be replaced, and that a standard stream is only
+  added to.
 
 The tests also compare the effects with a separate model in exact fractions, and check there that
 half a cent rounds upward.

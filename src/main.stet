@@ -42,8 +42,14 @@ const output_lost: u8 = 3
 
 // Saving never overwrites the sales figures. There's one way to write a file, and it's only taken
 // once the system has said that this isn't any of the files that were read, and a look inside has
-// found no other sales.
-claim never uses files except [io.read_text, io.is_same_file, holds_sales, io.save_or_print]
+// found nothing to lose.
+claim never uses files except [
+  io.read_text,
+  io.is_same_file,
+  may_write_to,
+  holds_sales,
+  io.save_or_print,
+]
 
 claim before io.save_or_print(out, _) {
   if out is some(target) {
@@ -54,7 +60,9 @@ claim before io.save_or_print(out, _) {
 }
 
 claim before io.save_or_print(out, _) {
-  if out is some(target) { holds_sales(target) returned false }
+  if out is some(target) {
+    may_write_to(target) returned true and holds_sales(target) returned false
+  }
 }
 
 // No bridge is printed or saved unless both files were accepted.
@@ -102,11 +110,44 @@ fn render(options: Options, bridge: Bridge) -> Text {
   chart.draw(bridge, Axis(bridge, may_cut: not options.no_cut), names)
 }
 
+const output_starts: [Str] = ["<svg", "Revenue rose by", "Revenue fell by", "Revenue was unchanged"]
+
+// These may lead to a file, but they add to it, and never replace it.
+const standard_streams: [Str] = [
+  "/dev/stdout", "/dev/stderr", "/dev/fd/1", "/dev/fd/2", "/proc/self/fd/1", "/proc/self/fd/2",
+]
+
+fn may_write_to(out: Path) -> Bool uses files.read {
+  claim if succeeds and result and not standard_streams.has(out.display()) {
+    is_regular_file(out) returned false
+      or any is_empty_or_output(file) returned true { file.name == out.display() }
+  }
+
+  if standard_streams.has(out.display()) or not is_regular_file(out) { return true }
+  file = io.open(out) catch io.Error { reason: :denied, .. } { return false }
+  is_empty_or_output(file)
+}
+
 // A pipe or a device isn't read, since that could wait for ever, and it has nothing to lose.
+fn is_regular_file(path: Path) -> Bool { io.stat(path) is some(stat) and stat.kind == :file }
+
+fn is_empty_or_output(file: io.File) -> Bool uses files.read {
+  claim every contents: List<u8> {
+    if succeeds and io.holds(file.name, contents) {
+      result == (contents.is_empty() or output_starts.any(start => contents.starts_with(start)))
+    }
+  }
+
+  for start in output_starts {
+    if file.read_exact(0, start.size) is some(found) and found == start.bytes { return true }
+  }
+
+  file.read_exact(0, 1) is none
+}
+
+// Sales may begin as the output does, with a column such as "Revenue rose by".
 fn holds_sales(file: Path) -> Bool uses files.read {
-  io.stat(file) is some(stat)
-    and stat.kind == :file
-    and sales_file.has_header(io.read(file).utf8_lossy())
+  is_regular_file(file) and sales_file.has_header(io.read(file).utf8_lossy())
 }
 
 fn save(options: Options, output: Str) {
@@ -116,8 +157,11 @@ fn save(options: Options, output: Str) {
       fail Failure { exit_code: bad_arguments, message: "--out is one of the inputs" }
     }
 
-    if holds_sales(out.path()) {
-      fail Failure { exit_code: bad_arguments, message: "--out holds sales figures" }
+    if not may_write_to(out.path()) or holds_sales(out.path()) {
+      fail Failure {
+        exit_code: bad_arguments,
+        message: "{out.text()} isn't a chart or a table from bridge. To replace it, delete it first",
+      }
     }
   }
 

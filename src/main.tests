@@ -1,4 +1,5 @@
 // These tests run the real main on a simulated machine.
+import file_details
 import server/scenarios { CommandResult, check_all_or_nothing, read_file, run_command, write_file }
 
 const sales_2025 = "product,units,price\nTea,100,5\nJam,100,15\nRye,30,10\n"
@@ -130,7 +131,7 @@ test "an input is never overwritten" with scenarios {
 test "nor is another year's file, as when -o *.csv leaves out the chart's name" with scenarios {
   with_tool(() => {
     write_file("2024.csv", sales_2025)
-    expect run_command("-o 2024.csv 2025.csv 2026.csv") == refusal(2, "--out holds sales figures")
+    expect run_command("-o 2024.csv 2025.csv 2026.csv") == spared("2024.csv")
     expect read_file("2024.csv") == sales_2025
   })
 }
@@ -165,7 +166,7 @@ test "nor any file with a sales header, whatever its name" (layout: Layout) with
   with_tool(() => {
     for other_column in other_columns {
       write_file("export", layout.contents(other_column))
-      expect run_command("2025.csv 2026.csv -o export") == refusal(2, "--out holds sales figures")
+      expect run_command("2025.csv 2026.csv -o export") == spared("export")
       expect scenarios.read_file_bytes("export") == layout.contents(other_column)
     }
   })
@@ -212,7 +213,10 @@ test "a near miss is spared" with scenarios {
 test "so is a file that can't be read" with scenarios {
   with_tool(() => {
     write_file("locked", "Revenue was unchanged\n")
-    scenarios.main_host().edit_disk(disk => { disk.denied = ["locked"] })
+    scenarios.main_host().edit_disk(disk => {
+      with Fs, Disk, FileInfo, FileControl = edit disk { file_details.chmod("locked", 0o200) }
+    })
+
     expect run_command("2025.csv 2026.csv -o locked") == spared("locked")
   })
 }

@@ -26,7 +26,7 @@ done
 code=0
 grep -v Total 2025.csv | "$PROGRAM" /dev/stdin 2026.csv -o 2025.csv 2> message || code=$?
 test "$code" = 2
-grep -qF 'holds sales figures' message
+grep -qF 'delete it first' message
 cmp 2025.csv original
 
 # Looking inside the output doesn't get in the way of a pipe or a standard stream.
