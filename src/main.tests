@@ -273,3 +273,65 @@ test "a bad row stops the run, however many good ones are around it" with scenar
     expect read_file("saved") == last_months
   })
 }
+
+fn table_of(earlier: Str, later: Str, options: Str = "") -> CommandResult {
+  write_file("a.csv", earlier)
+  write_file("b.csv", later)
+  run_command("a.csv b.csv --table{options}")
+}
+
+const header_row = "product,units,price\n"
+
+test "a no-break space doesn't make another product" with scenarios {
+  expected = """
+    Revenue rose by 40.00 (+20.0%)
+
+    a               200.00
+    Price             0.00
+    Volume          +40.00
+    Mix               0.00
+    New products      0.00
+    Discontinued      0.00
+    b               240.00
+
+    """
+  with_tool(() => {
+    expect table_of("{header_row}Green tea,100,2\n", "{header_row}Green\u{a0}tea,120,2\n")
+      == CommandResult { stdout: expected }
+  })
+}
+
+test "nor do two spaces or invisible characters, but no space does" with scenarios {
+  earlier = "{header_row}Green tea,100,2\nTotal Care,50,4\n"
+  later = """
+    product,units\u{200b},price
+    green  tea,60,2.50
+    \u{200e}Green tea\u{200b},40,2.50
+    Total Care,50,4
+    Greentea,10,3
+    """
+  expected = """
+    Revenue rose by 80.00 (+20.0%)
+
+    a                     400.00
+    Price                 +50.00
+      Green tea   +50.00
+    Volume                  0.00
+    Mix                     0.00
+    New products          +30.00
+      Greentea    +30.00
+    Discontinued            0.00
+    b                     480.00
+
+    """
+  with_tool(() => {
+    expect table_of(earlier, later) == CommandResult { stdout: expected }
+  })
+}
+
+test "an invisible name is no name" with scenarios {
+  with_tool(() => {
+    expect table_of("{header_row}Tea,100,2\n\u{200b},5,5\n", "{header_row}Tea,120,2\n")
+      == refusal(1, "a.csv: line 3: the product has no name")
+  })
+}
