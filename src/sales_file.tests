@@ -119,3 +119,84 @@ test "a bad row is refused with its line, wherever it is" (rows: List<Row>, posi
   lines.insert(index, "tea,1,?\n")
   expect revenues(header + lines.join("")) fails BadRow { line: index + 2, problem: :bad_price }
 }
+
+table Invisible    | text: Str {
+  soft_hyphen      | "\u{ad}"
+  zero_width_space | "\u{200b}"
+  left_to_right    | "\u{200e}"
+  right_to_left    | "\u{200f}"
+  word_joiner      | "\u{2060}"
+  byte_order_mark  | "\u{feff}"
+}
+
+// All of Unicode's white space.
+const spaces =
+  "\t\n\u{b}\u{c}\r \u{85}\u{a0}\u{1680}\u{2000}\u{2001}\u{2002}\u{2003}\u{2004}\u{2005}"
+    + "\u{2006}\u{2007}\u{2008}\u{2009}\u{200a}\u{2028}\u{2029}\u{202f}\u{205f}\u{3000}"
+
+// A change to a name that shouldn't matter. Positions wrap around.
+type Slip =
+  | hide(position: u8, Invisible)
+  | pad(position: u8, space: u8)
+  | swap(position: u8, space: u8)
+
+// Returns the name as a quoted cell. A space is only put at an end, or where there's one already.
+fn respelled(name: Str, slips: [Slip]) -> Text {
+  var pieces = name.char_list().map(char => "{char}")
+  for slip in slips {
+    gaps =
+      List.filled_by(pieces.size, index => index).filter(index => spaces.contains(pieces[index]))
+    match slip {
+      :hide(position, invisible) => pieces.insert(position % (pieces.size + 1), invisible.text)
+      :pad(position, space) => {
+        places = gaps + [0, pieces.size]
+        pieces.insert(places[position % places.size], space_at(space))
+      }
+      :swap(position, space) => if not gaps.is_empty() {
+        pieces[gaps[position % gaps.size]] = space_at(space)
+      }
+    }
+  }
+
+  "\"{pieces.join("")}\""
+}
+
+fn space_at(index: u8) -> Text { "{spaces.char_list()[index % spaces.char_count()]}" }
+
+test "however names are spaced, each is one product, as first spelled" (slips: List<Slip>) {
+  names: [Str] = ["Green tea", "Greentea", "Gre en tea", "Thé à la menthe", "緑 茶", "X"]
+  first_rows = names.map(name => "{name},1,1\n")
+  later_rows = names.map(name => "{respelled(unicode.nfd(unicode.upper(name)), slips)},1,2\n")
+  expect revenues(header + (first_rows + later_rows).join(""))
+    == names.map(name => (Text(name), i128(300)))
+}
+
+test "so is each column" (slips: List<Slip>) {
+  columns = ["Product", "Units", "Price"].map(name => respelled(name, slips)).join(",")
+  expect revenues("{columns}\nTea,2,5") == [("Tea", 1000)]
+  expect revenues("{columns},units") fails csv.ParseError { kind: :duplicate_column, .. }
+}
+
+test "and spacing alone is no name" (slips: List<Slip>) {
+  expect revenues("{header}{respelled("", slips)},5,5") fails BadRow {
+    line: 2,
+    problem: :no_product,
+  }
+}
+
+test "each space is a space, and each invisible character is nothing" {
+  for space in spaces.chars {
+    expect revenues("{header}\"a{space}b\",1,1\na b,1,1\nab,1,1")
+      == [("a{space}b", 200), ("ab", 100)]
+  }
+
+  for invisible in Invisible.all {
+    name = "a{invisible.text}b"
+    expect revenues("{header}{name},1,1\na b,1,1\nab,1,1") == [(name, 200), ("a b", 100)]
+  }
+}
+
+test "other characters still tell products apart, even if they can't be seen" {
+  other = each("\u{200c}", "\u{200d}", "\u{fe0f}", "\u{1}", "-")
+  expect revenues("{header}ab,1,1\na{other}b,1,1").size == 2
+}
