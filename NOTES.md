@@ -7,8 +7,6 @@
   their own. So if 100 Tea and 50 Rye become 150 Tea, volume rises and is labeled "Units +50.0%".
 - **Should a row named Total be refused?** If it has units and a price, it's a product like any
   other, so a spreadsheet's total row doubles the revenue without a warning.
-- **Should names that look alike be one product?** "Green tea" with two spaces, a no-break space or an
-  invisible character is another product, so one is shown as new and the other as discontinued.
 - **Should volume be broken out by product?** It isn't. The spec calls it a change in *total* volume,
   and a product that did better or worse than the total shows under mix.
 - **Should returns be accepted as negative rows?** They're refused, since a product whose units net
@@ -29,15 +27,16 @@
 7. Saving a chart never overwrites my sales figures.
 8. Saving never replaces a file that has anything in it, unless it begins as this command's output
    does.
+9. Spacing and the invisible characters that README.md lists never split one product into two.
 
 ## Other rules
 - A product is sold in a period if its units there are above zero, even at a price of zero. A row with
   no units may leave its price blank, and still counts as a mention of its product.
-- Names of products and columns match whatever their case, surrounding spaces or way of encoding
-  accents. A product is shown as it was first spelled.
+- A product is shown as it was first spelled, less any white space at either end.
 - A product with several rows in a period has their average price, weighted by units.
 - Blank rows are ignored, even above the header, and a file with only a header is a period with no
-  sales. Any other row has to have as many cells as the header.
+  sales. Any other row has to have as many cells as the header. A row with a soft hyphen or a
+  direction mark isn't blank.
 - A file that has two columns for product, units or price is refused. Other names may be repeated.
 - All five effects always appear, in the spec's order, even if they come to nothing.
 - Contributors are ranked by size, up or down, and a tie goes to the one that's first in the files.

@@ -52,6 +52,11 @@ would count as a product. Numbers have no thousands separators or symbols, and u
 places, and may be written as 1e+05. A price, and a period's total units, can be from 0 to a
 trillion. A million products take about a second.
 
+Names of products and columns match whatever their case, surrounding spaces or way of encoding
+accents. Any run of white space counts as one space, so "Greentea" isn't "Green tea". These invisible
+characters are ignored: U+00AD, U+200B, U+200E, U+200F, U+2060 and U+FEFF. A product's name has to
+have something else in it.
+
 ## The effects
 The first three are summed over the products that sold in both periods. *Growth* is those products'
 later total units over their earlier total.

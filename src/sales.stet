@@ -1,6 +1,6 @@
 // What each product sold in the two periods.
-import unicode
 import ./money { Exact }
+import ./spelling
 
 pub type Millionths = Decimal(6)
 
@@ -29,7 +29,7 @@ pub type Sales {
   earlier_units: Units = 0,
   later_units: Units = 0,
 }
-  claim every key, product in @by_key { key == unicode.name_key(product.name) }
+  claim every key, product in @by_key { key == spelling.key(product.name) }
 
   // The totals that are limited are those of the products.
   claim @earlier_units.units == @by_key.values().sum(product => product.earlier.units.units)
@@ -39,7 +39,7 @@ pub fn Sales.new() -> Sales { Sales {} }
 
 // Adds to whatever the product has sold already. The product keeps the first spelling of its name.
 pub fn Sales.add(edit self, period: Period, name: Str, units: Units, price: Price) {
-  spec key = unicode.name_key(name)
+  spec key = spelling.key(name)
   spec period_units = if period == :earlier { old @earlier_units } else { old @later_units }
   claim fails == (period_units.units + units.units > 1_000_000_000_000_000_000)
   claim if fails { identical(self, old self) }
@@ -57,7 +57,7 @@ pub fn Sales.add(edit self, period: Period, name: Str, units: Units, price: Pric
   edit total_units = if period == :earlier { @earlier_units } else { @later_units }
   total_units = Units.of(total_units + units) else fail TooManyUnits {}
 
-  edit product = @by_key.get_or_insert_by(unicode.name_key(name), () => Product { name })
+  edit product = @by_key.get_or_insert_by(spelling.key(name), () => Product { name })
   edit sold = if period == :earlier { product.earlier } else { product.later }
   sold = Sold { units: sold.units + units, revenue: sold.revenue + i128(units.units) * price.units }
 }

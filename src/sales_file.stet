@@ -2,6 +2,7 @@
 import csv
 import unicode
 import ./sales { Period, Sales }
+import ./spelling
 
 pub table Problem | message: Str {
   missing_columns | "the first row has to name the columns product, units and price, with commas between them"
@@ -63,7 +64,7 @@ fn next_row(edit reader: csv.Reader) -> Bool {
   false
 }
 
-fn column_names(header: csv.Reader) -> List<Text> { header.row.map(cell => unicode.name_key(cell)) }
+fn column_names(header: csv.Reader) -> List<Text> { header.row.map(cell => spelling.key(cell)) }
 
 fn find_column(header: csv.Reader, name: Str) -> Size {
   names = column_names(header)
@@ -76,7 +77,7 @@ fn find_column(header: csv.Reader, name: Str) -> Size {
 
 fn add_row(row: [Text], columns: Columns, period: Period, edit into: Sales) {
   name = unicode.trim(row[columns.product])
-  if name.is_empty() { fail Problem.no_product }
+  if spelling.is_no_name(name) { fail Problem.no_product }
   units = sales.read_units(unicode.trim(row[columns.units])) else fail Problem.bad_units
 
   // What didn't sell needs no price.
