@@ -335,3 +335,13 @@ test "an invisible name is no name" with scenarios {
       == refusal(1, "a.csv: line 3: the product has no name")
   })
 }
+
+test "a row of totals stops the run" with scenarios {
+  advice = "leave out a row of totals, or rename the product if it is one"
+  tea = "{header_row}Tea,120,2\n"
+  with_tool(() => {
+    expect table_of("{header_row}Tea,100,2\nJam,50,4\nTotal,150,2.67\n", tea)
+      == refusal(1, "a.csv: line 4: {advice}")
+    expect table_of(tea, "{tea} GRAND  TOTAL ,120,\n") == refusal(1, "b.csv: line 3: {advice}")
+  })
+}
