@@ -31,9 +31,16 @@ pub type Sales {
 }
   claim every key, product in @by_key { key == spelling.key(product.name) }
 
+  // A row of totals is never counted as a product.
+  claim every _, product in @by_key { not is_word_for_total(spelling.key(product.name)) }
+
   // The totals that are limited are those of the products.
   claim @earlier_units.units == @by_key.values().sum(product => product.earlier.units.units)
   claim @later_units.units == @by_key.values().sum(product => product.later.units.units)
+
+spec fn is_word_for_total(key: Str) -> Bool {
+  key == "total" or key == "totals" or key == "subtotal" or key == "grand total"
+}
 
 pub fn Sales.new() -> Sales { Sales {} }
 

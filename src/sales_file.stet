@@ -7,6 +7,7 @@ import ./spelling
 pub table Problem | message: Str {
   missing_columns | "the first row has to name the columns product, units and price, with commas between them"
   no_product      | "the product has no name"
+  row_of_totals   | "leave out a row of totals, or rename the product if it is one"
   bad_units       | "units has to be a plain number from 0 to a trillion, with up to 6 decimal places, such as 1200"
   bad_price       | "price has to be a plain number from 0 to a trillion, with up to 6 decimal places, such as 12.50"
   too_many_units  | "the period's units come to more than a trillion"

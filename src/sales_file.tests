@@ -200,3 +200,33 @@ test "other characters still tell products apart, even if they can't be seen" {
   other = each("\u{200c}", "\u{200d}", "\u{fe0f}", "\u{1}", "-")
   expect revenues("{header}ab,1,1\na{other}b,1,1").size == 2
 }
+
+test "a row of totals is refused, however it's spelled and whatever else it holds" (
+  slips: List<Slip>,
+  rows: List<Row>,
+  position: u16,
+) {
+  index = Int(position) % (rows.size + 1)
+  for name in ["Total", "TOTALS", "subtotal", "Grand Total"] {
+    for rest in [",150,2.67", ",150,", ",0,", ",,", ",n/a,-1", ",1e12,1", "", ",1,200,5"] {
+      var lines = lines_of(rows)
+      lines.insert(index, "{respelled(name, slips)}{rest}\n")
+      expect revenues(header + lines.join("")) fails BadRow {
+        line: index + 2,
+        problem: :row_of_totals,
+      }
+    }
+  }
+}
+
+test "only those four words are caught, and only as a product's whole name" {
+  name = each("Total Care", "Sub total", "Subtotals", "Grandtotal", "Total:", "Sum")
+  expect revenues("total,{header}Total,{name},1,5") == [(name, 500)]
+}
+
+test "a row may end before its product" {
+  expect revenues("units,price,product\nTotal,1") fails csv.ParseError {
+    line: 2,
+    kind: :wrong_cell_count,
+  }
+}
