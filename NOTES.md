@@ -5,8 +5,6 @@
   textbook one: price at the later period's units, and volume and mix at the earlier period's prices.
 - **Should "total volume" count new and discontinued products?** It doesn't, since they have steps of
   their own. So if 100 Tea and 50 Rye become 150 Tea, volume rises and is labeled "Units +50.0%".
-- **Should a row named Total be refused?** If it has units and a price, it's a product like any
-  other, so a spreadsheet's total row doubles the revenue without a warning.
 - **Should volume be broken out by product?** It isn't. The spec calls it a change in *total* volume,
   and a product that did better or worse than the total shows under mix.
 - **Should returns be accepted as negative rows?** They're refused, since a product whose units net
@@ -28,6 +26,7 @@
 8. Saving never replaces a file that has anything in it, unless it begins as this command's output
    does.
 9. Spacing and the invisible characters that README.md lists never split one product into two.
+10. A row named Total, Totals, Subtotal or Grand total is never counted as a product.
 
 ## Other rules
 - A product is sold in a period if its units there are above zero, even at a price of zero. A row with

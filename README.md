@@ -47,15 +47,18 @@ ignored.
     product,units,price
     Espresso beans,84200,18.50
 
-Rows for the same product are added up, so invoice lines will do. Leave out any row of totals, which
-would count as a product. Numbers have no thousands separators or symbols, and up to six decimal
-places, and may be written as 1e+05. A price, and a period's total units, can be from 0 to a
-trillion. A million products take about a second.
+Rows for the same product are added up, so invoice lines will do. Numbers have no thousands
+separators or symbols, and up to six decimal places, and may be written as 1e+05. A price, and a
+period's total units, can be from 0 to a trillion. A million products take about a second.
 
 Names of products and columns match whatever their case, surrounding spaces or way of encoding
 accents. Any run of white space counts as one space, so "Greentea" isn't "Green tea". These invisible
 characters are ignored: U+00AD, U+200B, U+200E, U+200F, U+2060 and U+FEFF. A product's name has to
 have something else in it.
+
+Leave out any row of totals. A row whose product matches Total, Totals, Subtotal or Grand total is
+refused, whatever its other cells hold. No other wording is caught, so "Sub total" or "Total 2025"
+would count as a product, as "Total Care" should.
 
 ## The effects
 The first three are summed over the products that sold in both periods. *Growth* is those products'
@@ -98,6 +101,8 @@ Proved of the layout:
 Proved of reading and saving:
 - Once a row's name and numbers are read, adding it changes only that product and period, by its
   units and its units times its price. No two products have the same name.
+- No product's name matches Total, Totals, Subtotal or Grand total, and no other name is taken for
+  a total. Which spellings match is only tested.
 - No bridge is printed or saved unless two files were read to their ends, and every row that was
   found below their headers was added. Finding the rows, and which are blank, is only tested.
 - The only file that's saved is one that the system has just said isn't either input, and in which

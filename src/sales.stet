@@ -12,6 +12,20 @@ pub type Price = Millionths where 0 <= it <= 1_000_000_000_000
 pub fn read_units(text: Str) -> Units? { Units.of(try Millionths.read(text)) }
 pub fn read_price(text: Str) -> Price? { Price.of(try Millionths.read(text)) }
 
+// A name that a product may have, which a word for a total isn't.
+pub type ProductName { pub readonly text: Str, key: Text }
+  claim @key == spelling.key(@text) and not is_word_for_total(@key)
+
+const words_for_total: [Str] = ["total", "totals", "subtotal", "grand total"]
+
+pub fn read_name(text: Str) -> ProductName? {
+  claim (result is none) == is_word_for_total(spelling.key(text))
+  claim if result is some(name) { name.text == text }
+
+  key = spelling.key(text)
+  if words_for_total.has(key) { none } else { ProductName { text, key } }
+}
+
 pub type Period = earlier | later
 
 // One product's sales in one period. Its price is the average, revenue over units.
@@ -45,8 +59,8 @@ spec fn is_word_for_total(key: Str) -> Bool {
 pub fn Sales.new() -> Sales { Sales {} }
 
 // Adds to whatever the product has sold already. The product keeps the first spelling of its name.
-pub fn Sales.add(edit self, period: Period, name: Str, units: Units, price: Price) {
-  spec key = spelling.key(name)
+pub fn Sales.add(edit self, period: Period, name: ProductName, units: Units, price: Price) {
+  spec key = spelling.key(name.text)
   spec period_units = if period == :earlier { old @earlier_units } else { old @later_units }
   claim fails == (period_units.units + units.units > 1_000_000_000_000_000_000)
   claim if fails { identical(self, old self) }
@@ -54,7 +68,13 @@ pub fn Sales.add(edit self, period: Period, name: Str, units: Units, price: Pric
   // The row counts once, toward its own product and period, and changes no other.
   claim if succeeds {
     @by_key.get(key) is some(product)
-      and has_gained(product, (old @by_key).get(key) else Product { name }, period, units, price)
+      and has_gained(
+        product,
+        (old @by_key).get(key) else Product { name: name.text },
+        period,
+        units,
+        price,
+      )
   }
 
   claim every other: Text {
@@ -64,7 +84,7 @@ pub fn Sales.add(edit self, period: Period, name: Str, units: Units, price: Pric
   edit total_units = if period == :earlier { @earlier_units } else { @later_units }
   total_units = Units.of(total_units + units) else fail TooManyUnits {}
 
-  edit product = @by_key.get_or_insert_by(spelling.key(name), () => Product { name })
+  edit product = @by_key.get_or_insert_by(name.key, () => Product { name: name.text })
   edit sold = if period == :earlier { product.earlier } else { product.later }
   sold = Sold { units: sold.units + units, revenue: sold.revenue + i128(units.units) * price.units }
 }

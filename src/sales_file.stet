@@ -1,7 +1,7 @@
 // Reads one period's sales from CSV.
 import csv
 import unicode
-import ./sales { Period, Sales }
+import ./sales { Period, ProductName, Sales }
 import ./spelling
 
 pub table Problem | message: Str {
@@ -36,11 +36,15 @@ pub fn read(text: Str, period: Period, edit into: Sales) {
   }
 
   while next_row(edit reader) {
+    // A row of totals is refused as one, even if it has too few cells or too many.
+    name = sales.read_name(unicode.trim(reader.row.get(columns.product) else ""))
+      else fail BadRow { line: reader.line, problem: :row_of_totals }
+
     if reader.row.size != columns.count {
       fail csv.ParseError { line: reader.line, kind: :wrong_cell_count }
     }
 
-    add_row(reader.row, columns, period, edit into) catch problem {
+    add_row(name, reader.row, columns, period, edit into) catch problem {
       fail BadRow { line: reader.line, problem }
     }
   }
@@ -76,9 +80,8 @@ fn find_column(header: csv.Reader, name: Str) -> Size {
   names.find(name) else fail BadRow { line: header.line, problem: :missing_columns }
 }
 
-fn add_row(row: [Text], columns: Columns, period: Period, edit into: Sales) {
-  name = unicode.trim(row[columns.product])
-  if spelling.is_no_name(name) { fail Problem.no_product }
+fn add_row(name: ProductName, row: [Text], columns: Columns, period: Period, edit into: Sales) {
+  if spelling.is_no_name(name.text) { fail Problem.no_product }
   units = sales.read_units(unicode.trim(row[columns.units])) else fail Problem.bad_units
 
   // What didn't sell needs no price.

@@ -1,5 +1,5 @@
 // Sales for the other tests to work on.
-import ./sales { Period, Price, Product, Sales, Units }
+import ./sales { Period, Price, Product, ProductName, Sales, Units }
 
 // There are few names, so that generated rows often meet in one product.
 pub type Name = tea | jam | oats | rye | figs
@@ -9,10 +9,12 @@ pub type RowUnits = Units where it <= 1_000_000_000
 
 pub data Row { period: Period, name: Name, units: RowUnits, price: Price }
 
+pub fn named(text: Str) -> ProductName { sales.read_name(text) else panic("not a total") }
+
 pub fn products_of(rows: [Row]) -> List<Product> {
   var all_sales = Sales.new()
   for row in rows {
-    all_sales.add(row.period, row.name.name, row.units, row.price)
+    all_sales.add(row.period, named(row.name.name), row.units, row.price)
   }
 
   all_sales.products()
@@ -22,8 +24,8 @@ pub fn products_of(rows: [Row]) -> List<Product> {
 pub fn products(rows: [(Str, Units, Price, Units, Price)]) -> List<Product> {
   var all_sales = Sales.new()
   for (name, earlier_units, earlier_price, later_units, later_price) in rows {
-    all_sales.add(:earlier, name, earlier_units, earlier_price)
-    all_sales.add(:later, name, later_units, later_price)
+    all_sales.add(:earlier, named(name), earlier_units, earlier_price)
+    all_sales.add(:later, named(name), later_units, later_price)
   }
 
   all_sales.products()
@@ -54,7 +56,7 @@ pub fn products_of_shop(rows: [ShopRow]) -> List<Product> {
   for row in rows {
     units = sales.read_units("{row.units}") else panic("in range")
     price = sales.read_price("{row.price_in_tenths_of_a_cent}e-3") else panic("in range")
-    all_sales.add(row.period, row.name.name, units, price)
+    all_sales.add(row.period, named(row.name.name), units, price)
   }
 
   all_sales.products()
