@@ -345,3 +345,25 @@ test "a row of totals stops the run" with scenarios {
     expect table_of(tea, "{tea} GRAND  TOTAL ,120,\n") == refusal(1, "b.csv: line 3: {advice}")
   })
 }
+
+test "a rise and a fall of one size tie, even if they don't come out even" with scenarios {
+  earlier = "{header_row}Tea,20,10\nJam,40,10\nRye,40,1\nOats,20,1\n"
+  later = "{header_row}Tea,50,10\nJam,20,10\nRye,50,1\nOats,20,1\n"
+  expected = """
+    Revenue rose by 110.00 (+16.7%)
+
+    a                       660.00
+    Price                     0.00
+    Volume                 +110.00
+    Mix                       0.00
+      Tea         +266.67
+      3 others    −266.67
+    New products              0.00
+    Discontinued              0.00
+    b                       770.00
+
+    """
+  with_tool(() => {
+    expect table_of(earlier, later, " --top 1") == CommandResult { stdout: expected }
+  })
+}
