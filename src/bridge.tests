@@ -61,6 +61,9 @@ fn Fraction.times(self, other: Fraction) -> Fraction {
 
 fn Fraction.minus(self, other: Fraction) -> Fraction { @plus(other.times(fraction(-1))) }
 
+fn Fraction.abs(self) -> Fraction { Fraction { over: @over.abs(), under: @under } }
+fn Fraction.sign(self) -> Int { @over.compare(Integer.from_i128(0)) }
+
 // Half a cent has to round upward. So may an amount that's short of it by a trillionth of a
 // currency unit for each of the five products.
 fn Fraction.rounds_to(self, cents: Cents) -> Bool {
@@ -78,32 +81,33 @@ fn revenue_of(rows: [Row], period: sales.Period, name: Name) -> Fraction {
   fraction(matching.sum(row => i128(row.units.units) * row.price.units), 10_000_000_000)
 }
 
-fn model_effect(rows: [Row], effect: Effect) -> Fraction {
+// Returns each product's part in the effect.
+fn model_effect(rows: [Row], effect: Effect) -> Map<Name, Fraction> {
   both = Name.all.filter(name => sales.Period.all.all(period => units_of(rows, period, name) > 0))
   all_before = both.sum(name => units_of(rows, :earlier, name))
   all_after = both.sum(name => units_of(rows, :later, name))
 
-  var total = fraction(0)
+  var parts = Map<Name, Fraction>()
   for name in Name.all {
     (q0, q1) = (units_of(rows, :earlier, name), units_of(rows, :later, name))
     (r0, r1) = (revenue_of(rows, :earlier, name), revenue_of(rows, :later, name))
     if not both.has(name) {
-      if effect == :launches and q0 == 0 { total = total.plus(r1) }
-      if effect == :withdrawals and q1 == 0 { total = total.minus(r0) }
+      if effect == :launches and q0 == 0 { parts[name] = r1 }
+      if effect == :withdrawals and q1 == 0 { parts[name] = fraction(0).minus(r0) }
       continue
     }
 
     (p0, p1) = (r0.times(fraction(1, q0)), r1.times(fraction(1, q1)))
     (share0, share1) = (fraction(q0, all_before), fraction(q1, all_after))
-    total = total.plus(match effect {
+    parts[name] = match effect {
       :price => p1.minus(p0).times(fraction(q1))
       :volume => fraction(all_after - all_before).times(share0).times(p0)
       :mix => share1.minus(share0).times(fraction(all_after)).times(p0)
       :launches | :withdrawals => fraction(0)
-    })
+    }
   }
 
-  total
+  parts
 }
 
 fn check_running_total(rows: [Row]) {
@@ -113,7 +117,7 @@ fn check_running_total(rows: [Row]) {
   expect exact.rounds_to(shown)
 
   for effect in Effect.all {
-    exact = exact.plus(model_effect(rows, effect))
+    for _, part in model_effect(rows, effect) { exact = exact.plus(part) }
     shown += bridge.total(effect)
     expect exact.rounds_to(shown)
   }
@@ -133,4 +137,66 @@ test "and does so where it's a close call" (rows: List<samples.ShopRow>, has_one
     price = sales.read_price("{5 * half_cents}e-3") else panic("in range")
     Row { period: row.period, name: row.name, units, price }
   }))
+}
+
+// Checks each product that's named against every other one that isn't named before it.
+fn check_ranking(rows: [Row], top: Size) {
+  bridge = Bridge(samples.products_of(rows), top)
+  allowance = fraction(1, 1_000_000)
+  for effect in Effect.all {
+    var rest = model_effect(rows, effect)
+    for step in bridge.steps {
+      if step.effect != effect { continue }
+      :product(text) = step.subject else continue
+      name = Name.from_name(text) else panic("it's one of the products")
+      part = rest.swap_remove(name) else panic("it's named once")
+      for other, other_part in rest {
+        lead = part.abs().minus(other_part.abs())
+        expect lead.plus(allowance).sign() >= 0
+        if lead.sign() == 0 {
+          expect first_mention(rows, name) < first_mention(rows, other)
+        }
+      }
+    }
+  }
+}
+
+fn first_mention(rows: [Row], name: Name) -> Int {
+  rows.find_where(row => row.name == name) else rows.size
+}
+
+test "contributors are ranked by the textbook formulas" (rows: List<Row>, top: u8) {
+  check_ranking(rows, 1 + top % 5)
+}
+
+// Each product sells a few units at one price, and a few for nothing. So sizes are often equal, and
+// average prices seldom come out even.
+test "and equal ones go in file order" (counts: [[u8; 4]; 5], price: sales.Price, top: u8) {
+  for product_count in 2..=5 {
+    var rows = List<Row>()
+    for index, name in Name.all[..product_count] {
+      for column, count in counts[index] {
+        units = sales.read_units("{count % 4}") else panic("in range")
+        period = sales.Period.all[column % 2]
+        rows.push(Row { period, name, units, price: if column < 2 { price } else { 0 } })
+      }
+    }
+
+    check_ranking(rows, 1 + top % 5)
+    check_ranking(rows.reversed(), 1 + top % 5)
+  }
+}
+
+test "a tie in price goes in file order too" {
+  // Tea's average price rises by a third, and jam's falls by a third.
+  rows = [
+    Row { period: :earlier, name: :tea, units: 2, price: 1 },
+    Row { period: :earlier, name: :tea, units: 1, price: 0 },
+    Row { period: :later, name: :tea, units: 1, price: 1 },
+    Row { period: :earlier, name: :jam, units: 2, price: 1 },
+    Row { period: :earlier, name: :jam, units: 1, price: 2 },
+    Row { period: :later, name: :jam, units: 1, price: 1 },
+  ]
+  check_ranking(rows, 1)
+  check_ranking(rows.reversed(), 1)
 }
