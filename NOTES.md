@@ -20,7 +20,8 @@
 4. No effect is invented. Among the products that sold in both periods, the same prices give no price
    effect, the same total units no volume effect, and the same shares no mix effect.
 5. Breaking out products never changes what an effect adds up to, and never hides a larger
-   contributor while it names a smaller one.
+   contributor while it names a smaller one. Sizes count as equal if they round up to the same
+   twelve places, which is well within the millionth of a cent that the owner allows.
 6. A row that can't be read stops the run. It's never skipped or guessed at.
 7. Saving a chart never overwrites my sales figures.
 8. Saving never replaces a file that has anything in it, unless it begins as this command's output
@@ -38,9 +39,8 @@
   direction mark isn't blank.
 - A file that has two columns for product, units or price is refused. Other names may be repeated.
 - All five effects always appear, in the spec's order, even if they come to nothing.
-- Contributors are ranked by size, up or down, and a tie goes to the one that's first in the files.
-  Sizes are compared at twelve places, where a rise and a fall of a third differ by their rounding,
-  and so don't tie. The rest are summed as "N others", but a single leftover is named.
+- Contributors are ranked by size, up or down, and those whose sizes are equal by the formulas go in
+  file order. The rest are summed as "N others", but a single leftover is named.
 - Half a cent rounds upward.
 - The chart leaves out cents only if every amount on it is whole. The table always shows them.
 - A running total may dip below zero. The axis then reaches down to it, and isn't cut.

@@ -92,6 +92,7 @@ Proved of the steps, for any products and any `--top`:
 - Each effect adds up to the very same cents for any `--top`. Each but volume names as many of its
   contributors as were asked for, or all of them if at most one would be left, and none for
   `--top 0`. "N others" has the right count. No product is named while a larger contributor isn't.
+  Sizes are the exact formulas' answers, rounded up at the twelfth place, so equal ones always tie.
 
 Proved of the layout:
 - The axis holds both ends of every step, and each effect has a column for each of its steps.
@@ -113,7 +114,7 @@ Proved of reading and saving:
 These are only tested:
 - Splitting the CSV into cells, reading its numbers, and which spellings of a name match.
 - That the command passes on the right files, periods and options.
-- The order of the named products within an effect, and how ties are settled.
+- The order of the named products within an effect, and that ties go in file order.
 - When the axis is cut, its ticks, and that the bars are to scale.
 - The table and the SVG themselves. The tests read both back, for fixed and generated sales, and
   compare each amount, sign, name and subtotal with the bridge. They measure the bars against the
@@ -124,7 +125,7 @@ These are only tested:
   added to.
 
 The tests also compare the effects with a separate model in exact fractions, and check there that
-half a cent rounds upward.
+half a cent rounds upward and that contributors are ranked rightly.
 
 Overflow is checked at run time. The limits on the input are meant to rule it out, and tests try
 amounts at those limits.

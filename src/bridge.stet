@@ -228,8 +228,7 @@ spec fn names_one_as_large(
 ) -> Bool {
   any product in products {
     stands_for(step, product, volume)
-      and effects.contribution(product, step.effect, volume).abs()
-        >= effects.contribution(other, step.effect, volume).abs()
+      and effects.size(product, step.effect, volume) >= effects.size(other, step.effect, volume)
   }
 }
 

@@ -200,3 +200,15 @@ test "a tie in price goes in file order too" {
   check_ranking(rows, 1)
   check_ranking(rows.reversed(), 1)
 }
+
+test "and so does one of less than a trillionth" {
+  // Tea's mix is half a trillionth, and jam's is minus that.
+  rows = [
+    Row { period: :earlier, name: :tea, units: 0.000001, price: 0.000001 },
+    Row { period: :later, name: :tea, units: 0.000002, price: 0.000001 },
+    Row { period: :earlier, name: :jam, units: 0.000001, price: 0.000001 },
+    Row { period: :later, name: :jam, units: 0.000001, price: 0.000001 },
+  ]
+  check_ranking(rows, 1)
+  check_ranking(rows.reversed(), 1)
+}

@@ -56,14 +56,20 @@ pub fn continuing_volume(products: [Product]) -> Volume {
 }
 
 // One product's part in each effect.
-pub data Split {
-  name: Text,
+pub type Split {
+  pub readonly name: Text,
   price: Exact = 0,
   volume: Exact = 0,
   mix: Exact = 0,
   launches: Exact = 0,
   withdrawals: Exact = 0,
+  price_size: Exact = 0,
+  mix_size: Exact = 0,
 }
+  where min(volume, min(launches, withdrawals)) > i128.min_value()  // So each has a size.
+  // No amount is lost by leaving out what has no size.
+  claim @price_size > 0 or (@price_size == 0 and @price == 0)
+  claim @mix_size > 0 or (@mix_size == 0 and @mix == 0)
 
 pub fn Split.of(self, effect: Effect) -> Exact {
   match effect {
@@ -72,6 +78,16 @@ pub fn Split.of(self, effect: Effect) -> Exact {
     :mix => @mix
     :launches => @launches
     :withdrawals => @withdrawals
+  }
+}
+
+// What contributors are ranked by. The amounts won't do, since price and mix are rounded one way
+// whatever their sign, so a rise and a fall of a third would differ.
+pub fn Split.size_of(self, effect: Effect) -> Exact {
+  match effect {
+    :price => @price_size
+    :mix => @mix_size
+    :volume | :launches | :withdrawals => @of(effect).abs()
   }
 }
 
@@ -106,6 +122,25 @@ pub spec fn contribution(product: Product, effect: Effect, volume: Volume) -> In
   }
 }
 
+// How large a contribution is, up or down. Price and mix are worked out exactly and then rounded
+// up, so sizes that are equal by the formulas are equal here.
+pub spec fn size(product: Product, effect: Effect, volume: Volume) -> Int {
+  if not is_sold_in_both(product) or effect is not :price | :mix {
+    return contribution(product, effect, volume).abs()
+  }
+
+  (earlier, later) = (product.earlier, product.later)
+  if effect == :price {
+    change = later.revenue * earlier.units.units - earlier.revenue * later.units.units
+    -quotient(-magnitude(change), earlier.units.units)
+  } else {
+    shift = later.units.units * volume.earlier - earlier.units.units * volume.later
+    -quotient(-earlier.revenue * magnitude(shift), earlier.units.units * volume.earlier)
+  }
+}
+
+spec fn magnitude(amount: Int) -> Int { max(amount, -amount) }
+
 spec fn quotient(over: Int, under: Int) -> Int {
   if under > 0 { over.floor_div(under) } else { 0 }
 }
@@ -115,7 +150,7 @@ pub spec fn effect_total(products: [Product], effect: Effect, volume: Volume) ->
 }
 
 pub spec fn contributor_count(products: [Product], effect: Effect, volume: Volume) -> Int {
-  products.count(product => contribution(product, effect, volume) != 0)
+  products.count(product => size(product, effect, volume) != 0)
 }
 
 // An effect's total, from just the products that may count toward it.
@@ -149,6 +184,8 @@ pub spec fn is_split_of(each_split: Split, product: Product, volume: Volume) -> 
   each_split.name == product.name and every effect: Effect {
     each_split.of(effect) == contribution(product, effect, volume)
       and (each_split.of(effect) == 0 or has_cause(product, effect, volume))
+      and each_split.size_of(effect) == size(product, effect, volume)
+      and (each_split.size_of(effect) == 0 or has_cause(product, effect, volume))
   }
 }
 
@@ -165,14 +202,14 @@ pub fn split_all(products: [Product], volume: Volume) -> List<Split> {
   }
 
   claim every effect: Effect {
-    result.count(each_split => each_split.of(effect) != 0)
+    result.count(each_split => each_split.size_of(effect) != 0)
       == contributor_count(products, effect, volume)
   }
 
   var splits = List<Split>()
   for done, product in products {
     invariant every effect: Effect {
-      splits.count(each_split => each_split.of(effect) != 0)
+      splits.count(each_split => each_split.size_of(effect) != 0)
         == contributor_count(products[..done], effect, volume)
     }
 
@@ -194,6 +231,7 @@ fn split(product: Product, volume: Volume) -> Split {
   claim result.name == product.name
   claim every effect: Effect { result.of(effect) == contribution(product, effect, volume) }
   claim every effect: Effect { result.of(effect) == 0 or has_cause(product, effect, volume) }
+  claim every effect: Effect { is_size_of(result.size_of(effect), product, effect, volume) }
 
   // Nothing is left unexplained.
   claim result.price + result.volume + result.mix + result.launches + result.withdrawals
@@ -247,6 +285,8 @@ fn split(product: Product, volume: Volume) -> Split {
     volume: at_same_share - earlier.revenue,
     mix: at_same_price - at_same_share,
     price: later.revenue - at_same_price,
+    price_size: price_size(product),
+    mix_size: mix_size(product, volume),
   }
 }
 
@@ -269,4 +309,74 @@ fn scale(revenue: Exact, to_units: Int, from_units: Int) -> Exact {
   claim result == quotient(revenue * to_units, from_units)
 
   revenue.mul_div(to_units, from_units, :floor) else panic("the limits on sales keep this in range")
+}
+
+// Returns `scale`'s answer, and what its division left over.
+fn scale_exactly(revenue: Exact, to_units: Int, from_units: Int) -> (Exact, i128) {
+  require from_units > 0
+  claim result.0 == quotient(revenue * to_units, from_units)
+  claim result.0 * from_units + result.1 == revenue * to_units and 0 <= result.1 < from_units
+
+  // The whole product may not fit, so the revenue is divided first.
+  (per_unit, left_over) = (revenue.floor_div(from_units), revenue.floor_mod(from_units) * to_units)
+  (per_unit * to_units + left_over.floor_div(from_units), left_over.floor_mod(from_units))
+}
+
+fn price_size(product: Product) -> Exact {
+  require product.is_continuing()
+  claim every volume: Volume { is_size_of(result, product, :price, volume) }
+
+  (earlier, later) = (product.earlier, product.later)
+  (at_same_price, rest) = scale_exactly(earlier.revenue, later.units.units, earlier.units.units)
+  size_of_sum(later.revenue - at_same_price, -rest, earlier.units.units)
+}
+
+// This could be one division, but its numerator outgrows 128 bits, which is much slower.
+fn mix_size(product: Product, volume: Volume) -> Exact {
+  require product.is_continuing() and volume.earlier > 0
+  claim is_size_of(result, product, :mix, volume)
+
+  (revenue, units) = (product.earlier.revenue, product.earlier.units.units)
+  (gained, gained_rest) = scale_exactly(revenue, product.later.units.units, units)
+  (lost, lost_rest) = scale_exactly(-revenue, volume.later, volume.earlier)
+  rest = gained_rest * volume.earlier + lost_rest * units
+  under = i128(units) * volume.earlier
+  found = size_of_sum(gained + lost, rest, under)
+
+  spec shift = product.later.units.units * volume.earlier - units * volume.later
+  prove (gained + lost) * under + rest == revenue * shift
+  prove 0 <= rest < 2 * under
+  prove magnitude(revenue * shift) == revenue * magnitude(shift)
+  proof rounds_up(found, revenue * magnitude(shift), under)
+  prove found == size(product, :mix, volume)
+  proof size_is_near(found, gained + lost, rest, under)
+  prove if shift == 0 { found == 0 }
+  found
+}
+
+// Ranking by size is ranking by amount, but for rounding at the twelfth place.
+spec fn is_size_of(found: Int, product: Product, effect: Effect, volume: Volume) -> Bool {
+  amount = contribution(product, effect, volume)
+  found == size(product, effect, volume)
+    and magnitude(found - magnitude(amount)) <= 2
+    and if found == 0 { amount == 0 } else { found > 0 and has_cause(product, effect, volume) }
+}
+
+// Returns the size of `whole + over / under`, rounded up.
+fn size_of_sum(whole: Exact, over: i128, under: i128) -> Exact {
+  require under > 0
+  claim (result - 1) * under < magnitude(whole * under + over) <= result * under
+
+  max(whole - (-over).floor_div(under), -whole - over.floor_div(under))
+}
+
+proof fn rounds_up(found: Int, over: Int, under: Int) {
+  require under > 0 and (found - 1) * under < over <= found * under
+  claim found == -quotient(-over, under)
+}
+
+proof fn size_is_near(found: Int, whole: Int, over: Int, under: Int) {
+  require 0 <= over < 2 * under
+  require (found - 1) * under < magnitude(whole * under + over) <= found * under
+  claim found >= 0 and magnitude(found - magnitude(whole)) <= 2
 }
