@@ -336,3 +336,10 @@ test "the picture widens to hold long names of periods" {
   subheading = labels(svg)[1]
   expect subheading.x + lettering.width(subheading.words, 14) < number(svg, "width")
 }
+
+test "the volume step says that its units are like for like" {
+  bridge = Bridge(samples.products([("Tea", 100, 2, 150, 2), ("Rye", 50, 2, 0, 0)]), 2)
+  svg = draw(bridge, Axis(bridge), plain_names)
+  expect centered_on(bars_in(svg)[2..3], labels(svg)).map(label => label.words)
+    == ["+100", "Like-for-like", "units +50.0%", "Volume"]
+}
