@@ -205,6 +205,11 @@ fn centered_on(bars: [Rectangle], all_labels: [Label]) -> List<Label> {
 // Returns the lines of the picture that hold the groups' titles.
 fn title_blocks(svg: Str) -> List<Str> { svg.lines().filter(line => line.starts_with("<g ")) }
 
+// Columns are evenly spaced, so two lines that both pass have a gap between them.
+fn fits_its_column(line: Label, bars: [Rectangle]) -> Bool {
+  lettering.width(line.words, small_font) + small_font / 2 <= bars[1].left - bars[0].left
+}
+
 // Finds each bar's amount and name by where they stand, and not by their order in the file.
 fn check_columns(svg: Str, bridge: Bridge) {
   (bars, shapes) = (bars_in(svg), elements(svg, bar_classes))
@@ -219,6 +224,7 @@ fn check_columns(svg: Str, bridge: Bridge) {
 
     name_lines = centered_on([bar], column_labels)[1..]
     expect name_lines.all(line => plot.bottom < line.y - small_font)
+    expect name_lines.all(line => fits_its_column(line, bars))
     name = name_lines.map(line => line.words).join(" ")
     expect between(shapes[index], "<title>", "</title>") == "{name} {amount.words}".trim()
 
@@ -244,7 +250,7 @@ fn check_columns(svg: Str, bridge: Bridge) {
 // Volume isn't broken out, and has the change in units in place of a name.
 fn units_label(bridge: Bridge) -> Text {
   percent = money.percent_change(bridge.volume.earlier, bridge.volume.later) else return ""
-  "Units {percent}"
+  "Like-for-like units {percent}"
 }
 
 // Each title is centered under its own bars, and its subtotal is what they add up to.
@@ -342,4 +348,17 @@ test "the volume step says that its units are like for like" {
   svg = draw(bridge, Axis(bridge), plain_names)
   expect centered_on(bars_in(svg)[2..3], labels(svg)).map(label => label.words)
     == ["+100", "Like-for-like", "units +50.0%", "Volume"]
+}
+
+// A free product has short amounts, which leave the columns narrow however far its units grow.
+test "and does so in full, however long the percentage is" (
+  earlier: sales.Units,
+  later: sales.Units,
+) {
+  check_chart(samples.products([("Tea", earlier, 0, later, 0)]), 2, may_cut: true)
+}
+
+test "even the longest" {
+  later = sales.read_units("1e{each(-6..=12)}") else panic("in range")
+  check_chart(samples.products([("Tea", 0.000001, 0, later, 0)]), 2, may_cut: true)
 }

@@ -15,7 +15,7 @@ test "each effect is a group between the totals" {
   expect outline(samples.shop()) == [
     "Plan: total 2,300",
     "Price−10: fall −90 Jam, rise +80 Tea",
-    "Volume+500: rise +500 Units +25.0%",
+    "Volume+500: rise +500 Like-for-like units +25.0%",
     "Mix−350: fall −525 Jam, rise +175 Tea",
     "New products+430: rise +430 Oats",
     "Discontinued−300: fall −300 Rye",
