@@ -1,17 +1,7 @@
 # Notes
 
 ## Open questions
-- **Which split of price, volume and mix is wanted?** The spec names no formula. This uses the
-  textbook one: price at the later period's units, and volume and mix at the earlier period's prices.
-- **Should "total volume" count new and discontinued products?** It doesn't, since they have steps of
-  their own. So if 100 Tea and 50 Rye become 150 Tea, volume rises and is labeled "Units +50.0%".
-- **Should volume be broken out by product?** It isn't. The spec calls it a change in *total* volume,
-  and a product that did better or worse than the total shows under mix.
-- **Should returns be accepted as negative rows?** They're refused, since a product whose units net
-  to nothing has no price. Net them off first.
-- **When do totals "dwarf" the steps?** Here, when the steps would fill a quarter of the height or less.
-- **Should a number such as 1.2E+11 be accepted?** It is, as exactly that. A spreadsheet that
-  saves a number this way may have dropped digits, but other programs write 100,000 as 1e+05.
+None.
 
 ## Rules that must always hold
 1. The steps lead from the opening total to the closing total, to the cent.
@@ -38,6 +28,10 @@
   sales. Any other row has to have as many cells as the header. A row with a soft hyphen or a
   direction mark isn't blank.
 - A file that has two columns for product, units or price is refused. Other names may be repeated.
+- A negative row, such as a return, is refused.
+- The axis is cut if the steps would otherwise fill a quarter of its height or less.
+- The volume step has no label if no product sold in both periods, since there's no percentage.
+  Otherwise the label is never cut short, and the columns widen if it needs them to.
 - All five effects always appear, in the spec's order, even if they come to nothing.
 - Contributors are ranked by size, up or down, and those whose sizes are equal by the formulas go in
   file order. The rest are summed as "N others", but a single leftover is named.

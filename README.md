@@ -62,7 +62,8 @@ would count as a product, as "Total Care" should.
 
 ## The effects
 The first three are summed over the products that sold in both periods. *Growth* is those products'
-later total units over their earlier total.
+later total units over their earlier total. The chart labels the volume step with it, as in
+"Like-for-like units +50.0%", where like-for-like means products sold in both periods.
 
 | Effect | For each product |
 |-|-|
@@ -118,7 +119,8 @@ These are only tested:
 - When the axis is cut, its ticks, and that the bars are to scale.
 - The table and the SVG themselves. The tests read both back, for fixed and generated sales, and
   compare each amount, sign, name and subtotal with the bridge. They measure the bars against the
-  axis as it's drawn, find each label by where it stands, and check the cut and its footnote.
+  axis as it's drawn, find each label by where it stands, and check the cut and its footnote. They
+  check that volume's label is whole and within its column, by estimated widths of Helvetica.
   Percentages and the chart's looks are tested on examples alone, such as examples/bridge.svg.
 - That a save is all or nothing, and that a link to an input, or a file with a sales header, is seen
   for what it is. That the command's own output can be replaced, and that a standard stream is only

@@ -44,9 +44,9 @@
 <text class="amount" x="425" y="341" text-anchor="middle" font-weight="bold" stroke="#fafbfc" stroke-width="4" stroke-linejoin="round" paint-order="stroke">+$25,916.00</text>
 <text x="425" y="496" text-anchor="middle">3 others</text>
 <line class="connector" x1="558" y1="299" x2="592" y2="299" stroke="#5b6673" shape-rendering="crispEdges"/>
-<rect class="rise" x="492" y="299" width="66" height="49" fill="#13907f"><title>Units +2.9% +$127,807.10</title></rect>
+<rect class="rise" x="492" y="299" width="66" height="49" fill="#13907f"><title>Like-for-like units +2.9% +$127,807.10</title></rect>
 <text class="amount" x="525" y="292" text-anchor="middle" font-weight="bold" stroke="#fafbfc" stroke-width="4" stroke-linejoin="round" paint-order="stroke">+$127,807.10</text>
-<text x="525" y="496" text-anchor="middle">Units +2.9%</text>
+<text x="525" y="496" text-anchor="middle">Like-for-like</text><text x="525" y="511" text-anchor="middle">units +2.9%</text>
 <line class="connector" x1="658" y1="253" x2="692" y2="253" stroke="#5b6673" shape-rendering="crispEdges"/>
 <rect class="rise" x="592" y="253" width="66" height="46" fill="#13907f"><title>Single origin +$119,057.03</title></rect>
 <text class="amount" x="625" y="246" text-anchor="middle" font-weight="bold" stroke="#fafbfc" stroke-width="4" stroke-linejoin="round" paint-order="stroke">+$119,057.03</text>

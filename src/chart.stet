@@ -30,7 +30,7 @@ data Frame { left: Int, right: Int, column_width: Int, titles_y: Int }
 fn frame_for(groups: [Group], axis: Axis, symbol: Str) -> Frame {
   all_columns = groups.flat_map(group => group.columns)
   left = margin + widest(axis.ticks().map(tick => axis.label(tick, symbol))) + 10
-  column_width = max(least_column_width, widest(all_columns.map(column => column.amount)) + 14)
+  column_width = all_columns.map(column => width_for(column)).max() else least_column_width
   label_lines = all_columns.map(column => wrap(column.label, column_width).size).max() else 0
   Frame {
     left,
@@ -38,6 +38,12 @@ fn frame_for(groups: [Group], axis: Axis, symbol: Str) -> Frame {
     column_width,
     titles_y: plot.bottom + 30 + label_lines * line_height,
   }
+}
+
+// A label that's kept whole has no more words than lines, so it fits if each of its words does.
+fn width_for(column: Column) -> Int {
+  words = if column.keeps_label_whole { column.label.words().map(word => Text(word)) } else { [] }
+  max(least_column_width, widest(words + [column.amount]) + 14)
 }
 
 fn widest(texts: [Text]) -> Int {

@@ -9,7 +9,14 @@ import ./wording { Names }
 pub type Kind = total | rise | fall | flat
 
 // `end_y` is where the running total stands after this column, and so where the next one joins it.
-pub data Column { kind: Kind, bar: Bar, end_y: Int, amount: Text, label: Text = "" }
+pub data Column {
+  kind: Kind,
+  bar: Bar,
+  end_y: Int,
+  amount: Text,
+  label: Text = "",
+  keeps_label_whole: Bool = false,
+}
 
 // Effects show their subtotals if any of them has more than one column to add up.
 pub data Group { title: Text, columns: List<Column>, subtotal: Text? = none }
@@ -80,11 +87,12 @@ fn step_column(step: Step, label: Str, axis: Axis, notation: Notation) -> Column
     end_y: plot.y_of(axis, step.to),
     amount: notation.change(step.amount()),
     label,
+    keeps_label_whole: step.effect == :volume,
   }
 }
 
 fn label_for(step: Step, bridge: Bridge) -> Text {
   if step.effect != :volume { return wording.subject_name(step.subject) else "" }
   percent = money.percent_change(bridge.volume.earlier, bridge.volume.later) else return ""
-  "Units {percent}"
+  "Like-for-like units {percent}"
 }
