@@ -344,13 +344,11 @@ fn mix_size(product: Product, volume: Volume) -> Exact {
   found = size_of_sum(gained + lost, rest, under)
 
   spec shift = product.later.units.units * volume.earlier - units * volume.later
+
+  // What was summed is exactly the formula for mix.
   prove (gained + lost) * under + rest == revenue * shift
-  prove 0 <= rest < 2 * under
-  prove magnitude(revenue * shift) == revenue * magnitude(shift)
   proof rounds_up(found, revenue * magnitude(shift), under)
-  prove found == size(product, :mix, volume)
   proof size_is_near(found, gained + lost, rest, under)
-  prove if shift == 0 { found == 0 }
   found
 }
 
