@@ -93,7 +93,8 @@ Proved of the steps, for any products and any `--top`:
 - Each effect adds up to the very same cents for any `--top`. Each but volume names as many of its
   contributors as were asked for, or all of them if at most one would be left, and none for
   `--top 0`. "N others" has the right count. No product is named while a larger contributor isn't.
-  Sizes are the exact formulas' answers, rounded up at the twelfth place, so equal ones always tie.
+  Sizes are the exact formulas' answers, rounded up at the twelfth place, and are within two
+  trillionths of the amounts.
 
 Proved of the layout:
 - The axis holds both ends of every step, and each effect has a column for each of its steps.
@@ -108,9 +109,10 @@ Proved of reading and saving:
 - No bridge is printed or saved unless two files were read to their ends, and every row that was
   found below their headers was added. Finding the rows, and which are blank, is only tested.
 - The only file that's saved is one that the system has just said isn't either input, and in which
-  no sales header was found. If it's an ordinary file that exists, it was just read, and was empty or
-  began in one of the four ways above. Standard output and error are let off that last check. Another
-  program could still swap the files after the checks.
+  no sales header was found. If it was found to be an ordinary file, then it was just read, and was
+  empty or had one of the listed beginnings. Standard output and error are let off that last check.
+  The lists of beginnings and of those streams, and telling a file from a pipe or a device, are only
+  tested. Another program could still swap the files after the checks.
 
 These are only tested:
 - Splitting the CSV into cells, reading its numbers, and which spellings of a name match.
