@@ -8,21 +8,38 @@ None.
 2. A product sold in only one period never gets a price effect.
 3. An axis cut never passes through a floating step.
 4. No effect is invented. Among the products that sold in both periods, the same prices give no price
-   effect, the same total units no volume effect, and the same shares no mix effect.
-5. Breaking out products never changes what an effect adds up to, and never hides a larger
-   contributor while it names a smaller one. Sizes count as equal if they round up to the same
-   twelve places, which is well within the millionth of a cent that the owner allows.
+   effect, the same total units no volume effect, and the same shares no mix effect. With `--by`,
+   the last two hold within each category.
+5. Breaking out contributors never changes what an effect adds up to, and never hides a larger one
+   while it names a smaller one. Products' sizes count as equal if they round up to the same twelve
+   places, which is well within the millionth of a cent that the owner allows. Categories' sizes
+   may count as equal within a hundredth of a cent.
 6. A row that can't be read stops the run. It's never skipped or guessed at.
 7. Saving a chart never overwrites my sales figures.
 8. Saving never replaces a file that has anything in it, unless it begins as this command's output
    does.
 9. Spacing and the invisible characters that README.md lists never split one product into two.
-10. A row named Total, Totals, Subtotal or Grand total is never counted as a product.
+10. A row named Total, Totals, Subtotal or Grand total is never counted as a product, and no
+    category has such a name.
+11. `--by` alone only moves money between volume and mix. Both totals, price, new products and
+    discontinued stay the same to the cent.
+12. A named category's step is less than a cent from what the formulas give for its products alone,
+    whatever other categories sold.
+13. Without `--by`, categories change no answer.
 
 ## Other rules
 - A product is sold in a period if its units there are above zero, even at a price of zero. A row with
   no units may leave its price blank, and still counts as a mention of its product.
 - A product is shown as it was first spelled, less any white space at either end.
+- A category is shown as it was first spelled in a row with units, even if that product later moved.
+  A blank cell spells it Uncategorized, and is the same category as a cell that says so. `--only`
+  takes that name, and not a blank one.
+- A product with no units in either file is in no category. A category's place in a tie is that of
+  the first product to count in it, by where that product is first mentioned.
+- Categories' sizes count as equal, or as zero, only if rounding at the twelfth place could account
+  for the difference. What's left over from those that count as zero goes in "N others". If there's
+  no such step, and those trillionths tip the running total over half a cent, the cent gets a step
+  called "Rounding", since rules 11 and 12 leave it nowhere else to go.
 - A product with several rows in a period has their average price, weighted by units.
 - Blank rows are ignored, even above the header, and a file with only a header is a period with no
   sales. Any other row has to have as many cells as the header. A row with a soft hyphen or a
@@ -31,7 +48,8 @@ None.
 - A negative row, such as a return, is refused.
 - The axis is cut if the steps would otherwise fill a quarter of its height or less.
 - The volume step has no label if no product sold in both periods, since there's no percentage.
-  Otherwise the label is never cut short, and the columns widen if it needs them to.
+  A like-for-like label is never cut short, and the columns widen if it needs them to. It goes below
+  a category's name.
 - All five effects always appear, in the spec's order, even if they come to nothing.
 - Contributors are ranked by size, up or down, and those whose sizes are equal by the formulas go in
   file order. The rest are summed as "N others", but a single leftover is named.
@@ -39,7 +57,8 @@ None.
 - The chart leaves out cents only if every amount on it is whole. The table always shows them.
 - A running total may dip below zero. The axis then reaches down to it, and isn't cut.
 - Every bar is at least two pixels high. A long name is cut short after three lines, and a product's
-  is given in full in its bar's tooltip.
+  or a category's is given in full in its bar's tooltip. The picture widens for its headline and
+  notes.
 - If both files have the same name, the periods are named by their whole paths.
 - `-o` also refuses a file that it isn't allowed to read, and one with a sales header, however that
   begins.
