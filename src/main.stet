@@ -23,6 +23,7 @@ data Options {
   from: Text?,      // the earlier period's name, in place of its file's
   to: Text?,        // the later period's name, in place of its file's
   currency: Text?,  // a symbol to put before amounts
+  by: Text?,        // the column that gives each product's category
 }
 
 Options is cli.Cli {
@@ -31,7 +32,8 @@ Options is cli.Cli {
   out as "-o --out FILE",
   from as "--from NAME",
   to as "--to NAME",
-  currency as "--currency SYMBOL"
+  currency as "--currency SYMBOL",
+  by as "--by COLUMN"
 }
 
 data Failure { exit_code: u8, message: Text }
@@ -72,14 +74,18 @@ claim before io.save_or_print(_, _) {
   sales_file.read.calls.size == 2 and sales_file.read never failed
 }
 
-fn read_period(file: Path, period: Period, edit into: Sales) {
+fn read_period(file: Path, period: Period, edit into: Sales, category_column: Str?) {
   text = io.read_text(file) catch e {
     fail Failure { exit_code: bad_arguments, message: "{e.unquoted()}" }
   }
 
-  sales_file.read(text, period, edit into) catch e {
+  sales_file.read(text, period, edit into, category_column) catch e {
     (line, reason) = match e {
       sales_file.BadRow(row) => (row.line, "{row.problem.message}")
+      sales_file.BadCategoryColumn(column) => {
+        how_many = if column.is_repeated { "more than one" } else { "no" }
+        (column.line, "the first row has {how_many} column named {column.name}")
+      }
       csv.ParseError(error) => (error.line, "{error.kind.message()}")
     }
 
@@ -170,8 +176,8 @@ fn save(options: Options, output: Str) {
 
 fn run(options: Options) {
   var all_sales = Sales.new()
-  read_period(options.earlier.path(), :earlier, edit all_sales)
-  read_period(options.later.path(), :later, edit all_sales)
+  read_period(options.earlier.path(), :earlier, edit all_sales, options.by)
+  read_period(options.later.path(), :later, edit all_sales, options.by)
 
   output = render(options, Bridge(all_sales.products(), options.top))
   save(options, output) catch io.Error(e) {

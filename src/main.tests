@@ -367,3 +367,20 @@ test "a rise and a fall of one size tie, even if they don't come out even" with 
     expect table_of(earlier, later, " --top 1") == CommandResult { stdout: expected }
   })
 }
+
+const category_header = "product,category,units,price\n"
+
+test "a mistake in the categories names the file, and the line or the column" with scenarios {
+  tea = "{category_header}Tea,Drinks,100,2\n"
+  torn = "{category_header}Tea,Drinks,60,2\nJam,Food,5,4\ntea,Food,60,2\n"
+  with_tool(() => {
+    expect table_of(tea, torn, " --by category")
+      == refusal(1, "b.csv: line 4: an earlier line puts this product in another category")
+    expect table_of(tea, "{header_row}Tea,120,2\n", " --by category")
+      == refusal(1, "b.csv: line 1: the first row has no column named category")
+    expect table_of("CATEGORY,{category_header}", tea, " --by Category")
+      == refusal(1, "a.csv: line 1: the first row has more than one column named Category")
+    expect table_of("{tea}Jam,Subtotal,1,1\n", tea, " --by category")
+      == refusal(1, "a.csv: line 3: {sales_file.Problem.total_as_category.message}")
+  })
+}

@@ -1,34 +1,48 @@
 // Reads one period's sales from CSV.
 import csv
 import unicode
-import ./sales { Period, ProductName, Sales }
+import ./sales { Period, AllowedName, Sales }
 import ./spelling
 
-pub table Problem | message: Str {
-  missing_columns | "the first row has to name the columns product, units and price, with commas between them"
-  no_product      | "the product has no name"
-  row_of_totals   | "leave out a row of totals, or rename the product if it is one"
-  bad_units       | "units has to be a plain number from 0 to a trillion, with up to 6 decimal places, such as 1200"
-  bad_price       | "price has to be a plain number from 0 to a trillion, with up to 6 decimal places, such as 12.50"
-  too_many_units  | "the period's units come to more than a trillion"
+pub table Problem   | message: Str {
+  missing_columns   | "the first row has to name the columns product, units and price, with commas between them"
+  no_product        | "the product has no name"
+  row_of_totals     | "leave out a row of totals, or rename the product if it is one"
+  bad_units         | "units has to be a plain number from 0 to a trillion, with up to 6 decimal places, such as 1200"
+  bad_price         | "price has to be a plain number from 0 to a trillion, with up to 6 decimal places, such as 12.50"
+  too_many_units    | "the period's units come to more than a trillion"
+  total_as_category | "a category can't be named Total, Totals, Subtotal or Grand total"
+  two_categories    | "an earlier line puts this product in another category"
 }
 
 pub data BadRow { line: Int, problem: Problem }
 
+// The header doesn't have exactly one column with the name that was given for categories.
+pub data BadCategoryColumn { line: Int, name: Text, is_repeated: Bool }
+
 // Where each value is in a row, and how many cells a row has.
-data Columns { product: Size, units: Size, price: Size, count: Size }
+data Columns { product: Size, units: Size, price: Size, category: Size?, count: Size }
 
 // This doesn't use `csv.named_reader`, which refuses a blank row that's short of cells, and a
 // repeated name even if that column is ignored.
-pub fn read(text: Str, period: Period, edit into: Sales) {
+pub fn read(text: Str, period: Period, edit into: Sales, category_column: Str? = none) {
   // A file is accepted only if it was read to its end, and each row but the header was added.
   claim if succeeds { last next_row returned false }
   claim if succeeds { Sales.add.calls.size == next_row.calls.size - 2 }
   claim if succeeds { next_row never failed and Sales.add never failed }
 
   var reader = csv.reader(text, ',')
-  if not next_row(edit reader) { fail BadRow { line: 1, problem: :missing_columns } }
+  if not next_row(edit reader) {
+    if category_column is some(name) {
+      fail BadCategoryColumn { line: 1, name, is_repeated: false }
+    }
+
+    fail BadRow { line: 1, problem: :missing_columns }
+  }
+
+  // The category's column is looked for first, so that it's named whatever else is wrong.
   columns = Columns {
+    category: category_column.map(name => find_category_column(reader, name)),
     product: find_column(reader, "product"),
     units: find_column(reader, "units"),
     price: find_column(reader, "price"),
@@ -80,7 +94,16 @@ fn find_column(header: csv.Reader, name: Str) -> Size {
   names.find(name) else fail BadRow { line: header.line, problem: :missing_columns }
 }
 
-fn add_row(name: ProductName, row: [Text], columns: Columns, period: Period, edit into: Sales) {
+fn find_category_column(header: csv.Reader, name: Str) -> Size {
+  (names, key) = (column_names(header), spelling.key(name))
+  if names.count(other => other == key) > 1 {
+    fail BadCategoryColumn { line: header.line, name, is_repeated: true }
+  }
+
+  names.find(key) else fail BadCategoryColumn { line: header.line, name, is_repeated: false }
+}
+
+fn add_row(name: AllowedName, row: [Text], columns: Columns, period: Period, edit into: Sales) {
   if spelling.is_no_name(name.text) { fail Problem.no_product }
   units = sales.read_units(unicode.trim(row[columns.units])) else fail Problem.bad_units
 
@@ -90,4 +113,14 @@ fn add_row(name: ProductName, row: [Text], columns: Columns, period: Period, edi
   price = sales.read_price(if needs_price { price_text } else { "0" }) else fail Problem.bad_price
 
   into.add(period, name, units, price) catch _ { fail Problem.too_many_units }
+
+  // Nor does it say anything about categories.
+  if columns.category is some(column) and units > 0 {
+    category = read_category(row[column]) else fail Problem.total_as_category
+    into.categorize(period, name, category) catch _ { fail Problem.two_categories }
+  }
+}
+
+fn read_category(cell: Str) -> AllowedName? {
+  sales.read_name(if spelling.is_no_name(cell) { "Uncategorized" } else { unicode.trim(cell) })
 }

@@ -230,3 +230,69 @@ test "a row may end before its product" {
     kind: :wrong_cell_count,
   }
 }
+
+const category_header = "product,category,units,price\n"
+
+// Returns each product's category, which is empty if it has none.
+fn categories_in(text: Str, column: Str = "category") -> List<Text> {
+  var all_sales = Sales.new()
+  read(text, :later, edit all_sales, column)
+  names = all_sales.category_names()
+  all_sales.products().map(product => product.later.category.map(id => names[id]) else "")
+}
+
+test "any column may give the categories" {
+  text = "{category_header}Tea,Drinks,1,2\nJam,Food,3,2\n"
+  expect categories_in(text) == ["Drinks", "Food"]
+  expect categories_in(text, "product") == ["Tea", "Jam"]
+  expect categories_in(text, "price") == ["2", "2"]
+}
+
+test "it has to be there just once" {
+  expect categories_in(each("", header, "product;category\n")) fails BadCategoryColumn {
+    line: 1,
+    name: "category",
+    is_repeated: false,
+  }
+
+  expect categories_in(
+    "\nCategory,Product,{category_header}",
+    each("category", "product"),
+  ) fails BadCategoryColumn { line: 2, is_repeated: true, .. }
+}
+
+test "the column and the categories match as products do" (slips: List<Slip>) {
+  column = respelled("PRODUCT LINE", slips)
+  again = respelled(unicode.nfd("THÉ VERT"), slips)
+  text = "{column},{header} Thé vert ,a,1,1\n{again},b,1,1\n{again},a,1,1\nThévert,c,1,1"
+  expect categories_in(text, " Product  line") == ["Thé vert", "Thé vert", "Thévert"]
+}
+
+test "a blank or invisible category is Uncategorized" (slips: List<Slip>) {
+  rows = "Tea,{respelled("", slips)},1,1\nJam,,1,1\nTea,UNCATEGORIZED,1,1"
+  expect categories_in(category_header + rows) == ["Uncategorized", "Uncategorized"]
+}
+
+test "a row with no units says nothing about categories" {
+  idle = "Tea,{each("Food", "DRINKS", "", "Total")},0,\n"
+  expect categories_in("{category_header}{idle}") == [""]
+  expect categories_in("{category_header}{idle}Tea,Drinks,1,0\n{idle}") == ["Drinks"]
+}
+
+test "a product can't have two categories in one file" {
+  rows = "Tea,Drinks,1,1\nJam,Food,1,1\nTea,Drinks,1,1\ntea,{each("Food", "Kit", "")},1,1"
+  expect categories_in(category_header + rows) fails BadRow { line: 5, problem: :two_categories }
+}
+
+test "a category can't be named as a total" (slips: List<Slip>) {
+  for name in ["Total", "TOTALS", "subtotal", "Grand Total"] {
+    expect categories_in("{category_header}Tea,{respelled(name, slips)},1,1") fails BadRow {
+      line: 2,
+      problem: :total_as_category,
+    }
+  }
+}
+
+test "categories aren't checked unless they're asked for" {
+  expect revenues("category,{category_header}a,Tea,Total,1,1\nb,Tea,Food,1,1") == [("Tea", 200)]
+}

@@ -1,5 +1,5 @@
 // Sales for the other tests to work on.
-import ./sales { Period, Price, Product, ProductName, Sales, Units }
+import ./sales { Period, Price, Product, AllowedName, Sales, Units }
 
 // There are few names, so that generated rows often meet in one product.
 pub type Name = tea | jam | oats | rye | figs
@@ -9,7 +9,7 @@ pub type RowUnits = Units where it <= 1_000_000_000
 
 pub data Row { period: Period, name: Name, units: RowUnits, price: Price }
 
-pub fn named(text: Str) -> ProductName { sales.read_name(text) else panic("not a total") }
+pub fn named(text: Str) -> AllowedName { sales.read_name(text) else panic("not a total") }
 
 pub fn products_of(rows: [Row]) -> List<Product> {
   var all_sales = Sales.new()

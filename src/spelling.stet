@@ -1,4 +1,4 @@
-// Which spellings of a product's or a column's name are the same name.
+// Which spellings of a product's, a category's or a column's name are the same name.
 import unicode
 
 // Names match if their keys are equal. Case, the encoding of accents and invisible characters don't
