@@ -5,7 +5,7 @@ import ./bridge { Bridge }
 import ./columns { Column, Group, Kind }
 import ./lettering
 import ./plot
-import ./wording { Names }
+import ./wording { Names, Scope }
 
 const margin = 28
 const small_font = 12
@@ -54,10 +54,10 @@ fn wrap(text: Str, column_width: Int) -> List<Text> {
   lettering.wrap(text, small_font, column_width - 8, 3)
 }
 
-pub fn draw(bridge: Bridge, axis: Axis, names: Names) -> Text {
+pub fn draw(bridge: Bridge, axis: Axis, names: Names, scope: Scope = Scope {}) -> Text {
   groups = columns.arrange(bridge, axis, names)
   frame = frame_for(groups, axis, names.currency)
-  heading = wording.headline(bridge, columns.notation_for(bridge, names))
+  heading = wording.headline(bridge, columns.notation_for(bridge, names), scope)
   subheading = "Revenue bridge from {names.earlier} to {names.later}"
 
   text_width = max(lettering.width(heading, heading_font), lettering.width(subheading, 14))

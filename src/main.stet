@@ -5,11 +5,12 @@ import io
 import system
 import ./axis { Axis }
 import ./bridge { Bridge }
+import ./categories
 import ./chart
 import ./sales { Period, Sales }
 import ./sales_file
 import ./statement
-import ./wording { Names }
+import ./wording { Names, Scope }
 
 // Explains the change in revenue between two periods as price, volume, mix, new products and
 // discontinued ones. EARLIER and LATER are CSV files with the columns product, units and price.
@@ -24,7 +25,8 @@ data Options {
   to: Text?,        // the later period's name, in place of its file's
   currency: Text?,  // a symbol to put before amounts
   by: Text?,        // the column that gives each product's category
-}
+  only: Text?,      // with --by, explain just this category, product by product
+} where only is none or by is not none, "--only needs --by"
 
 Options is cli.Cli {
   earlier as "EARLIER",
@@ -33,7 +35,8 @@ Options is cli.Cli {
   from as "--from NAME",
   to as "--to NAME",
   currency as "--currency SYMBOL",
-  by as "--by COLUMN"
+  by as "--by COLUMN",
+  only as "--only NAME"
 }
 
 data Failure { exit_code: u8, message: Text }
@@ -104,7 +107,17 @@ fn stem(path: Str) -> Str {
   (file_name else path).trim_suffix(".csv").trim_suffix(".CSV")
 }
 
-fn render(options: Options, bridge: Bridge) -> Text {
+fn explain(all_sales: Sales, options: Options) -> (Bridge, Scope) {
+  products = all_sales.products()
+  name = options.only else return (Bridge(products, options.top), Scope {})
+
+  all_categories = categories.group(products, all_sales.category_names())
+  category = categories.find(all_categories, name)
+    else fail Failure { exit_code: bad_arguments, message: "no product counts in {name}" }
+  (Bridge(category.products, options.top), Scope { only: category.name })
+}
+
+fn render(options: Options, bridge: Bridge, scope: Scope) -> Text {
   (earlier, later) = period_names(options.earlier.text(), options.later.text())
   names = Names {
     earlier: options.from else earlier,
@@ -112,8 +125,8 @@ fn render(options: Options, bridge: Bridge) -> Text {
     currency: options.currency else "",
   }
 
-  if options.table { return statement.write(bridge, names) }
-  chart.draw(bridge, Axis(bridge, may_cut: not options.no_cut), names)
+  if options.table { return statement.write(bridge, names, scope) }
+  chart.draw(bridge, Axis(bridge, may_cut: not options.no_cut), names, scope)
 }
 
 const output_starts: [Str] = ["<svg", "Revenue rose by", "Revenue fell by", "Revenue was unchanged"]
@@ -179,7 +192,8 @@ fn run(options: Options) {
   read_period(options.earlier.path(), :earlier, edit all_sales, options.by)
   read_period(options.later.path(), :later, edit all_sales, options.by)
 
-  output = render(options, Bridge(all_sales.products(), options.top))
+  (bridge, scope) = explain(all_sales, options)
+  output = render(options, bridge, scope)
   save(options, output) catch io.Error(e) {
     fail Failure { exit_code: output_lost, message: "{e.unquoted()}" }
   }

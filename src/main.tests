@@ -384,3 +384,69 @@ test "a mistake in the categories names the file, and the line or the column" wi
       == refusal(1, "a.csv: line 3: {sales_file.Problem.total_as_category.message}")
   })
 }
+
+// Cocoa moves from Food to Drinks, and the mug from Kit to Gifts. Rye doesn't move, since it stops.
+const before_moves = category_header
+  + "Tea,Drinks,100,2\nCocoa,Food,50,4\nJam,Food,50,4\nRye,Food,10,1\nMug,Kit,10,5\n"
+
+const after_moves = category_header
+  + "Tea,Drinks,100,2.50\nCocoa,Drinks,80,4\nJam,Food,40,4\nRye,Drinks,0,\nMug,Gifts,10,5\n"
+
+test "--only gives the ordinary bridge of one category" with scenarios {
+  expected = """
+    Revenue rose by 170.00 (+42.5%) in Drinks
+
+    a                     400.00
+    Price                 +50.00
+      Tea         +50.00
+    Volume                +80.00
+    Mix                   +40.00
+      Cocoa       +80.00
+      Tea         −40.00
+    New products            0.00
+    Discontinued            0.00
+    b                     570.00
+
+    """
+  with_tool(() => {
+    expect table_of(before_moves, after_moves, " --by category --only drinks")
+      == CommandResult { stdout: expected }
+
+    drawn = run_command("a.csv b.csv --by category --only ' DRINKS'").stdout
+    expect drawn.contains(">Revenue rose by 170 (+42.5%) in Drinks<")
+    expect drawn.contains("<title>Like-for-like units +20.0% +80</title>")
+    expect run_command("a.csv b.csv --table --by category --only gifts").stdout
+      .starts_with("Revenue was unchanged in Gifts\n")
+  })
+}
+
+test "--only needs --by, and a name that some product counts in" with scenarios {
+  with_tool(() => {
+    for name in ["Kit", "Toys", "Uncategorized", "Total", "Tea"] {
+      expect table_of(before_moves, after_moves + "Pot,,0,\n", " --by category --only {name}")
+        == refusal(2, "no product counts in {name}")
+    }
+
+    alone = run_command("a.csv b.csv --only Drinks")
+    expect alone.exit_code == 2 and alone.stdout == "" and alone.stderr.contains("needs --by")
+  })
+}
+
+test "with --only, both files are still checked whole" with scenarios {
+  with_tool(() => {
+    for row in ["Jam,Food,one,4", "Jam,Kit,1,4", "Pot,Total,1,4"] {
+      expect table_of(before_moves + row, after_moves, " --by category --only Drinks").exit_code
+        == 1
+      expect table_of(before_moves, after_moves + row, " --by category --only Drinks").exit_code
+        == 1
+    }
+  })
+}
+
+test "a category's name can't break the table's headline" with scenarios {
+  with_tool(() => {
+    sold = "{category_header}Tea,\"Hot\ndrinks\",1,1\n"
+    expect table_of(sold, sold, " --by category --only 'hot drinks'").stdout
+      .starts_with("Revenue was unchanged in Hot\u{fffd}drinks\n\n")
+  })
+}

@@ -1,5 +1,7 @@
 // Sales for the other tests to work on.
-import ./sales { Period, Price, Product, AllowedName, Sales, Units }
+import ./categories { Category }
+import ./sales { AllowedName, Period, Price, Product, Sales, Units }
+import ./sales_file
 
 // There are few names, so that generated rows often meet in one product.
 pub type Name = tea | jam | oats | rye | figs
@@ -80,4 +82,19 @@ pub fn Case.products(self) -> List<Product> {
     :no_sales => []
     :largest => products([("Tea", 0.000001, most, most, 0)])
   }
+}
+
+// Takes each period's rows, which have a product, a category, units and a price.
+pub fn sales_from(earlier: Str, later: Str) -> Sales {
+  var all_sales = Sales.new()
+  for (period, rows) in [(Period.earlier, earlier), (Period.later, later)] {
+    sales_file.read("product,category,units,price\n{rows}", period, edit all_sales, "category")
+  }
+
+  all_sales
+}
+
+pub fn categories_from(earlier: Str, later: Str) -> List<Category> {
+  all_sales = sales_from(earlier, later)
+  categories.group(all_sales.products(), all_sales.category_names())
 }

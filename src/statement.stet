@@ -3,9 +3,9 @@ import unicode
 import ./bridge { Bridge }
 import ./effects { Effect }
 import ./money { Notation }
-import ./wording { Names }
+import ./wording { Names, Scope }
 
-pub fn write(bridge: Bridge, names: Names) -> Text {
+pub fn write(bridge: Bridge, names: Names, scope: Scope = Scope {}) -> Text {
   notation = Notation { symbol: names.currency }
   var rows: List<List<Text>> = [[names.earlier, "", notation.amount(bridge.opening)]]
   for effect in Effect.all {
@@ -21,5 +21,10 @@ pub fn write(bridge: Bridge, names: Names) -> Text {
 
   rows.push([names.later, "", notation.amount(bridge.closing)])
 
-  "{wording.headline(bridge, notation)}\n\n{unicode.format_table(rows, [:left, :right, :right])}"
+  heading =
+    wording.headline(bridge, notation, Scope { only: scope.only.map(name => as_in_a_cell(name)) })
+  "{heading}\n\n{unicode.format_table(rows, [:left, :right, :right])}"
 }
+
+// A name may hold a line break or an escape, which a table's cell makes harmless.
+fn as_in_a_cell(text: Str) -> Text { unicode.format_table([[text]], []).trim_suffix("\n") }

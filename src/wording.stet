@@ -6,8 +6,16 @@ import ./money { Notation }
 // What the user calls the two periods, and their currency's symbol.
 pub data Names { earlier: Text, later: Text, currency: Text = "" }
 
-// As in "Revenue rose by $270.00 (+11.7%)".
-pub fn headline(bridge: Bridge, notation: Notation) -> Text {
+// Which products a bridge is about. `only` is their category, unless it's about them all.
+pub data Scope { only: Text? = none }
+
+// As in "Revenue rose by $270.00 (+11.7%) in Drinks".
+pub fn headline(bridge: Bridge, notation: Notation, scope: Scope) -> Text {
+  words = change_in_words(bridge, notation)
+  if scope.only is some(category) { "{words} in {category}" } else { words }
+}
+
+fn change_in_words(bridge: Bridge, notation: Notation) -> Text {
   change = bridge.closing - bridge.opening
   if change == 0 { return "Revenue was unchanged" }
 
