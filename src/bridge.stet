@@ -1,8 +1,8 @@
 // The steps that lead from one period's revenue to the next.
-part proofs/bridge
+part staircase, proofs/bridge
 
 import ./contributors { Part, Subject }
-import ./effects { Effect, Volume }
+import ./effects { Effect, Split, Volume }
 import ./money { Cents, Exact }
 import ./sales { Product }
 
@@ -48,8 +48,7 @@ pub fn Bridge.new(products: [Product], top: Size = 0) -> Bridge {
   claim every effect: Effect {
     named_count(result.steps, effect) == contributors.named_count(
       effects.contributor_count(products, effect, result.volume),
-      effect,
-      top,
+      if effect == :volume { 0 } else { top },
     )
   }
 
@@ -57,7 +56,7 @@ pub fn Bridge.new(products: [Product], top: Size = 0) -> Bridge {
 
   // A product that's sold in only one period is never named under price, volume or mix.
   claim every step in result.steps {
-    if step.effect is :price | :volume | :mix and step.subject is :product(name) {
+    if step.effect is :price | :volume | :mix and step.subject is :named(name) {
       any product in products { product.name == name and effects.is_sold_in_both(product) }
     }
   }
@@ -90,45 +89,10 @@ pub fn Bridge.new(products: [Product], top: Size = 0) -> Bridge {
   opening = products.sum(product => product.earlier.revenue)
   closing = products.sum(product => product.later.revenue)
 
-  var steps = List<Step>(), level: Exact = opening
-  for done, effect in Effect.all {
-    invariant leads(rounded(opening), steps, rounded(level))
-    invariant is_in_order(steps) and every step in steps { Int(step.effect) < done }
-    invariant every past: Effect {
-      Int(past) >= done or any step in steps { step.effect == past }
-    }
-
-    invariant rounded(opening) + steps.sum(step => step.to - step.from) == rounded(level)
-    invariant level == opening + Effect.all[..done].sum(past => effects.exact_total(splits, past))
-    invariant every other: Effect {
-      if Int(other) < done {
-        shown_total(steps, other) == rounded_total(products, other, volume)
-      } else {
-        shown_total(steps, other) == 0
-      }
-    }
-
-    invariant every step in steps { is_explained(step, products, volume) }
-    invariant every step in steps { is_rightly_named(step, products, volume) }
-    invariant hides_none_larger(steps, products, volume)
-    invariant every step in steps { counts_the_others(step, products, volume, top) }
-    invariant every other: Effect {
-      named_count(steps, other)
-        == if Int(other) < done {
-          contributors.named_count(effects.contributor_count(products, other, volume), other, top)
-        } else {
-          0
-        }
-    }
-
-    parts = contributors.break_out(splits, effect, top)
-    added = stack(parts, effect, level)
-    proof ranking_carries_over(products, volume, splits, effect, parts, added)
-    proof joining_hides_nothing(steps, added, products, volume)
-    steps.append(added)
-    level += parts.sum(part => part.amount)
-  }
-
+  // Volume is the same percentage of every product's revenue, so no product stands out in it.
+  steps = climb(opening, splits, Tops { volume: 0, others: top })
+  proof ranking_carries_over(products, volume, splits, steps)
+  proof totals_carry_over(products, volume, splits, opening)
   Bridge { opening: money.to_cents(opening), steps, closing: money.to_cents(closing), volume }
 }
 
@@ -139,39 +103,6 @@ pub proof fn breaking_out_changes_no_total(products: [Product], top: Size, other
       shown_total(one.steps, effect) == shown_total(other.steps, effect)
     }
   }
-}
-
-// It's the running total that is rounded, and not each step, so no cent is left over at the end.
-fn stack(parts: [Part], effect: Effect, start: Exact) -> List<Step> {
-  spec end = start + parts.sum(part => part.amount)
-  claim leads(rounded(start), result, rounded(end))
-  claim result.sum(step => step.to - step.from) == rounded(end) - rounded(start)
-  claim every other: Effect {
-    shown_total(result, other) == if other == effect { rounded(end) - rounded(start) } else { 0 }
-  }
-
-  claim result.size == parts.size
-  claim every other: Effect {
-    named_count(result, other)
-      == if other == effect { parts.count(part => part.subject is :product(_)) } else { 0 }
-  }
-
-  claim every index, step in result { shows(step, parts[index], effect) }
-
-  var steps = List<Step>(), level = start
-  for done, part in parts {
-    invariant level == start + parts[..done].sum(past => past.amount)
-    invariant steps.sum(step => step.to - step.from) == rounded(level) - rounded(start)
-    invariant every other: Effect {
-      shown_total(steps, other) == if other == effect { rounded(level) - rounded(start) } else { 0 }
-    }
-
-    (from, to) = (money.to_cents(level), money.to_cents(level + part.amount))
-    steps.push(Step { effect, subject: part.subject, from, to })
-    level += part.amount
-  }
-
-  steps
 }
 
 pub fn Bridge.total(self, effect: Effect) -> Cents {
@@ -191,25 +122,19 @@ spec fn is_in_order(steps: [Step]) -> Bool {
   every index in 1..steps.size { Int(steps[index - 1].effect) <= Int(steps[index].effect) }
 }
 
-spec fn shows(step: Step, part: Part, effect: Effect) -> Bool {
-  step.effect == effect
-    and step.subject == part.subject
-    and is_within_a_cent(step.to - step.from, part.amount)
-}
-
 spec fn is_explained(step: Step, products: [Product], volume: Volume) -> Bool {
   step.from == step.to
     or any product in products { effects.has_cause(product, step.effect, volume) }
 }
 
 spec fn is_rightly_named(step: Step, products: [Product], volume: Volume) -> Bool {
-  step.subject is not :product(_) or any product in products { stands_for(step, product, volume) }
+  step.subject is not :named(_) or any product in products { stands_for(step, product, volume) }
 }
 
 spec fn hides_none_larger(steps: [Step], products: [Product], volume: Volume) -> Bool {
   every step in steps {
     every product in products {
-      if step.subject is :product(_) and not is_named(product, step.effect, steps, volume) {
+      if step.subject is :named(_) and not is_named(product, step.effect, steps, volume) {
         names_one_as_large(step, product, products, volume)
       }
     }
@@ -233,7 +158,7 @@ spec fn names_one_as_large(
 }
 
 spec fn named_count(steps: [Step], effect: Effect) -> Int {
-  steps.count(step => step.effect == effect and step.subject is :product(_))
+  steps.count(step => step.effect == effect and step.subject is :named(_))
 }
 
 spec fn counts_the_others(step: Step, products: [Product], volume: Volume, top: Int) -> Bool {
@@ -245,7 +170,7 @@ spec fn counts_the_others(step: Step, products: [Product], volume: Volume, top: 
 }
 
 spec fn stands_for(step: Step, product: Product, volume: Volume) -> Bool {
-  step.subject is :product(name)
+  step.subject is :named(name)
     and name == product.name
     and effects.has_cause(product, step.effect, volume)
     and is_within_a_cent(step.to - step.from, effects.contribution(product, step.effect, volume))

@@ -9,6 +9,11 @@ test "an example worked by hand" {
   expect totals(bridge) == [-1000, 50_000, -35_000, 43_000, -30_000]
 }
 
+test "no product is named under volume" {
+  expect Bridge(samples.shop(), 2).steps.filter(step => step.effect == :volume)
+    == [Step { effect: :volume, subject: :whole, from: 229_000, to: 279_000 }]
+}
+
 test "no sales at all make a flat bridge" {
   bridge = Bridge([])
   expect bridge.opening == 0 and bridge.closing == 0 and totals(bridge) == [0, 0, 0, 0, 0]
@@ -147,7 +152,7 @@ fn check_ranking(rows: [Row], top: Size) {
     var rest = model_effect(rows, effect)
     for step in bridge.steps {
       if step.effect != effect { continue }
-      :product(text) = step.subject else continue
+      :named(text) = step.subject else continue
       name = Name.from_name(text) else panic("it's one of the products")
       part = rest.swap_remove(name) else panic("it's named once")
       for other, other_part in rest {

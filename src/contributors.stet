@@ -1,20 +1,20 @@
-// Divides an effect among the products that contribute most to it.
+// Divides an effect among those that contribute most to it.
 import ./effects { Effect, Split }
 import ./money { Exact }
 
-// What a part of an effect stands for. `others` holds how many products it sums up.
-pub type Subject = whole | product(Text) | others(Int)
+// What a part of an effect stands for. `others` holds how many contributors it sums up.
+pub type Subject = whole | named(Text) | others(Int)
 
 pub data Part { subject: Subject, amount: Exact }
 
 spec fn is_part_of(part: Part, split: Split, effect: Effect) -> Bool {
-  part.subject is :product(name) and name == split.name and part.amount == split.of(effect)
+  part.subject is :named(name) and name == split.name and part.amount == split.of(effect)
 }
 
-// A named part is all of that product's contribution, and no other is larger unless it's named too.
+// A named part is all of that one's contribution, and no other is larger unless it's named too.
 pub spec fn names_the_largest(parts: [Part], splits: [Split], effect: Effect) -> Bool {
   every part in parts {
-    if part.subject is :product(_) {
+    if part.subject is :named(_) {
       any own in splits {
         is_part_of(part, own, effect) and own.size_of(effect) != 0 and every split in splits {
           if split.size_of(effect) > own.size_of(effect) {
@@ -27,8 +27,8 @@ pub spec fn names_the_largest(parts: [Part], splits: [Split], effect: Effect) ->
 }
 
 // How many of an effect's `count` contributors should be named.
-pub spec fn named_count(count: Int, effect: Effect, top: Int) -> Int {
-  if top == 0 or effect == :volume { 0 } else if count <= top + 1 { count } else { top }
+pub spec fn named_count(count: Int, top: Int) -> Int {
+  if top == 0 { 0 } else if count <= top + 1 { count } else { top }
 }
 
 // Returns the `top` largest contributions, up or down, and then one part for the rest.
@@ -44,21 +44,19 @@ pub fn break_out(splits: [Split], effect: Effect, top: Size) -> List<Part> {
   // As many are named as were asked for, and the others are counted.
   spec count = splits.count(split => split.size_of(effect) != 0)
   claim result.size > 0
-  claim result.count(part => part.subject is :product(_)) == named_count(count, effect, top)
+  claim result.count(part => part.subject is :named(_)) == named_count(count, top)
   claim every part in result {
-    if part.subject is :others(others) { others == count - top }
+    if part.subject is :others(others) { top > 0 and others == count - top }
   }
 
   var ranked = contributors_to(splits, effect)
-
-  // Volume is the same percentage of every product's revenue, so no product stands out in it.
-  if top == 0 or effect == :volume or ranked.is_empty() {
+  if top == 0 or ranked.is_empty() {
     return [Part { subject: :whole, amount: ranked.sum(split => split.of(effect)) }]
   }
 
   ranked.sort_by(split => -split.size_of(effect))  // This is stable, so ties stay in file order.
 
-  // One product that's left over would take a step anyway, so it may as well have its name.
+  // One that's left over would take a step anyway, so it may as well have its name.
   rest = ranked.split_off(if ranked.size - 1 > top { top } else { ranked.size })
   prove every own in ranked { splits.has(own) and own.size_of(effect) > 0 }
   prove every other in rest { splits.has(other) }
@@ -68,7 +66,7 @@ pub fn break_out(splits: [Split], effect: Effect, top: Size) -> List<Part> {
     }
   }
 
-  var parts = ranked.map(split => Part { subject: :product(split.name), amount: split.of(effect) })
+  var parts = ranked.map(split => Part { subject: :named(split.name), amount: split.of(effect) })
   prove every index, part in parts { is_part_of(part, ranked[index], effect) }
   prove every own in ranked {
     any part in parts { is_part_of(part, own, effect) }

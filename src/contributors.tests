@@ -13,17 +13,15 @@ fn parts_of(effect: Effect, top: Size) -> List<(Subject, money.Cents)> {
 }
 
 test "the largest come first, whatever their sign, and a tie goes to the first in the files" {
-  expect parts_of(:price, 2)
-    == [(:product("cut"), -900), (:product("raised"), 500), (:others(2), -400)]
+  expect parts_of(:price, 2) == [(:named("cut"), -900), (:named("raised"), 500), (:others(2), -400)]
 }
 
 test "a single leftover is named, and a product with no effect isn't" {
   expect parts_of(:price, each(3, 4, 99)).map(part => part.0)
-    == [:product("cut"), :product("raised"), :product("tied"), :product("small")]
+    == [:named("cut"), :named("raised"), :named("tied"), :named("small")]
 }
 
 test "some effects stay whole" {
   expect parts_of(:price, 0) == [(:whole, -800)]
-  expect parts_of(:volume, 2) == [(:whole, 2000)]
   expect parts_of(:launches, 2) == [(:whole, 0)]
 }

@@ -44,7 +44,7 @@ pub fn headline(text: Str) -> Cents {
 pub fn name_of(step: Step) -> Text {
   match step.subject {
     :whole => ""
-    :product(name) => name
+    :named(name) => name
     :others(count) => "{count} others"
   }
 }

@@ -29,7 +29,7 @@ fn change_in_words(bridge: Bridge, notation: Notation) -> Text {
 pub fn subject_name(subject: Subject) -> Text? {
   match subject {
     :whole => none
-    :product(name) => name
+    :named(name) => name
     :others(count) => "{count.with_commas()} others"
   }
 }

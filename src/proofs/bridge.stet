@@ -1,23 +1,35 @@
 part of bridge
 
-// One effect's steps name the largest products, since the parts that they show do.
-proof fn ranking_carries_over(
-  products: [Product],
-  volume: Volume,
-  splits: [effects.Split],
-  effect: Effect,
-  parts: [Part],
-  steps: [Step],
-) {
-  require splits.size == products.size and steps.size == parts.size
-  require every index, product in products { effects.is_split_of(splits[index], product, volume) }
+// One effect's steps name the largest contributors, since the parts that they show do.
+proof fn stacking_hides_nothing(splits: [Split], effect: Effect, parts: [Part], steps: [Step]) {
+  require steps.size == parts.size
   require every index, step in steps { shows(step, parts[index], effect) }
   require contributors.names_the_largest(parts, splits, effect)
+  claim shows_the_largest(steps, splits)
+}
+
+// A contributor that's named stays named when more steps are added.
+proof fn joining_hides_nothing(first: [Step], second: [Step], splits: [Split]) {
+  require shows_the_largest(first, splits) and shows_the_largest(second, splits)
+  claim shows_the_largest(first + second, splits)
+}
+
+// What's so of the products' splits is so of the products.
+proof fn ranking_carries_over(products: [Product], volume: Volume, splits: [Split], steps: [Step]) {
+  require splits.size == products.size
+  require every index, product in products { effects.is_split_of(splits[index], product, volume) }
+  require shows_the_largest(steps, splits)
+  claim every step in steps { is_rightly_named(step, products, volume) }
   claim hides_none_larger(steps, products, volume)
 }
 
-// A product that's named stays named when more steps are added.
-proof fn joining_hides_nothing(first: [Step], second: [Step], products: [Product], volume: Volume) {
-  require hides_none_larger(first, products, volume) and hides_none_larger(second, products, volume)
-  claim hides_none_larger(first + second, products, volume)
+proof fn totals_carry_over(products: [Product], volume: Volume, splits: [Split], opening: Int) {
+  require opening == products.sum(product => product.earlier.revenue)
+  require every effect: Effect {
+    effects.exact_total(splits, effect) == effects.effect_total(products, effect, volume)
+  }
+
+  claim every effect: Effect {
+    rounded_rise(opening, splits, effect) == rounded_total(products, effect, volume)
+  }
 }
