@@ -1,6 +1,7 @@
 // The steps that lead from one period's revenue to the next.
-part staircase, proofs/bridge
+part by_category, staircase, proofs/bridge
 
+import ./categories { Category }
 import ./contributors { Part, Subject }
 import ./effects { Effect, Split, Volume }
 import ./money { Cents, Exact }
@@ -10,11 +11,14 @@ pub data Step { effect: Effect, subject: Subject, from: Cents, to: Cents }
 
 pub fn Step.amount(self) -> Cents { @to - @from }
 
+// The like-for-like units that volume and mix were measured by. Categories go by their names.
+pub type Growth = overall(Volume) | by_category(Map<Text, Volume>)
+
 pub type Bridge {
   pub readonly opening: Cents,
   pub readonly steps: List<Step>,
   pub readonly closing: Cents,
-  pub readonly volume: Volume,
+  pub readonly growth: Growth,
 }
   // Each step starts where the last one ended, and they lead from one total to the other.
   claim leads(@opening, @steps, @closing)
@@ -33,26 +37,27 @@ pub fn Bridge.new(products: [Product], top: Size = 0) -> Bridge {
   claim result.opening == rounded(products.sum(product => product.earlier.revenue))
   claim result.closing == rounded(products.sum(product => product.later.revenue))
 
-  claim effects.is_volume_of(result.volume, products)
+  spec units = effects.continuing_volume(products)
+  claim result.growth == :overall(units) and effects.is_volume_of(units, products)
 
   // No effect is invented: a step is flat unless some product gives it a cause.
-  claim every step in result.steps { is_explained(step, products, result.volume) }
+  claim every step in result.steps { is_explained(step, products, units) }
 
   // A step that names a product shows that product's own contribution, which has such a cause.
-  claim every step in result.steps { is_rightly_named(step, products, result.volume) }
+  claim every step in result.steps { is_rightly_named(step, products, units) }
 
   // No product is named while a larger contributor to the same effect isn't.
-  claim hides_none_larger(result.steps, products, result.volume)
+  claim hides_none_larger(result.steps, products, units)
 
   // As many products are named as were asked for, and the others are counted.
   claim every effect: Effect {
     named_count(result.steps, effect) == contributors.named_count(
-      effects.contributor_count(products, effect, result.volume),
+      effects.contributor_count(products, effect, units),
       if effect == :volume { 0 } else { top },
     )
   }
 
-  claim every step in result.steps { counts_the_others(step, products, result.volume, top) }
+  claim every step in result.steps { counts_the_others(step, products, units, top) }
 
   // A product that's sold in only one period is never named under price, volume or mix.
   claim every step in result.steps {
@@ -65,23 +70,23 @@ pub fn Bridge.new(products: [Product], top: Size = 0) -> Bridge {
   claim every effect: Effect {
     is_within_a_cent(
       shown_total(result.steps, effect),
-      effects.eligible_total(products, effect, result.volume),
+      effects.eligible_total(products, effect, units),
     )
   } by {
-    effects.only_eligible_products_count(products, effect, result.volume)
+    effects.only_eligible_products_count(products, effect, units)
   }
 
   // However many products are broken out, each effect's steps are less than a cent from its total.
   claim every effect: Effect {
     is_within_a_cent(
       shown_total(result.steps, effect),
-      effects.effect_total(products, effect, result.volume),
+      effects.effect_total(products, effect, units),
     )
   }
 
   // In fact it's what the rounded running total moves by, which doesn't depend on `top` at all.
   claim every effect: Effect {
-    shown_total(result.steps, effect) == rounded_total(products, effect, result.volume)
+    shown_total(result.steps, effect) == rounded_total(products, effect, units)
   }
 
   volume = effects.continuing_volume(products)
@@ -93,7 +98,12 @@ pub fn Bridge.new(products: [Product], top: Size = 0) -> Bridge {
   steps = climb(opening, splits, Tops { volume: 0, others: top })
   proof ranking_carries_over(products, volume, splits, steps)
   proof totals_carry_over(products, volume, splits, opening)
-  Bridge { opening: money.to_cents(opening), steps, closing: money.to_cents(closing), volume }
+  Bridge {
+    opening: money.to_cents(opening),
+    steps,
+    closing: money.to_cents(closing),
+    growth: :overall(volume),
+  }
 }
 
 // Breaking out products never changes what an effect adds up to, nor either total.

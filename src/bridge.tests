@@ -1,5 +1,5 @@
 import big { Integer }
-import ./samples { Name, Row }
+import ./samples { Name, Row, Shelf, Shelving }
 
 fn totals(bridge: Bridge) -> List<Cents> { Effect.all.map(effect => bridge.total(effect)) }
 
@@ -216,4 +216,60 @@ test "and so does one of less than a trillionth" {
   ]
   check_ranking(rows, 1)
   check_ranking(rows.reversed(), 1)
+}
+
+// Returns the rows of the products that count in a category.
+fn rows_in(shelf: Shelf, rows: [Row], shelving: Shelving) -> List<Row> {
+  rows.filter(row => {
+    if units_of(rows, :later, row.name) > 0 { return shelving.later[Int(row.name)] == shelf }
+    units_of(rows, :earlier, row.name) > 0 and shelving.earlier[Int(row.name)] == shelf
+  })
+}
+
+// Returns each category's amount, from its own rows alone.
+fn model_by_category(rows: [Row], shelving: Shelving, effect: Effect) -> Map<Shelf, Fraction> {
+  Map.of(Shelf.all, shelf => {
+    var amount = fraction(0)
+    for _, part in model_effect(rows_in(shelf, rows, shelving), effect) {
+      amount = amount.plus(part)
+    }
+
+    (shelf, amount)
+  })
+}
+
+fn check_categories(rows: [Row], shelving: Shelving, top: Size) {
+  bridge = Bridge.by_category(samples.categories_of(rows, shelving), top)
+  plain = Bridge(samples.products_of(rows))
+  expect bridge.opening == plain.opening and bridge.closing == plain.closing
+  for effect in [Effect.price, :launches, :withdrawals] {
+    expect bridge.total(effect) == plain.total(effect)
+  }
+
+  var exact = fraction(0), shown = bridge.opening
+  for name in Name.all { exact = exact.plus(revenue_of(rows, :earlier, name)) }
+  for effect in Effect.all {
+    amounts = model_by_category(rows, shelving, effect)
+    for _, amount in amounts { exact = exact.plus(amount) }
+    shown += bridge.total(effect)
+    expect exact.rounds_to(shown)
+
+    for step in bridge.steps.filter(step => step.effect == effect) {
+      :named(text) = step.subject else continue
+      shelf = Shelf.from_name(text) else panic("it's one of the categories")
+      expect amounts[shelf].minus(fraction(step.amount())).abs().minus(fraction(1)).sign() < 0
+    }
+  }
+}
+
+test "categories match the textbook formulas, each by itself" (
+  rows: List<Row>,
+  shelving: Shelving,
+  top: u8,
+) {
+  check_categories(rows, shelving, top % 4)
+}
+
+test "and do so in any shop" (rows: List<samples.ShopRow>, shelving: Shelving, top: u8) {
+  check_categories(rows.map(row => row.as_row()), shelving, top % 4)
 }

@@ -1,8 +1,16 @@
 // Sorts products into the categories that they count in.
+import ./effects { Split, Volume }
 import ./sales { CategoryId, Product }
 import ./spelling
 
-pub data Category { id: CategoryId, name: Text, products: List<Product> }
+pub type Category {
+  pub readonly id: CategoryId,
+  pub readonly name: Text,
+  pub readonly products: List<Product>,
+  pub readonly volume: Volume,
+}
+  // Its growth is that of its own products that sold in both periods.
+  claim effects.is_volume_of(@volume, @products)
 
 // The later category counts for both periods. A product that never sold has none.
 fn category_of(product: Product) -> CategoryId? {
@@ -13,9 +21,9 @@ fn category_of(product: Product) -> CategoryId? {
 pub fn group(products: [Product], names: [Text]) -> List<Category> {
   var all_categories = List<Category>()
   for (key, members) in products.group_by(product => category_of(product)).into_list() {
-    if key is some(id) {
-      all_categories.push(Category { id, name: names[id], products: members })
-    }
+    id = key else continue
+    volume = effects.continuing_volume(members)
+    all_categories.push(Category { id, name: names[id], products: members, volume })
   }
 
   all_categories
@@ -24,4 +32,10 @@ pub fn group(products: [Product], names: [Text]) -> List<Category> {
 pub fn find(all_categories: [Category], name: Str) -> read Category? {
   key = spelling.key(name)
   all_categories.first_where(category => spelling.key(category.name) == key)
+}
+
+pub fn split_all(all_categories: [Category]) -> List<Split> {
+  all_categories.map(
+    category => effects.split_together(category.name, category.products, category.volume)
+  )
 }

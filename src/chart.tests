@@ -249,7 +249,8 @@ fn check_columns(svg: Str, bridge: Bridge) {
 
 // Volume isn't broken out, and has the change in units in place of a name.
 fn units_label(bridge: Bridge) -> Text {
-  percent = money.percent_change(bridge.volume.earlier, bridge.volume.later) else return ""
+  :overall(volume) = bridge.growth else panic("it's a bridge of products")
+  percent = money.percent_change(volume.earlier, volume.later) else return ""
   "Like-for-like units {percent}"
 }
 

@@ -92,7 +92,9 @@ fn step_column(step: Step, label: Str, axis: Axis, notation: Notation) -> Column
 }
 
 fn label_for(step: Step, bridge: Bridge) -> Text {
-  if step.effect != :volume { return wording.subject_name(step.subject) else "" }
-  percent = money.percent_change(bridge.volume.earlier, bridge.volume.later) else return ""
+  name = wording.subject_name(step.subject) else ""
+  if step.effect != :volume { return name }
+  :overall(volume) = bridge.growth else return name
+  percent = money.percent_change(volume.earlier, volume.later) else return ""
   "Like-for-like units {percent}"
 }

@@ -1,4 +1,5 @@
 // Splits the change in each product's revenue among the five effects.
+import arrays
 import ./money { Exact }
 import ./sales { Product }
 
@@ -55,7 +56,7 @@ pub fn continuing_volume(products: [Product]) -> Volume {
   }
 }
 
-// One product's part in each effect.
+// One product's or category's part in each effect.
 pub type Split {
   pub readonly name: Text,
   price: Exact = 0,
@@ -64,11 +65,13 @@ pub type Split {
   launches: Exact = 0,
   withdrawals: Exact = 0,
   price_size: Exact = 0,
+  volume_size: Exact = 0,
   mix_size: Exact = 0,
 }
-  where min(volume, min(launches, withdrawals)) > i128.min_value()  // So each has a size.
+  where min(launches, withdrawals) > i128.min_value()  // So each has a size.
   // No amount is lost by leaving out what has no size.
   claim @price_size > 0 or (@price_size == 0 and @price == 0)
+  claim @volume_size > 0 or (@volume_size == 0 and @volume == 0)
   claim @mix_size > 0 or (@mix_size == 0 and @mix == 0)
 
 pub fn Split.of(self, effect: Effect) -> Exact {
@@ -86,8 +89,9 @@ pub fn Split.of(self, effect: Effect) -> Exact {
 pub fn Split.size_of(self, effect: Effect) -> Exact {
   match effect {
     :price => @price_size
+    :volume => @volume_size
     :mix => @mix_size
-    :volume | :launches | :withdrawals => @of(effect).abs()
+    :launches | :withdrawals => @of(effect).abs()
   }
 }
 
@@ -225,6 +229,24 @@ pub fn split_all(products: [Product], volume: Volume) -> List<Split> {
   splits
 }
 
+// Adds up some products' parts, under one name.
+pub fn split_together(name: Str, products: [Product], volume: Volume) -> Split {
+  splits = split_all(products, volume)
+  [price, growth, mix, launches, withdrawals] =
+    arrays.map(Effect.all, effect => splits.sum(each_split => each_split.of(effect)))
+  Split {
+    name,
+    price,
+    volume: growth,
+    mix,
+    launches,
+    withdrawals,
+    price_size: price.abs(),
+    volume_size: growth.abs(),
+    mix_size: mix.abs(),
+  }
+}
+
 fn split(product: Product, volume: Volume) -> Split {
   require volume.earlier > 0 or not product.is_continuing()
 
@@ -286,6 +308,7 @@ fn split(product: Product, volume: Volume) -> Split {
     mix: at_same_price - at_same_share,
     price: later.revenue - at_same_price,
     price_size: price_size(product),
+    volume_size: (at_same_share - earlier.revenue).abs(),
     mix_size: mix_size(product, volume),
   }
 }

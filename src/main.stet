@@ -19,7 +19,7 @@ data Options {
   later: cli.File,
   out: cli.File?,   // save to this file, and print nothing
   table: Bool,      // write a plain-text table, in place of the SVG chart
-  top: Size = 2,    // how many products to break out of each effect
+  top: Size = 2,    // how many products or categories to break out of each effect
   no_cut: Bool,     // keep the whole axis, even if the totals dwarf the steps
   from: Text?,      // the earlier period's name, in place of its file's
   to: Text?,        // the later period's name, in place of its file's
@@ -109,9 +109,10 @@ fn stem(path: Str) -> Str {
 
 fn explain(all_sales: Sales, options: Options) -> (Bridge, Scope) {
   products = all_sales.products()
-  name = options.only else return (Bridge(products, options.top), Scope {})
+  if options.by is none { return (Bridge(products, options.top), Scope {}) }
 
   all_categories = categories.group(products, all_sales.category_names())
+  name = options.only else return (Bridge.by_category(all_categories, options.top), Scope {})
   category = categories.find(all_categories, name)
     else fail Failure { exit_code: bad_arguments, message: "no product counts in {name}" }
   (Bridge(category.products, options.top), Scope { only: category.name })

@@ -450,3 +450,85 @@ test "a category's name can't break the table's headline" with scenarios {
       .starts_with("Revenue was unchanged in Hot\u{fffd}drinks\n\n")
   })
 }
+
+test "more filters are volume, whatever the machines do" with scenarios {
+  earlier = """
+    product,category,units,price
+    Espresso machine,Machines,10,5000
+    Paper filter,Supplies,10000,1
+    """
+  later = """
+    product,category,units,price
+    Espresso machine,Machines,10,5000
+    Paper filter,Supplies,15000,1
+    """
+  expected = """
+    Revenue rose by 5,000.00 (+8.3%)
+
+    a                        60,000.00
+    Price                         0.00
+    Volume                   +5,000.00
+      Supplies    +5,000.00
+    Mix                           0.00
+    New products                  0.00
+    Discontinued                  0.00
+    b                        65,000.00
+
+    """
+  with_tool(() => {
+    expect table_of(earlier, later, " --by category") == CommandResult { stdout: expected }
+  })
+}
+
+test "--top 0 names no category, and still measures within each" with scenarios {
+  earlier = """
+    product,Product line,units,price
+    Tea,Drinks,100,2
+    Jam,Food,100,5
+    """
+  later = """
+    product,Product line,units,price
+    Tea,Drinks,50,2
+    Jam,Food,150,5
+    """
+  expected = """
+    Revenue rose by 150.00 (+21.4%)
+
+    a                700.00
+    Price              0.00
+    Volume          +150.00
+    Mix                0.00
+    New products       0.00
+    Discontinued       0.00
+    b                850.00
+
+    """
+  with_tool(() => {
+    expect table_of(earlier, later, " --by 'product line' --top 0")
+      == CommandResult { stdout: expected }
+  })
+}
+
+test "a product that moves is neither new nor discontinued" with scenarios {
+  expected = """
+    Revenue rose by 120.00 (+18.2%)
+
+    a                     660.00
+    Price                 +50.00
+      Drinks      +50.00
+    Volume                +40.00
+      Drinks      +80.00
+      Food        −40.00
+    Mix                   +40.00
+      Drinks      +40.00
+    New products            0.00
+    Discontinued          −10.00
+      Food        −10.00
+    b                     780.00
+
+    """
+  with_tool(() => {
+    expect table_of(before_moves, after_moves, " --by category")
+      == CommandResult { stdout: expected }
+  })
+}

@@ -54,14 +54,7 @@ pub fn beside_steady_seller(rows: [Row], price: Price) -> List<Product> {
 pub data ShopRow { period: Period, name: Name, units: u8, price_in_tenths_of_a_cent: u16 }
 
 pub fn products_of_shop(rows: [ShopRow]) -> List<Product> {
-  var all_sales = Sales.new()
-  for row in rows {
-    units = sales.read_units("{row.units}") else panic("in range")
-    price = sales.read_price("{row.price_in_tenths_of_a_cent}e-3") else panic("in range")
-    all_sales.add(row.period, named(row.name.name), units, price)
-  }
-
-  all_sales.products()
+  products_of(rows.map(row => row.as_row()))
 }
 
 // Cases that generated rows may miss.
@@ -97,4 +90,27 @@ pub fn sales_from(earlier: Str, later: Str) -> Sales {
 pub fn categories_from(earlier: Str, later: Str) -> List<Category> {
   all_sales = sales_from(earlier, later)
   categories.group(all_sales.products(), all_sales.category_names())
+}
+
+// The category that each of the five products has in each file.
+pub type Shelf = drinks | food | kit
+pub data Shelving { earlier: [Shelf; 5], later: [Shelf; 5] }
+
+pub fn categories_of(rows: [Row], shelving: Shelving) -> List<Category> {
+  var all_sales = Sales.new()
+  for row in rows {
+    all_sales.add(row.period, named(row.name.name), row.units, row.price)
+    shelves = if row.period == :earlier { shelving.earlier } else { shelving.later }
+    if row.units > 0 {
+      all_sales.categorize(row.period, named(row.name.name), named(shelves[Int(row.name)].name))
+    }
+  }
+
+  categories.group(all_sales.products(), all_sales.category_names())
+}
+
+pub fn ShopRow.as_row(self) -> Row {
+  units = sales.read_units("{@units}") else panic("in range")
+  price = sales.read_price("{@price_in_tenths_of_a_cent}e-3") else panic("in range")
+  Row { period: @period, name: @name, units, price }
 }

@@ -11,7 +11,7 @@ pub fn write(bridge: Bridge, names: Names, scope: Scope = Scope {}) -> Text {
   for effect in Effect.all {
     rows.push([effect.title, "", notation.change(bridge.total(effect))])
 
-    // Products have a column of their own, so that the last column adds up.
+    // Contributors have a column of their own, so that the last column adds up.
     for step in bridge.steps {
       if step.effect == effect and wording.subject_name(step.subject) is some(name) {
         rows.push(["  {name}", notation.change(step.amount())])
