@@ -273,3 +273,43 @@ test "categories match the textbook formulas, each by itself" (
 test "and do so in any shop" (rows: List<samples.ShopRow>, shelving: Shelving, top: u8) {
   check_categories(rows.map(row => row.as_row()), shelving, top % 4)
 }
+
+fn steps_by_category(
+  earlier: Str,
+  later: Str,
+  effect: Effect,
+  top: Size,
+) -> List<(Subject, Cents)> {
+  bridge = Bridge.by_category(samples.categories_from(earlier, later), top)
+  bridge.steps.filter(step => step.effect == effect).map(step => (step.subject, step.amount()))
+}
+
+// Tea's average price rises by a third and jam's falls by a third, so Food's price effect is zero.
+// Both are rounded up, which leaves a trillionth.
+const thirds_before = "Tea,Food,2,1\nTea,Food,1,0\nJam,Food,2,1\nJam,Food,1,2\n"
+const thirds_after = "Tea,Food,1,1\nJam,Food,1,1\n"
+
+test "a category that comes to zero is neither named nor counted" {
+  expect steps_by_category(thirds_before, thirds_after, :price, 2) == [(:whole, 0)]
+
+  earlier = thirds_before + "a,A,1,1\nb,B,1,1\nc,C,1,1"
+  later = thirds_after + "a,A,1,4\nb,B,1,3\nc,C,1,2"
+  expect steps_by_category(earlier, later, :price, 1) == [(:named("A"), 300), (:others(2), 300)]
+  expect steps_by_category(earlier, later, :price, each(2, 9))
+    == [(:named("A"), 300), (:named("B"), 200), (:named("C"), 100)]
+}
+
+test "many tiny categories don't add to a named one's step" {
+  rows = List.filled_by(1000, index => "p{index},c{index},1,")
+  earlier = "a,A,1,1\n" + rows.map(row => "{row}1\n").join("")
+  later = "a,A,1,6\n" + rows.map(row => "{row}1.00004\n").join("")
+  expect steps_by_category(earlier, later, :price, 1) == [(:named("A"), 500), (:others(1000), 4)]
+}
+
+test "nor does a trillionth that tips the running total over half a cent" {
+  // The opening total is 7.004999999999.
+  steady = "a,Kit,1,0.004999\nb,Kit,0.999999,0.000001\n"
+  (earlier, later) = (thirds_before + steady + "c,Kit,1,1", thirds_after + steady + "c,Kit,1,6")
+  expect Bridge(samples.sales_from(earlier, later).products()).total(:price) == 501
+  expect steps_by_category(earlier, later, :price, 2) == [(:named("Kit"), 500), (:rounding, 1)]
+}

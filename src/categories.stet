@@ -1,5 +1,7 @@
 // Sorts products into the categories that they count in.
-import ./effects { Split, Volume }
+import ./effects { Effect, Split, Volume }
+import ./estimates { Estimate }
+import ./money { Exact }
 import ./sales { CategoryId, Product }
 import ./spelling
 
@@ -35,7 +37,23 @@ pub fn find(all_categories: [Category], name: Str) -> read Category? {
 }
 
 pub fn split_all(all_categories: [Category]) -> List<Split> {
-  all_categories.map(
+  sums = all_categories.map(
     category => effects.split_together(category.name, category.products, category.volume)
   )
+
+  price = sizes_for(:price, all_categories, sums)
+  volume = sizes_for(:volume, all_categories, sums)
+  mix = sizes_for(:mix, all_categories, sums)
+  List.filled_by(
+    sums.size,
+    index => sums[index].with_sizes(price[index], volume[index], mix[index]),
+  )
+}
+
+// Each product's amount is rounded at most twice, by less than a trillionth each time.
+fn sizes_for(effect: Effect, all_categories: [Category], sums: [Split]) -> List<Exact> {
+  estimates.settle(List.filled_by(sums.size, index => Estimate {
+    size: sums[index].size_of(effect),
+    error: 2 * all_categories[index].products.size,
+  }))
 }

@@ -3,7 +3,8 @@ import ./effects { Effect, Split }
 import ./money { Exact }
 
 // What a part of an effect stands for. `others` holds how many contributors it sums up.
-pub type Subject = whole | named(Text) | others(Int)
+// `rounding` is the trillionths that are left over from categories whose amounts count as zero.
+pub type Subject = whole | named(Text) | others(Int) | rounding
 
 pub data Part { subject: Subject, amount: Exact }
 
@@ -24,6 +25,10 @@ pub spec fn names_the_largest(parts: [Part], splits: [Split], effect: Effect) ->
       }
     }
   }
+}
+
+pub spec fn is_uncounted(split: Split, effect: Effect) -> Bool {
+  split.size_of(effect) == 0 and split.of(effect) != 0
 }
 
 // How many of an effect's `count` contributors should be named.
@@ -49,9 +54,15 @@ pub fn break_out(splits: [Split], effect: Effect, top: Size) -> List<Part> {
     if part.subject is :others(others) { top > 0 and others == count - top }
   }
 
+  // Nothing is put down to rounding unless it was left uncounted.
+  claim every part in result {
+    part.subject != :rounding or any split in splits { is_uncounted(split, effect) }
+  }
+
   var ranked = contributors_to(splits, effect)
+  uncounted = splits.sum(split => if split.size_of(effect) == 0 { split.of(effect) } else { 0 })
   if top == 0 or ranked.is_empty() {
-    return [Part { subject: :whole, amount: ranked.sum(split => split.of(effect)) }]
+    return [Part { subject: :whole, amount: ranked.sum(split => split.of(effect)) + uncounted }]
   }
 
   ranked.sort_by(split => -split.size_of(effect))  // This is stable, so ties stay in file order.
@@ -74,14 +85,19 @@ pub fn break_out(splits: [Split], effect: Effect, top: Size) -> List<Part> {
 
   prove names_the_largest(parts, splits, effect)
   if not rest.is_empty() {
-    parts.push(Part { subject: :others(rest.size), amount: rest.sum(split => split.of(effect)) })
+    amount = rest.sum(split => split.of(effect)) + uncounted
+    parts.push(Part { subject: :others(rest.size), amount })
+  } else if uncounted != 0 {
+    parts.push(Part { subject: :rounding, amount: uncounted })
   }
 
   parts
 }
 
 fn contributors_to(splits: [Split], effect: Effect) -> List<read Split> {
-  claim result.sum(split => split.of(effect)) == effects.exact_total(splits, effect)
+  claim result.sum(split => split.of(effect))
+      + splits.sum(split => if split.size_of(effect) == 0 { split.of(effect) } else { 0 })
+    == effects.exact_total(splits, effect)
   claim result.size == splits.count(split => split.size_of(effect) != 0)
   claim every split in result { split.size_of(effect) != 0 and splits.has(split) }
   claim every split in splits { split.size_of(effect) == 0 or result.has(split) }

@@ -69,10 +69,7 @@ pub type Split {
   mix_size: Exact = 0,
 }
   where min(launches, withdrawals) > i128.min_value()  // So each has a size.
-  // No amount is lost by leaving out what has no size.
-  claim @price_size > 0 or (@price_size == 0 and @price == 0)
-  claim @volume_size > 0 or (@volume_size == 0 and @volume == 0)
-  claim @mix_size > 0 or (@mix_size == 0 and @mix == 0)
+  claim @price_size >= 0 and @volume_size >= 0 and @mix_size >= 0
 
 pub fn Split.of(self, effect: Effect) -> Exact {
   match effect {
@@ -93,6 +90,17 @@ pub fn Split.size_of(self, effect: Effect) -> Exact {
     :mix => @mix_size
     :launches | :withdrawals => @of(effect).abs()
   }
+}
+
+pub fn Split.with_sizes(
+  take self,
+  price_size: Exact,
+  volume_size: Exact,
+  mix_size: Exact,
+) -> Split {
+  require price_size >= 0 and volume_size >= 0 and mix_size >= 0
+
+  Split { ..self, price_size, volume_size, mix_size }
 }
 
 pub spec fn exact_total(splits: [Split], effect: Effect) -> Int {
@@ -190,6 +198,7 @@ pub spec fn is_split_of(each_split: Split, product: Product, volume: Volume) -> 
       and (each_split.of(effect) == 0 or has_cause(product, effect, volume))
       and each_split.size_of(effect) == size(product, effect, volume)
       and (each_split.size_of(effect) == 0 or has_cause(product, effect, volume))
+      and (each_split.size_of(effect) != 0 or each_split.of(effect) == 0)
   }
 }
 

@@ -480,6 +480,54 @@ test "more filters are volume, whatever the machines do" with scenarios {
   })
 }
 
+test "categories are the contributors to every effect" with scenarios {
+  earlier = """
+    product,category,units,price
+    Green tea,Hot drinks,100,2
+    Black tea,Hot drinks,200,2
+    Jam,Food,50,4
+    Rye,Food,50,2
+    Mug,Kit,10,10
+    Pot,Kit,5,30
+    Gift card,,4,25
+    """
+  later = """
+    Category,price,units,product
+    FOOD,4.50,60,Jam
+    food,2,20,Rye
+    Food,3,10,Oats
+    hot  drinks,2,210,Green tea
+    Hot drinks,2,190,Black tea
+    Kit,7,12,Mug
+    ,25,5,Gift card
+    ,,0,Pot
+    Service,40,2,Repair
+    """
+  expected = """
+    Revenue rose by 179.00 (+14.3%)
+
+    a                      1,250.00
+    Price                     −6.00
+      Kit          −36.00
+      Food         +30.00
+    Volume                  +185.00
+      Hot drinks  +200.00
+      3 others     −15.00
+    Mix                      +40.00
+      Food         +40.00
+    New products            +110.00
+      Service      +80.00
+      Food         +30.00
+    Discontinued            −150.00
+      Kit         −150.00
+    b                      1,429.00
+
+    """
+  with_tool(() => {
+    expect table_of(earlier, later, " --by category --top 1") == CommandResult { stdout: expected }
+  })
+}
+
 test "--top 0 names no category, and still measures within each" with scenarios {
   earlier = """
     product,Product line,units,price

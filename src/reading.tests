@@ -46,6 +46,7 @@ pub fn name_of(step: Step) -> Text {
     :whole => ""
     :named(name) => name
     :others(count) => "{count} others"
+    :rounding => "Rounding"
   }
 }
 

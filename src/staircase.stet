@@ -74,13 +74,12 @@ fn stack(parts: [Part], effect: Effect, start: Exact) -> List<Step> {
     shown_total(result, other) == if other == effect { rounded(end) - rounded(start) } else { 0 }
   }
 
-  claim result.size == parts.size
   claim every other: Effect {
     named_count(result, other)
       == if other == effect { parts.count(part => part.subject is :named(_)) } else { 0 }
   }
 
-  claim every index, step in result { shows(step, parts[index], effect) }
+  claim shows_all(result, parts, effect)
 
   var steps = List<Step>(), level = start
   for done, part in parts {
@@ -91,11 +90,25 @@ fn stack(parts: [Part], effect: Effect, start: Exact) -> List<Step> {
     }
 
     (from, to) = (money.to_cents(level), money.to_cents(level + part.amount))
-    steps.push(Step { effect, subject: part.subject, from, to })
     level += part.amount
+
+    // What's left over almost never moves a cent. If it does, a named step can't take that cent,
+    // since it could then be a whole cent from its own amount.
+    if part.subject != :rounding or from != to {
+      steps.push(Step { effect, subject: part.subject, from, to })
+    }
   }
 
   steps
+}
+
+spec fn shows_all(steps: [Step], parts: [Part], effect: Effect) -> Bool {
+  (every step in steps {
+    any part in parts { shows(step, part, effect) }
+  })
+    and every part in parts {
+      part.subject == :rounding or any step in steps { shows(step, part, effect) }
+    }
 }
 
 spec fn shows(step: Step, part: Part, effect: Effect) -> Bool {

@@ -31,6 +31,7 @@ pub fn subject_name(subject: Subject) -> Text? {
     :whole => none
     :named(name) => name
     :others(count) => "{count.with_commas()} others"
+    :rounding => "Rounding"
   }
 }
 

@@ -2,8 +2,7 @@ part of bridge
 
 // One effect's steps name the largest contributors, since the parts that they show do.
 proof fn stacking_hides_nothing(splits: [Split], effect: Effect, parts: [Part], steps: [Step]) {
-  require steps.size == parts.size
-  require every index, step in steps { shows(step, parts[index], effect) }
+  require shows_all(steps, parts, effect)
   require contributors.names_the_largest(parts, splits, effect)
   claim shows_the_largest(steps, splits)
 }
