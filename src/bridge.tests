@@ -176,17 +176,22 @@ test "contributors are ranked by the textbook formulas" (rows: List<Row>, top: u
 
 // Each product sells a few units at one price, and a few for nothing. So sizes are often equal, and
 // average prices seldom come out even.
+fn rows_that_often_tie(counts: [[u8; 4]], price: sales.Price) -> List<Row> {
+  var rows = List<Row>()
+  for index, name in Name.all[..counts.size] {
+    for column, count in counts[index] {
+      units = sales.read_units("{count % 4}") else panic("in range")
+      period = sales.Period.all[column % 2]
+      rows.push(Row { period, name, units, price: if column < 2 { price } else { 0 } })
+    }
+  }
+
+  rows
+}
+
 test "and equal ones go in file order" (counts: [[u8; 4]; 5], price: sales.Price, top: u8) {
   for product_count in 2..=5 {
-    var rows = List<Row>()
-    for index, name in Name.all[..product_count] {
-      for column, count in counts[index] {
-        units = sales.read_units("{count % 4}") else panic("in range")
-        period = sales.Period.all[column % 2]
-        rows.push(Row { period, name, units, price: if column < 2 { price } else { 0 } })
-      }
-    }
-
+    rows = rows_that_often_tie(counts[..product_count], price)
     check_ranking(rows, 1 + top % 5)
     check_ranking(rows.reversed(), 1 + top % 5)
   }
@@ -312,4 +317,68 @@ test "nor does a trillionth that tips the running total over half a cent" {
   (earlier, later) = (thirds_before + steady + "c,Kit,1,1", thirds_after + steady + "c,Kit,1,6")
   expect Bridge(samples.sales_from(earlier, later).products()).total(:price) == 501
   expect steps_by_category(earlier, later, :price, 2) == [(:named("Kit"), 500), (:rounding, 1)]
+}
+
+fn first_product_in(shelf: Shelf, rows: [Row], shelving: Shelving) -> Int {
+  rows.find_where(row => rows_in(shelf, rows, shelving).has(row)) else rows.size
+}
+
+// Checks each category that's named against every other one that isn't named before it.
+fn check_category_ranking(rows: [Row], shelving: Shelving, top: Size) {
+  bridge = Bridge.by_category(samples.categories_of(rows, shelving), top)
+  allowance = fraction(1, 100)
+  for effect in Effect.all {
+    var rest = model_by_category(rows, shelving, effect), others = 0
+    for step in bridge.steps.filter(step => step.effect == effect) {
+      if step.subject is :others(count) { others = count }
+      :named(text) = step.subject else continue
+      shelf = Shelf.from_name(text) else panic("it's one of the categories")
+      amount = rest.swap_remove(shelf) else panic("it's named once")
+      expect amount.sign() != 0
+      for other, other_amount in rest {
+        lead = amount.abs().minus(other_amount.abs())
+        expect lead.plus(allowance).sign() >= 0
+        if lead.sign() == 0 {
+          expect first_product_in(shelf, rows, shelving) < first_product_in(other, rows, shelving)
+        }
+      }
+    }
+
+    expect others <= rest.count((_, amount) => amount.sign() != 0)
+    expect others >= rest.count((_, amount) => amount.abs().minus(allowance).sign() > 0)
+  }
+}
+
+test "categories are ranked by the textbook formulas" (
+  rows: List<Row>,
+  shelving: Shelving,
+  top: u8,
+) {
+  check_category_ranking(rows, shelving, 1 + top % 3)
+}
+
+test "and equal ones go in the order of their first products" (
+  counts: [[u8; 4]; 5],
+  price: sales.Price,
+  shelving: Shelving,
+  top: u8,
+) {
+  for product_count in 2..=5 {
+    rows = rows_that_often_tie(counts[..product_count], price)
+    check_category_ranking(rows, shelving, 1 + top % 3)
+    check_category_ranking(rows.reversed(), shelving, 1 + top % 3)
+  }
+}
+
+test "categories tie in price, volume or mix, even if they don't come out even" {
+  (effect, earlier, later) = each(
+    (Effect.price, ["a,A,2,1\na,A,1,0", "b,B,2,1\nb,B,1,2"], "a,A,1,1\nb,B,1,1"),
+    (Effect.volume, ["a,A,1,1\na,A,2,0", "b,B,1,1\nb,B,2,0"], "a,A,4,1\nb,B,2,1"),
+    (Effect.mix, ["a,A,1,1\nc,A,2,0", "b,B,2,1\nd,B,1,0"], "a,A,2,1\nc,A,2,0\nb,B,2,1\nd,B,2,0"),
+  )
+
+  expect steps_by_category(earlier.join("\n"), later, effect, 2).map(step => step.0)
+    == [:named("A"), :named("B")]
+  expect steps_by_category(earlier.reversed().join("\n"), later, effect, 2).map(step => step.0)
+    == [:named("B"), :named("A")]
 }
