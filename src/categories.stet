@@ -36,6 +36,14 @@ pub fn find(all_categories: [Category], name: Str) -> read Category? {
   all_categories.first_where(category => spelling.key(category.name) == key)
 }
 
+// Counts the products that changed category, or just those that moved in or out of one.
+pub fn count_moves(products: [Product], only: CategoryId? = none) -> Size {
+  products.count(product => {
+    (some(from), some(to)) = (product.earlier.category, product.later.category) else return false
+    from != to and (only is none or only == from or only == to)
+  })
+}
+
 pub fn split_all(all_categories: [Category]) -> List<Split> {
   sums = all_categories.map(
     category => effects.split_together(category.name, category.products, category.volume)

@@ -112,10 +112,15 @@ fn explain(all_sales: Sales, options: Options) -> (Bridge, Scope) {
   if options.by is none { return (Bridge(products, options.top), Scope {}) }
 
   all_categories = categories.group(products, all_sales.category_names())
-  name = options.only else return (Bridge.by_category(all_categories, options.top), Scope {})
+  name = options.only else {
+    scope = Scope { column: options.by, moved: categories.count_moves(products) }
+    return (Bridge.by_category(all_categories, options.top), scope)
+  }
+
   category = categories.find(all_categories, name)
     else fail Failure { exit_code: bad_arguments, message: "no product counts in {name}" }
-  (Bridge(category.products, options.top), Scope { only: category.name })
+  moved = categories.count_moves(products, category.id)
+  (Bridge(category.products, options.top), Scope { column: options.by, only: category.name, moved })
 }
 
 fn render(options: Options, bridge: Bridge, scope: Scope) -> Text {

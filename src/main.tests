@@ -407,6 +407,8 @@ test "--only gives the ordinary bridge of one category" with scenarios {
     Discontinued            0.00
     b                     570.00
 
+    Products that changed category: 1
+
     """
   with_tool(() => {
     expect table_of(before_moves, after_moves, " --by category --only drinks")
@@ -474,6 +476,8 @@ test "more filters are volume, whatever the machines do" with scenarios {
     Discontinued                  0.00
     b                        65,000.00
 
+    Volume and mix are measured within each category.
+
     """
   with_tool(() => {
     expect table_of(earlier, later, " --by category") == CommandResult { stdout: expected }
@@ -522,6 +526,8 @@ test "categories are the contributors to every effect" with scenarios {
       Kit         −150.00
     b                      1,429.00
 
+    Volume and mix are measured within each category.
+
     """
   with_tool(() => {
     expect table_of(earlier, later, " --by category --top 1") == CommandResult { stdout: expected }
@@ -550,6 +556,8 @@ test "--top 0 names no category, and still measures within each" with scenarios 
     Discontinued       0.00
     b                850.00
 
+    Volume and mix are measured within each product line.
+
     """
   with_tool(() => {
     expect table_of(earlier, later, " --by 'product line' --top 0")
@@ -574,9 +582,21 @@ test "a product that moves is neither new nor discontinued" with scenarios {
       Food        −10.00
     b                     780.00
 
+    Volume and mix are measured within each category.
+    Products that changed category: 2
+
     """
   with_tool(() => {
     expect table_of(before_moves, after_moves, " --by category")
       == CommandResult { stdout: expected }
+  })
+}
+
+test "--only counts the products that moved in or out, and has no note if none did" with scenarios {
+  with_tool(() => {
+    expect table_of(before_moves, after_moves, " --by CATEGORY --only Food").stdout
+      .ends_with("160.00\n\nProducts that changed CATEGORY: 1\n")
+    expect table_of(after_moves, after_moves, " --by category --only Food").stdout
+      .ends_with("160.00\n")
   })
 }

@@ -21,9 +21,11 @@ pub fn write(bridge: Bridge, names: Names, scope: Scope = Scope {}) -> Text {
 
   rows.push([names.later, "", notation.amount(bridge.closing)])
 
-  heading =
-    wording.headline(bridge, notation, Scope { only: scope.only.map(name => as_in_a_cell(name)) })
-  "{heading}\n\n{unicode.format_table(rows, [:left, :right, :right])}"
+  only = scope.only.map(name => as_in_a_cell(name))
+  heading = wording.headline(bridge, notation, Scope { ..scope, only })
+  notes = wording.notes(scope)
+  footer = if notes.is_empty() { "" } else { "\n{notes.join("\n")}\n" }
+  "{heading}\n\n{unicode.format_table(rows, [:left, :right, :right])}{footer}"
 }
 
 // A name may hold a line break or an escape, which a table's cell makes harmless.

@@ -6,8 +6,12 @@ import ./money { Notation }
 // What the user calls the two periods, and their currency's symbol.
 pub data Names { earlier: Text, later: Text, currency: Text = "" }
 
-// Which products a bridge is about. `only` is their category, unless it's about them all.
-pub data Scope { only: Text? = none }
+// How a bridge used categories, if it did.
+pub data Scope {
+  column: Text? = none,  // As the user typed it.
+  only: Text? = none,    // The category that it's about, unless it's about them all.
+  moved: Size = 0,       // How many products changed category, or moved in or out of that one.
+}
 
 // As in "Revenue rose by $270.00 (+11.7%) in Drinks".
 pub fn headline(bridge: Bridge, notation: Notation, scope: Scope) -> Text {
@@ -24,6 +28,23 @@ fn change_in_words(bridge: Bridge, notation: Notation) -> Text {
   percent = money.percent_change(bridge.opening, bridge.closing) else return words
   "{words} ({percent})"
 }
+
+pub fn notes(scope: Scope) -> List<Text> {
+  column = scope.column else return []
+  var lines = List<Text>()
+  if scope.only is none {
+    lines.push("Volume and mix are measured within each {column}.")
+  }
+
+  if scope.moved > 0 {
+    lines.push("Products that changed {column}: {scope.moved.with_commas()}")
+  }
+
+  lines
+}
+
+expect notes(Scope { column: "Line", only: "Tea", moved: 1200 })
+  == ["Products that changed Line: 1,200"]
 
 // Returns none for a whole effect, whose title says it all.
 pub fn subject_name(subject: Subject) -> Text? {
