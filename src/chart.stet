@@ -11,6 +11,7 @@ const margin = 28
 const small_font = 12
 const heading_font = 22
 const line_height = 15
+const footnote_spacing = 18
 const least_column_width = 100
 
 const ink = "#1d2733"
@@ -59,11 +60,22 @@ pub fn draw(bridge: Bridge, axis: Axis, names: Names, scope: Scope = Scope {}) -
   frame = frame_for(groups, axis, names.currency)
   heading = wording.headline(bridge, columns.notation_for(bridge, names), scope)
   subheading = "Revenue bridge from {names.earlier} to {names.later}"
+  notes = wording.notes(scope)
 
-  text_width = max(lettering.width(heading, heading_font), lettering.width(subheading, 14))
+  var text_width = max(lettering.width(heading, heading_font), lettering.width(subheading, 14))
+  if scope.column is not none {
+    text_width = max(text_width, lettering.generous_width(heading, heading_font))
+    for note in notes {
+      text_width = max(text_width, lettering.generous_width(note, small_font))
+    }
+  }
+
+  // There's always room for one footnote. The cut's comes first.
+  footnotes_y = frame.titles_y + 3 * line_height + 12
+  notes_y = if axis.is_cut() { footnotes_y + footnote_spacing } else { footnotes_y }
   width = max(frame.right, margin + text_width) + margin
-  height = frame.titles_y + 3 * line_height + margin
-  cut: Html = if axis.is_cut() { draw_cut(axis, frame, names.currency, height - 16) } else { "" }
+  height = max(footnotes_y, notes_y + (notes.size - 1) * footnote_spacing) + 16
+  cut: Html = if axis.is_cut() { draw_cut(axis, frame, names.currency, footnotes_y) } else { "" }
   picture: Html = """
     <svg xmlns="http://www.w3.org/2000/svg" width="{width}" height="{height}" viewBox="0 0 {width} {height}" role="img" font-family="Helvetica, Arial, sans-serif" font-size="{small_font}" fill="{ink}">
     <title>{subheading}</title>
@@ -73,7 +85,7 @@ pub fn draw(bridge: Bridge, axis: Axis, names: Names, scope: Scope = Scope {}) -
     {draw_groups(groups, frame)}
     {draw_grid(axis, frame, names.currency)}
     {draw_columns(groups.flat_map(group => group.columns), frame)}
-    {cut}
+    {cut}{draw_notes(notes, notes_y)}
     </svg>
 
     """
@@ -170,6 +182,15 @@ fn draw_cut(axis: Axis, frame: Frame, symbol: Str, note_y: Int) -> Html {
     <polygon class="cut" points="{(upper_edge + lower_edge.reversed()).join(" ")}" fill="#fff" stroke="#aab3be"/>
     <text x="{margin}" y="{note_y}" fill="{faint_ink}">The axis is cut between {skipped}. The totals are not to scale.</text>
     """
+}
+
+fn draw_notes(notes: [Text], first_y: Int) -> List<Html> {
+  List.filled_by(notes.size, index => {
+    """
+
+      <text x="{margin}" y="{first_y + index * footnote_spacing}" fill="{faint_ink}">{notes[index]}</text>
+      """
+  })
 }
 
 fn draw_lines(lines: [Text], middle: Int, first_y: Int) -> List<Html> {

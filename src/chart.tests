@@ -363,3 +363,44 @@ test "even the longest" {
   later = sales.read_units("1e{each(-6..=12)}") else panic("in range")
   check_chart(samples.products([("Tea", 0.000001, 0, later, 0)]), 2, may_cut: true)
 }
+
+test "the notes go below all else, one under another" {
+  bridge = Bridge(each(Case.shop, Case.cut).products(), 2)
+  scope = Scope { column: "line", only: each(none, "Drinks"), moved: each(0, 1200) }
+  svg = draw(
+    bridge,
+    Axis(bridge),
+    Names { ..plain_names, later: "Actual ".repeat(9), currency: "$" },
+    scope,
+  )
+  check_page(svg, bridge)
+
+  var expected = List<Text>()
+  if scope.only is none {
+    expected.push("Volume and mix are measured within each line.")
+  }
+
+  if scope.moved > 0 { expected.push("Products that changed line: 1,200") }
+  notes = labels(svg).sorted_by(label => label.y).last_items(expected.size)
+  expect notes.map(note => note.words) == expected
+  for note in notes {
+    expect note.y + small_font < number(svg, "height")
+    expect labels(svg).all(label => label == note or (label.y - note.y).abs() >= line_height)
+  }
+}
+
+// The widths are Helvetica Bold's, or an emoji's, in thousandths of the font's size.
+test "the headline and the notes fit, however long and wide the names are" {
+  (letter, thousandths) = each(("n", 611), ("G", 778), ("r", 389), ("Щ", 1019), ("🍵", 1250))
+  (bridge, name) = (Bridge(samples.shop()), letter.repeat(900))
+  for (scope, font_size) in [
+    (Scope { column: "line", only: name }, heading_font),
+    (Scope { column: name }, small_font),
+    (Scope { column: name, only: "Tea", moved: 1 }, small_font),
+  ] {
+    svg = draw(bridge, Axis(bridge), plain_names, scope)
+    line = labels(svg).first_where(label => label.words.contains(name)) else panic("it's whole")
+    rest = lettering.width(line.words.replace(name, ""), font_size)
+    expect line.x + rest + 900 * thousandths * font_size / 1000 < number(svg, "width")
+  }
+}

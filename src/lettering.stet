@@ -24,6 +24,16 @@ fn percent_of_font_size(char: Char) -> Int {
   }
 }
 
+// A width with room to spare, for a long line that has to fit even if it's bold, or is all emoji or
+// the widest letters of another alphabet.
+pub fn generous_width(text: Str, font_size: Int) -> Int {
+  percents = text.char_list().sum(char => {
+    if char is ' '..='~' { percent_of_font_size(char) + 4 } else { 140 }
+  })
+
+  (percents * font_size).ceil_div(100)
+}
+
 // Breaks text at its spaces, or inside a word that's too wide. What doesn't fit becomes an
 // ellipsis.
 pub fn wrap(text: Str, font_size: Int, max_width: Int, max_lines: Size) -> List<Text> {

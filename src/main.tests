@@ -416,6 +416,7 @@ test "--only gives the ordinary bridge of one category" with scenarios {
 
     drawn = run_command("a.csv b.csv --by category --only ' DRINKS'").stdout
     expect drawn.contains(">Revenue rose by 170 (+42.5%) in Drinks<")
+    expect drawn.contains(">Products that changed category: 1<")
     expect drawn.contains("<title>Like-for-like units +20.0% +80</title>")
     expect run_command("a.csv b.csv --table --by category --only gifts").stdout
       .starts_with("Revenue was unchanged in Gifts\n")
