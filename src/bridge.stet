@@ -121,6 +121,16 @@ pub fn Bridge.total(self, effect: Effect) -> Cents {
   @steps.sum(step => if step.effect == effect { step.amount() } else { 0 })
 }
 
+// The like-for-like units behind a volume step. There are none for several categories together,
+// since unlike units don't add.
+pub fn Bridge.units_behind(self, step: Step) -> Volume? {
+  if step.effect != :volume { return none }
+  match @growth {
+    :overall(volume) => volume
+    :by_category(volumes) => if step.subject is :named(name) { volumes[name] } else { none }
+  }
+}
+
 spec fn leads(start: Int, steps: [Step], end: Int) -> Bool {
   if steps.size == 0 { return start == end }
   steps[0].from == start

@@ -32,7 +32,7 @@ fn frame_for(groups: [Group], axis: Axis, symbol: Str) -> Frame {
   all_columns = groups.flat_map(group => group.columns)
   left = margin + widest(axis.ticks().map(tick => axis.label(tick, symbol))) + 10
   column_width = all_columns.map(column => width_for(column)).max() else least_column_width
-  label_lines = all_columns.map(column => wrap(column.label, column_width).size).max() else 0
+  label_lines = all_columns.map(column => label_of(column, column_width).size).max() else 0
   Frame {
     left,
     right: left + all_columns.size * column_width,
@@ -41,10 +41,17 @@ fn frame_for(groups: [Group], axis: Axis, symbol: Str) -> Frame {
   }
 }
 
-// A label that's kept whole has no more words than lines, so it fits if each of its words does.
+// The label of units has no more words than lines, so it's whole if each of its words fits.
 fn width_for(column: Column) -> Int {
-  words = if column.keeps_label_whole { column.label.words().map(word => Text(word)) } else { [] }
+  words = column.units_label.words().map(word => Text(word))
   max(least_column_width, widest(words + [column.amount]) + 14)
+}
+
+// The name is wrapped by itself, so that a long one doesn't crowd out the units.
+fn label_of(column: Column, column_width: Int) -> List<Text> {
+  units = if column.units_label.is_empty() { [] } else { wrap(column.units_label, column_width) }
+  if column.name.is_empty() and not units.is_empty() { return units }
+  wrap(column.name, column_width) + units
 }
 
 fn widest(texts: [Text]) -> Int {
@@ -154,11 +161,10 @@ fn draw_columns(all_columns: [Column], frame: Frame) -> List<Html> {
     // The <title> is a tooltip, which has all of a name that was cut short. The amount's pale
     // outline keeps grid lines from striking through it.
     bar = column.bar
-    tooltip = "{column.label} {column.amount}"
     shapes.push("""
-      <rect class="{column.kind.name}" x="{left}" y="{bar.top}" width="{bar_width}" height="{bar.bottom - bar.top}" fill="{color(column.kind)}"><title>{tooltip.trim()}</title></rect>
+      <rect class="{column.kind.name}" x="{left}" y="{bar.top}" width="{bar_width}" height="{bar.bottom - bar.top}" fill="{color(column.kind)}"><title>{column.in_full().trim()}</title></rect>
       <text class="amount" x="{middle}" y="{bar.top - 7}" text-anchor="middle" font-weight="bold" stroke="#fafbfc" stroke-width="4" stroke-linejoin="round" paint-order="stroke">{column.amount}</text>
-      {draw_lines(wrap(column.label, frame.column_width), middle, plot.bottom + 20)}
+      {draw_lines(label_of(column, frame.column_width), middle, plot.bottom + 20)}
 
       """)
   }

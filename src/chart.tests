@@ -1,8 +1,10 @@
+import ./bridge { Step }
+import ./categories { Category }
 import ./effects { Effect }
 import ./money { Cents }
 import ./reading
 import ./sales
-import ./samples { Case, Row, ShopRow }
+import ./samples { Case, Row, Shelving, ShopRow }
 
 const plain_names = Names { earlier: "Plan", later: "Actual" }
 
@@ -211,7 +213,7 @@ fn fits_its_column(line: Label, bars: [Rectangle]) -> Bool {
 }
 
 // Finds each bar's amount and name by where they stand, and not by their order in the file.
-fn check_columns(svg: Str, bridge: Bridge) {
+fn check_columns(svg: Str, bridge: Bridge, all_categories: [Category] = []) {
   (bars, shapes) = (bars_in(svg), elements(svg, bar_classes))
   expect bars.size == bridge.steps.size + 2
   for index in 1..bars.size { expect bars[index - 1].right < bars[index].left }
@@ -237,8 +239,8 @@ fn check_columns(svg: Str, bridge: Bridge) {
       step = bridge.steps[index - 1]
       expect reading.change(amount.words) == step.to - step.from
       expect kind == ["fall", "flat", "rise"][Int((step.to - step.from).clamp(-1, 1)) + 1]
-      expect name
-        == if step.effect == :volume { units_label(bridge) } else { reading.name_of(step) }
+      units = if step.effect == :volume { units_label(step, bridge, all_categories) } else { "" }
+      expect name == "{reading.name_of(step)} {units}".trim()
     }
 
     // Bars have the same color just if they're of the same kind.
@@ -247,9 +249,15 @@ fn check_columns(svg: Str, bridge: Bridge) {
   }
 }
 
-// Volume isn't broken out, and has the change in units in place of a name.
-fn units_label(bridge: Bridge) -> Text {
-  :overall(volume) = bridge.growth else panic("it's a bridge of products")
+// A volume step has the change in the units of all the products, or of the category that it names.
+fn units_label(step: Step, bridge: Bridge, all_categories: [Category]) -> Text {
+  volume = if bridge.growth is :overall(units) {
+    units
+  } else {
+    all_categories.first_where(category => step.subject == :named(category.name))?.volume
+      else return ""
+  }
+
   percent = money.percent_change(volume.earlier, volume.later) else return ""
   "Like-for-like units {percent}"
 }
@@ -403,4 +411,40 @@ test "the headline and the notes fit, however long and wide the names are" {
     rest = lettering.width(line.words.replace(name, ""), font_size)
     expect line.x + rest + 900 * thousandths * font_size / 1000 < number(svg, "width")
   }
+}
+
+fn check_chart_by_category(all_categories: [Category], top: Size) {
+  bridge = Bridge.by_category(all_categories, top)
+  scope = Scope { column: "category", moved: 1 }
+  svg = draw(bridge, Axis(bridge), Names { ..plain_names, currency: "$" }, scope)
+  check_scale(svg, bridge)
+  check_columns(svg, bridge, all_categories)
+  check_groups(svg, bridge)
+  check_page(svg, bridge)
+  check_layers(svg)
+}
+
+test "a chart by category reads as its bridge" (rows: List<Row>, shelving: Shelving, top: u8) {
+  check_chart_by_category(samples.categories_of(rows, shelving), top % 4)
+}
+
+test "even with the longest percentages side by side" {
+  (earlier, later) = ("a,A,0.000001,0.000001\nb,B,0.000001,0.000001", "a,A,5e11,0\nb,B,5e11,0")
+  check_chart_by_category(samples.categories_from(earlier, later), 2)
+}
+
+test "only a volume step that names a category has a percentage, however long the name is" {
+  name = "Espresso beans in bags of one kilogram or more"
+  earlier = "a,{name},100,2\nb,B,10,1\nc,C,10,1"
+  later = "a,{name},150,2\nb,B,9,1\nc,C,12,1"
+  bridge = Bridge.by_category(samples.categories_from(earlier, later), 1)
+  svg = draw(bridge, Axis(bridge), plain_names)
+  expect centered_on(bars_in(svg)[2..3], labels(svg)).map(label => label.words)
+    == ["+100", "Espresso", "beans in bags", "of one…", "Like-for-like", "units +50.0%"]
+  expect centered_on(bars_in(svg)[3..4], labels(svg)).map(label => label.words)
+    == ["+1", "2 others"]
+  expect svg.contains("<title>{name} Like-for-like units +50.0% +100</title>")
+
+  whole = Bridge.by_category(samples.categories_from("a,A,100,2", "a,A,150,2"), 0)
+  expect not draw(whole, Axis(whole), plain_names).contains("Like-for-like")
 }

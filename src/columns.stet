@@ -14,8 +14,14 @@ pub data Column {
   bar: Bar,
   end_y: Int,
   amount: Text,
-  label: Text = "",
-  keeps_label_whole: Bool = false,
+  name: Text = "",
+  units_label: Text = "",
+}
+
+// All that's written about a column, as in "Drinks Like-for-like units +20.0% +80".
+pub fn Column.in_full(self) -> Text {
+  texts = [@name, @units_label, @amount]
+  texts.filter(text => not text.is_empty()).join(" ")
 }
 
 // Effects show their subtotals if any of them has more than one column to add up.
@@ -50,7 +56,7 @@ pub fn arrange(bridge: Bridge, axis: Axis, names: Names) -> List<Group> {
     steps = bridge.steps.filter(step => step.effect == effect)
     groups.push(Group {
       title: effect.title,
-      columns: steps.map(step => step_column(step, label_for(step, bridge), axis, notation)),
+      columns: steps.map(step => step_column(step, bridge, axis, notation)),
       subtotal: if has_subtotals { notation.change(bridge.total(effect)) } else { none },
     })
   }
@@ -78,7 +84,7 @@ fn total_group(title: Str, total: Cents, axis: Axis, notation: Notation) -> Grou
   Group { title, columns: [Column { kind: :total, bar, end_y, amount: notation.amount(total) }] }
 }
 
-fn step_column(step: Step, label: Str, axis: Axis, notation: Notation) -> Column {
+fn step_column(step: Step, bridge: Bridge, axis: Axis, notation: Notation) -> Column {
   claim result.kind != :total  // The cut may cross a total, and no step passes for one.
 
   Column {
@@ -86,15 +92,12 @@ fn step_column(step: Step, label: Str, axis: Axis, notation: Notation) -> Column
     bar: plot.step_bar(axis, step),
     end_y: plot.y_of(axis, step.to),
     amount: notation.change(step.amount()),
-    label,
-    keeps_label_whole: step.effect == :volume,
+    name: wording.subject_name(step.subject) else "",
+    units_label: units_label(step, bridge) else "",
   }
 }
 
-fn label_for(step: Step, bridge: Bridge) -> Text {
-  name = wording.subject_name(step.subject) else ""
-  if step.effect != :volume { return name }
-  :overall(volume) = bridge.growth else return name
-  percent = money.percent_change(volume.earlier, volume.later) else return ""
-  "Like-for-like units {percent}"
+fn units_label(step: Step, bridge: Bridge) -> Text? {
+  volume = try bridge.units_behind(step)
+  "Like-for-like units {try money.percent_change(volume.earlier, volume.later)}"
 }

@@ -5,8 +5,10 @@ fn outline(products: [sales.Product]) -> List<Text> {
   bridge = Bridge(products, 2)
   groups = arrange(bridge, Axis(bridge), Names { earlier: "Plan", later: "Actual" })
   groups.map(group => {
-    columns =
-      group.columns.map(column => Text("{column.kind.name} {column.amount} {column.label}".trim()))
+    columns = group.columns.map(column => {
+      Text("{column.kind.name} {column.amount} {column.name}{column.units_label}".trim())
+    })
+
     "{group.title}{group.subtotal else ""}: {columns.join(", ")}"
   })
 }
