@@ -59,8 +59,8 @@ pub fn break_out(splits: [Split], effect: Effect, top: Size) -> List<Part> {
     part.subject != :rounding or any split in splits { is_uncounted(split, effect) }
   }
 
-  var ranked = contributors_to(splits, effect)
-  uncounted = splits.sum(split => if split.size_of(effect) == 0 { split.of(effect) } else { 0 })
+  (found, uncounted) = contributors_to(splits, effect)
+  var ranked = found
   if top == 0 or ranked.is_empty() {
     return [Part { subject: :whole, amount: ranked.sum(split => split.of(effect)) + uncounted }]
   }
@@ -94,18 +94,18 @@ pub fn break_out(splits: [Split], effect: Effect, top: Size) -> List<Part> {
   parts
 }
 
-fn contributors_to(splits: [Split], effect: Effect) -> List<read Split> {
-  claim result.sum(split => split.of(effect))
-      + splits.sum(split => if split.size_of(effect) == 0 { split.of(effect) } else { 0 })
-    == effects.exact_total(splits, effect)
-  claim result.size == splits.count(split => split.size_of(effect) != 0)
-  claim every split in result { split.size_of(effect) != 0 and splits.has(split) }
-  claim every split in splits { split.size_of(effect) == 0 or result.has(split) }
+// Returns those that have a size, and the sum of the other ones' amounts.
+fn contributors_to(splits: [Split], effect: Effect) -> (List<read Split>, Exact) {
+  claim result.0.sum(split => split.of(effect)) + result.1 == effects.exact_total(splits, effect)
+  claim result.1 == 0 or any split in splits { is_uncounted(split, effect) }
+  claim result.0.size == splits.count(split => split.size_of(effect) != 0)
+  claim every split in result.0 { split.size_of(effect) != 0 and splits.has(split) }
+  claim every split in splits { split.size_of(effect) == 0 or result.0.has(split) }
 
-  var found = List<read Split>()
+  var found = List<read Split>(), uncounted: Exact = 0
   for split in splits {
-    if split.size_of(effect) != 0 { found.push(split) }
+    if split.size_of(effect) != 0 { found.push(split) } else { uncounted += split.of(effect) }
   }
 
-  found
+  (found, uncounted)
 }

@@ -107,11 +107,12 @@ fn stem(path: Str) -> Str {
   (file_name else path).trim_suffix(".csv").trim_suffix(".CSV")
 }
 
-fn explain(all_sales: Sales, options: Options) -> (Bridge, Scope) {
-  products = all_sales.products()
+fn explain(take all_sales: Sales, options: Options) -> (Bridge, Scope) {
+  (products, category_names) = (all_sales.products(), all_sales.category_names())
+  drop(all_sales)  // It's as large as the products, and needn't be held while the bridge is built.
   if options.by is none { return (Bridge(products, options.top), Scope {}) }
 
-  all_categories = categories.group(products, all_sales.category_names())
+  all_categories = categories.group(products, category_names)
   name = options.only else {
     scope = Scope { column: options.by, moved: categories.count_moves(products) }
     return (Bridge.by_category(all_categories, options.top), scope)

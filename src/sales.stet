@@ -28,8 +28,8 @@ pub fn read_name(text: Str) -> AllowedName? {
 
 pub type Period = earlier | later
 
-// A category's position in `Sales.category_names`.
-pub type CategoryId = Size
+// A category's position in `Sales.category_names`. At this width it makes a Sold no larger.
+pub type CategoryId = u32
 
 // One product's sales in one period. Its price is the average, revenue over units.
 pub data Sold { units: Units = 0, revenue: Exact = 0, category: CategoryId? = none }
@@ -120,7 +120,7 @@ pub fn Sales.categorize(edit self, period: Period, name: AllowedName, category: 
     @by_key.get(key) is some(now) and has_gained(now, was, period, 0, 0)
   }
 
-  id = @categories.position_or_insert(category.key, category.text)
+  id = CategoryId(@categories.position_or_insert(category.key, category.text))
   edit product = @by_key.get(name.key) else panic("its row has been added")
   edit sold = if period == :earlier { product.earlier } else { product.later }
   if sold.category is some(known) and known != id { fail TwoCategories {} }
