@@ -58,6 +58,7 @@ pub fn Bridge.new(products: [Product], top: Size = 0) -> Bridge {
   }
 
   claim every step in result.steps { counts_the_others(step, products, units, top) }
+  claim every step in result.steps { step.subject != :rounding }
 
   // A product that's sold in only one period is never named under price, volume or mix.
   claim every step in result.steps {

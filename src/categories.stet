@@ -14,6 +14,42 @@ pub type Category {
   // Its growth is that of its own products that sold in both periods.
   claim effects.is_volume_of(@volume, @products)
 
+// These terms are for claims.
+spec fn counts_in(product: Product, id: CategoryId) -> Bool {
+  product.later.category == id
+    or (product.later.category is none and product.earlier.category == id)
+}
+
+// What the formulas give for a category's products alone.
+pub spec fn amount(category: Category, effect: Effect) -> Int {
+  effects.effect_total(category.products, effect, category.volume)
+}
+
+pub spec fn effect_total(all_categories: [Category], effect: Effect) -> Int {
+  all_categories.sum(category => amount(category, effect))
+}
+
+pub spec fn earlier_revenue(all_categories: [Category]) -> Int {
+  all_categories.sum(category => category.products.sum(product => product.earlier.revenue))
+}
+
+pub spec fn later_revenue(all_categories: [Category]) -> Int {
+  all_categories.sum(category => category.products.sum(product => product.later.revenue))
+}
+
+pub spec fn has_cause(category: Category, effect: Effect) -> Bool {
+  any product in category.products { effects.has_cause(product, effect, category.volume) }
+}
+
+pub spec fn is_split_of(split: Split, category: Category) -> Bool {
+  split.name == category.name and every effect: Effect {
+    split.of(effect) == amount(category, effect)
+      and (split.of(effect) == 0 or has_cause(category, effect))
+      and 200 * effects.magnitude(split.size_of(effect) - effects.magnitude(split.of(effect)))
+        <= money.exact_per_cent
+  }
+}
+
 // The later category counts for both periods. A product that never sold has none.
 fn category_of(product: Product) -> CategoryId? {
   product.later.category else product.earlier.category
@@ -21,15 +57,76 @@ fn category_of(product: Product) -> CategoryId? {
 
 // Categories come in the order of their first products. One that has none is left out.
 pub fn group(products: [Product], names: [Text]) -> List<Category> {
+  claim every category in result {
+    category.products == products.filter(product => counts_in(product, category.id))
+      and category.name == names[category.id]
+  }
+
+  // No revenue is lost or counted twice, and only volume and mix depend on the grouping.
+  claim earlier_revenue(result) == products.sum(product => product.earlier.revenue)
+  claim later_revenue(result) == products.sum(product => product.later.revenue)
+  claim every effect: Effect {
+    every volume: Volume {
+      effect is :volume | :mix
+        or effect_total(result, effect) == effects.effect_total(products, effect, volume)
+    }
+  }
+
+  groups = members_by_id(products)
   var all_categories = List<Category>()
-  for (key, members) in products.group_by(product => category_of(product)).into_list() {
-    id = key else continue
+  for done, members in groups.values() {
+    invariant earlier_revenue(all_categories)
+      == groups.values()[..done].sum(past => past.sum(product => product.earlier.revenue))
+    invariant later_revenue(all_categories)
+      == groups.values()[..done].sum(past => past.sum(product => product.later.revenue))
+    invariant every effect: Effect {
+      effect is :volume | :mix
+        or effect_total(all_categories, effect)
+          == groups.values()[..done].sum(past => effects.effect_total(past, effect, no_volume))
+    }
+
+    id = groups.key_at(done)
     volume = effects.continuing_volume(members)
+    proof effects.growth_affects_only_volume_and_mix(members)
     all_categories.push(Category { id, name: names[id], products: members, volume })
   }
 
+  proof effects.growth_affects_only_volume_and_mix(products)
   all_categories
 }
+
+fn members_by_id(products: [Product]) -> Map<CategoryId, List<Product>> {
+  claim is_grouping(result, products)
+
+  var groups = Map<CategoryId, List<Product>>()
+  for done, product in products {
+    invariant is_grouping(groups, products[..done])
+
+    if category_of(product) is some(id) {
+      groups.get_or_insert(id, []).push(product)
+    } else if product.earlier.units > 0 or product.later.units > 0 {
+      panic("every row with units gives a category")
+    }
+  }
+
+  groups
+}
+
+spec fn is_grouping(groups: Map<CategoryId, List<Product>>, products: [Product]) -> Bool {
+  (every id: CategoryId {
+    (groups.get(id) else []) == products.filter(product => counts_in(product, id))
+  })
+    and groups.values().sum(members => members.sum(product => product.earlier.revenue))
+      == products.sum(product => product.earlier.revenue)
+    and groups.values().sum(members => members.sum(product => product.later.revenue))
+      == products.sum(product => product.later.revenue)
+    and every effect: Effect {
+      groups.values().sum(members => effects.effect_total(members, effect, no_volume))
+        == effects.effect_total(products, effect, no_volume)
+    }
+}
+
+const no_volume = Volume { earlier: 0, later: 0 }
 
 pub fn find(all_categories: [Category], name: Str) -> read Category? {
   key = spelling.key(name)
@@ -45,10 +142,20 @@ pub fn count_moves(products: [Product], only: CategoryId? = none) -> Size {
 }
 
 pub fn split_all(all_categories: [Category]) -> List<Split> {
+  claim result.size == all_categories.size
+  claim every index, category in all_categories { is_split_of(result[index], category) }
+  claim every effect: Effect {
+    effects.exact_total(result, effect) == effect_total(all_categories, effect)
+  }
+
+  claim Effect.all.sum(effect => effects.exact_total(result, effect))
+    == later_revenue(all_categories) - earlier_revenue(all_categories)
+
   sums = all_categories.map(
     category => effects.split_together(category.name, category.products, category.volume)
   )
 
+  proof nothing_is_unexplained(all_categories)
   price = sizes_for(:price, all_categories, sums)
   volume = sizes_for(:volume, all_categories, sums)
   mix = sizes_for(:mix, all_categories, sums)
@@ -60,8 +167,27 @@ pub fn split_all(all_categories: [Category]) -> List<Split> {
 
 // Each product's amount is rounded at most twice, by less than a trillionth each time.
 fn sizes_for(effect: Effect, all_categories: [Category], sums: [Split]) -> List<Exact> {
+  claim result.size == sums.size
+  claim every index, sum in sums {
+    result[index] >= 0
+      and 200 * effects.magnitude(result[index] - sum.size_of(effect)) <= money.exact_per_cent
+  }
+
   estimates.settle(List.filled_by(sums.size, index => Estimate {
     size: sums[index].size_of(effect),
     error: 2 * all_categories[index].products.size,
   }))
+}
+
+proof fn nothing_is_unexplained(all_categories: [Category]) {
+  require every category in all_categories {
+    Effect.all.sum(effect => amount(category, effect)) == effects.revenue_change(category.products)
+  }
+
+  claim Effect.all.sum(effect => effect_total(all_categories, effect))
+    == later_revenue(all_categories) - earlier_revenue(all_categories)
+
+  if all_categories.size > 0 {
+    nothing_is_unexplained(all_categories[..all_categories.size - 1])
+  }
 }

@@ -1,5 +1,4 @@
 // Splits the change in each product's revenue among the five effects.
-import arrays
 import ./money { Exact }
 import ./sales { Product }
 
@@ -151,7 +150,7 @@ pub spec fn size(product: Product, effect: Effect, volume: Volume) -> Int {
   }
 }
 
-spec fn magnitude(amount: Int) -> Int { max(amount, -amount) }
+pub spec fn magnitude(amount: Int) -> Int { max(amount, -amount) }
 
 spec fn quotient(over: Int, under: Int) -> Int {
   if under > 0 { over.floor_div(under) } else { 0 }
@@ -179,6 +178,17 @@ pub spec fn eligible_total(products: [Product], effect: Effect, volume: Volume) 
 
 pub proof fn only_eligible_products_count(products: [Product], effect: Effect, volume: Volume) {
   claim effect_total(products, effect, volume) == eligible_total(products, effect, volume)
+}
+
+pub proof fn growth_affects_only_volume_and_mix(products: [Product]) {
+  claim every effect: Effect {
+    every one: Volume {
+      every other: Volume {
+        effect is :volume | :mix
+          or effect_total(products, effect, one) == effect_total(products, effect, other)
+      }
+    }
+  }
 }
 
 // Whether a product has any reason to show under an effect. This says nothing of the formulas.
@@ -240,20 +250,38 @@ pub fn split_all(products: [Product], volume: Volume) -> List<Split> {
 
 // Adds up some products' parts, under one name.
 pub fn split_together(name: Str, products: [Product], volume: Volume) -> Split {
+  claim result.name == name
+  claim every effect: Effect {
+    result.of(effect) == effect_total(products, effect, volume)
+      and result.size_of(effect) == magnitude(result.of(effect))
+  }
+
+  claim every effect: Effect {
+    result.of(effect) == 0 or any product in products { has_cause(product, effect, volume) }
+  }
+
+  claim Effect.all.sum(effect => result.of(effect)) == revenue_change(products)
+
   splits = split_all(products, volume)
-  [price, growth, mix, launches, withdrawals] =
-    arrays.map(Effect.all, effect => splits.sum(each_split => each_split.of(effect)))
+  (price, growth, mix) = (total(splits, :price), total(splits, :volume), total(splits, :mix))
   Split {
     name,
     price,
     volume: growth,
     mix,
-    launches,
-    withdrawals,
+    launches: total(splits, :launches),
+    withdrawals: total(splits, :withdrawals),
     price_size: price.abs(),
     volume_size: growth.abs(),
     mix_size: mix.abs(),
   }
+}
+
+fn total(splits: [Split], effect: Effect) -> Exact {
+  claim result == exact_total(splits, effect)
+  claim result == 0 or any each_split in splits { each_split.of(effect) != 0 }
+
+  splits.sum(each_split => each_split.of(effect))
 }
 
 fn split(product: Product, volume: Volume) -> Split {
@@ -322,7 +350,7 @@ fn split(product: Product, volume: Volume) -> Split {
   }
 }
 
-spec fn revenue_change(products: [Product]) -> Int {
+pub spec fn revenue_change(products: [Product]) -> Int {
   products.sum(product => product.later.revenue) - products.sum(product => product.earlier.revenue)
 }
 

@@ -117,9 +117,12 @@ spec fn shows(step: Step, part: Part, effect: Effect) -> Bool {
     and is_within_a_cent(step.to - step.from, part.amount)
 }
 
-// A step is flat unless some contributor has an amount, and "N others" has the right count.
+// A step is flat unless some contributor has an amount, "N others" has the right count, and nothing
+// is put down to rounding unless it was left uncounted.
 spec fn is_supported(step: Step, splits: [Split], top: Int) -> Bool {
   (step.from == step.to or any split in splits { split.of(step.effect) != 0 })
+    and (step.subject != :rounding
+      or any split in splits { contributors.is_uncounted(split, step.effect) })
     and if step.subject is :others(count) {
       top > 0 and count == counted(splits, step.effect) - top
     } else {

@@ -32,3 +32,25 @@ proof fn totals_carry_over(products: [Product], volume: Volume, splits: [Split],
     rounded_rise(opening, splits, effect) == rounded_total(products, effect, volume)
   }
 }
+
+// The same two, for categories.
+proof fn category_ranking_carries_over(all_categories: [Category], splits: [Split], steps: [Step]) {
+  require splits.size == all_categories.size
+  require every index, category in all_categories {
+    categories.is_split_of(splits[index], category)
+  }
+
+  require shows_the_largest(steps, splits)
+  claim names_the_largest_categories(steps, all_categories)
+}
+
+proof fn category_totals_carry_over(all_categories: [Category], splits: [Split], opening: Int) {
+  require opening == categories.earlier_revenue(all_categories)
+  require every effect: Effect {
+    effects.exact_total(splits, effect) == categories.effect_total(all_categories, effect)
+  }
+
+  claim every effect: Effect {
+    rounded_rise(opening, splits, effect) == rounded_total_by_category(all_categories, effect)
+  }
+}
