@@ -5,11 +5,11 @@ set -eu
 # Writes a million products from number $1 on to the file $2, and prints their revenue in cents.
 generate() {
   awk -v first="$1" -v file="$2" 'BEGIN {
-    print "product,units,price" > file
+    print "product,category,units,price" > file
     for (n = first; n < first + 1000000; n++) {
       units = 1 + (n * 7 + first / 1000) % 991
       cents = 1 + (n * 13 + first / 1000) % 9973
-      printf "Product %d,%d,%d.%02d\n", n, units, cents / 100, cents % 100 > file
+      printf "Product %d,Line %d,%d,%d.%02d\n", n, n % 300, units, cents / 100, cents % 100 > file
       total += units * cents
     }
     printf "%.0f\n", total
@@ -18,11 +18,23 @@ generate() {
 
 opening=$(generate 0 earlier.csv)
 closing=$(generate 50000 later.csv)
-"$PROGRAM" earlier.csv later.csv --top 10 -o chart.svg
 
-# The amounts above the bars, in cents.
-sed -n '/class="amount"/ { s/<[^>]*>//g; s/[,.+]//g; s/−/-/; p; }' chart.svg > amounts
-test "$(wc -l < amounts)" -eq 47
-test "$(head -n 1 amounts)" = "$opening"
-test "$(tail -n 1 amounts)" = "$closing"
-test "$(sed '$d' amounts | awk '{ sum += $1 } END { printf "%.0f", sum }')" = "$closing"
+# Checks that the chart has $1 bars, and that they lead from one total to the other.
+check_chart() {
+  # The amounts above the bars, in cents.
+  sed -n '/class="amount"/ { s/<[^>]*>//g; s/[,.+]//g; s/−/-/; p; }' chart.svg > amounts
+  test "$(wc -l < amounts)" -eq "$1"
+  test "$(head -n 1 amounts)" = "$opening"
+  test "$(tail -n 1 amounts)" = "$closing"
+  test "$(sed '$d' amounts | awk '{ sum += $1 } END { printf "%.0f", sum }')" = "$closing"
+}
+
+"$PROGRAM" earlier.csv later.csv --top 10 -o chart.svg
+check_chart 47
+
+"$PROGRAM" earlier.csv later.csv --top 10 --by category -o chart.svg
+check_chart 57
+
+# A category of one product has no mix.
+"$PROGRAM" earlier.csv later.csv --top 10 --by product -o chart.svg
+check_chart 47

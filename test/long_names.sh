@@ -19,4 +19,7 @@ for piece in x 'ab ' ' ' '\n' '\001' '\314\201' '\342\200\213' '\302\255' '\350\
   grep -qF 'z +5</title>' chart.svg
   timeout 20 "$PROGRAM" none.csv long.csv --table > table
   grep -q 'z   *+5\.00$' table
+
+  timeout 20 "$PROGRAM" none.csv long.csv --by product > chart.svg
+  grep -qF 'z +5</title>' chart.svg
 done
