@@ -28,10 +28,12 @@ The last command prints:
 |-|-|
 | `-o FILE` | Saves the output, which is otherwise printed. It replaces only earlier output, as below |
 | `--table` | Writes a plain-text table in place of the chart |
-| `--top N` | Names the N largest contributors to each effect but volume. It's 2 by default |
+| `--top N` | Names the N largest contributors to each effect, or to each but volume if they're products. It's 2 by default |
 | `--no-cut` | Keeps the whole axis |
 | `--from NAME`, `--to NAME` | Names the periods, which otherwise take their files' names |
 | `--currency SYMBOL` | Puts a symbol before amounts |
+| `--by COLUMN` | Explains the change by the categories in that column, as below |
+| `--only NAME` | With `--by`, looks inside one category |
 
 `-o` replaces a file only if it's empty, or begins with `<svg`, `Revenue rose by`, `Revenue fell by`
 or `Revenue was unchanged`, and never replaces an input. Any other file is left untouched, with exit
@@ -42,7 +44,7 @@ or a file that can't be read, and with 3 if the output can't be written.
 
 ## The input
 Each period is a UTF-8 CSV file, with commas, that has these three columns in any order. Others are
-ignored.
+ignored, unless `--by` names one.
 
     product,units,price
     Espresso beans,84200,18.50
@@ -51,10 +53,10 @@ Rows for the same product are added up, so invoice lines will do. Numbers have n
 separators or symbols, and up to six decimal places, and may be written as 1e+05. A price, and a
 period's total units, can be from 0 to a trillion. A million products take about a second.
 
-Names of products and columns match whatever their case, surrounding spaces or way of encoding
-accents. Any run of white space counts as one space, so "Greentea" isn't "Green tea". These invisible
-characters are ignored: U+00AD, U+200B, U+200E, U+200F, U+2060 and U+FEFF. A product's name has to
-have something else in it.
+Names of products, categories and columns match whatever their case, surrounding spaces or way of
+encoding accents. Any run of white space counts as one space, so "Greentea" isn't "Green tea". These
+invisible characters are ignored: U+00AD, U+200B, U+200E, U+200F, U+2060 and U+FEFF. A product's name
+has to have something else in it.
 
 Leave out any row of totals. A row whose product matches Total, Totals, Subtotal or Grand total is
 refused, whatever its other cells hold. No other wording is caught, so "Sub total" or "Total 2025"
@@ -76,10 +78,45 @@ later total units over their earlier total. The chart labels the volume step wit
 Amounts are worked out to twelve decimal places, and the running total is rounded to the cent after
 each step. So the steps always add up, and a step may be a cent from its formula rounded by itself.
 
+## Categories
+Units of unlike things, such as machines and paper filters, don't add. With `--by`, growth is worked
+out for each category from its own products, and the contributors to all five effects are
+categories. One whose amount is zero is neither named nor counted.
+
+    tmp/bridge examples/2025.csv examples/2026.csv --by category --currency '$' -o tmp/by_category.svg
+
+![The same bridge, by category](examples/by_category.svg)
+
+**The split between volume and mix depends on the categories that you choose.** A shift within a
+category is mix, and a shift between categories is volume. Here volume is +136,922.14, where it was
++127,807.10 without categories, and with `--by product` there's no mix at all. Both totals, price,
+new products and discontinued stay the same.
+
+`--only` gives the ordinary bridge of the products that count in one category:
+
+    tmp/bridge examples/2025.csv examples/2026.csv --by category --only coffee --table --top 0
+
+    Revenue rose by 353,230.00 (+8.8%) in Coffee
+
+    2025            4,011,710.00
+    Price             +72,445.00
+    Volume           +130,372.61
+    Mix               +77,762.39
+    New products     +190,460.00
+    Discontinued     −117,810.00
+    2026            4,364,940.00
+
+- Each file has to have the column just once. A blank cell means Uncategorized, and a row with no
+  units says nothing about categories.
+- A product can't have two categories in one file, and a category can't be named as a total.
+- If the files disagree, the later category counts for both periods, and a note says how many
+  products changed. Moving never makes a product new or discontinued.
+- Both files are checked whole, even with `--only`. A name that no product counts in exits with 2.
+
 ## What's proved, and what's tested
 The proofs stop where text is parsed or written, and say nothing of a run that panics.
 
-Proved of the steps, for any products and any `--top`:
+Proved of the steps without `--by`, or with `--only`, for any products and any `--top`:
 - Each step starts where the last ended, and they lead from the opening total to the closing total
   to the cent. Each total is the products' revenue, to the nearest cent. All five effects appear, in
   order.
@@ -96,6 +133,18 @@ Proved of the steps, for any products and any `--top`:
   Sizes are the exact formulas' answers, rounded up at the twelfth place, and are within two
   trillionths of the amounts.
 
+Proved of the steps by category, for any `--top`:
+- They too lead from one total to the other, through all five effects. Both totals, price, new
+  products and discontinued are the very same cents as for those products without categories.
+- A category has just the products whose later category it is, or whose earlier one if they have no
+  later. Its growth counts just those of them that sold in both periods. That every product with
+  sales has a category is checked on every run.
+- A named category's step is less than a cent from the formulas for its products alone, each taken
+  to twelve places. Each effect adds up to the very same cents for any `--top`.
+- An effect's steps are exactly zero unless some product gives it a cause within its own category,
+  by a changed price, a changed share, and so on.
+- No category is named while one that's more than a hundredth of a cent larger isn't.
+
 Proved of the layout:
 - The axis holds both ends of every step, and each effect has a column for each of its steps.
 - If the axis is cut, each step's bar is placed wholly above the cut's band. The heights of the
@@ -104,8 +153,9 @@ Proved of the layout:
 Proved of reading and saving:
 - Once a row's name and numbers are read, adding it changes only that product and period, by its
   units and its units times its price. No two products have the same name.
-- No product's name matches Total, Totals, Subtotal or Grand total, and no other name is taken for
-  a total. Which spellings match is only tested.
+- No product's or category's name matches Total, Totals, Subtotal or Grand total, and no other name
+  is taken for a total. Which spellings match is only tested.
+- Giving a product its category changes no product's units or revenue.
 - No bridge is printed or saved unless two files were read to their ends, and every row that was
   found below their headers was added. Finding the rows, and which are blank, is only tested.
 - The only file that's saved is one that the system has just said isn't either input, and in which
@@ -118,18 +168,22 @@ These are only tested:
 - Splitting the CSV into cells, reading its numbers, and which spellings of a name match.
 - That the command passes on the right files, periods and options.
 - The order of the named products within an effect, and that ties go in file order.
+- Which category a row gives its product, the refusal of a second one, finding the one that `--only`
+  names, and the count of products that moved.
+- How many categories are named or counted, their order, their ties, and that zeros are left out.
 - When the axis is cut, its ticks, and that the bars are to scale.
 - The table and the SVG themselves. The tests read both back, for fixed and generated sales, and
   compare each amount, sign, name and subtotal with the bridge. They measure the bars against the
   axis as it's drawn, find each label by where it stands, and check the cut and its footnote. They
-  check that volume's label is whole and within its column, by estimated widths of Helvetica.
+  check that volume's labels are whole and within their columns, and that a category's headline and
+  notes fit in the picture, by estimated widths of Helvetica.
   Percentages and the chart's looks are tested on examples alone, such as examples/bridge.svg.
 - That a save is all or nothing, and that a link to an input, or a file with a sales header, is seen
   for what it is. That the command's own output can be replaced, and that a standard stream is only
   added to.
 
-The tests also compare the effects with a separate model in exact fractions, and check there that
-half a cent rounds upward and that contributors are ranked rightly.
+The tests also compare the effects with a separate model in exact fractions, with and without
+categories, and check there that half a cent rounds upward and that contributors are ranked rightly.
 
 Overflow is checked at run time. The limits on the input are meant to rule it out, and tests try
 amounts at those limits.

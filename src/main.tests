@@ -52,16 +52,19 @@ test "draws a chart unless it's asked for a table" with scenarios {
 }
 
 // This holds the looks, which the tests in chart.tests leave open. After a change to them, draw
-// examples/bridge.svg again as README.md does, and look at it.
+// the charts in examples/ again as README.md does, and look at them.
 const example_2025: [u8] = embed "../examples/2025.csv"
 const example_2026: [u8] = embed "../examples/2026.csv"
 const example_chart: [u8] = embed "../examples/bridge.svg"
+const example_by_category: [u8] = embed "../examples/by_category.svg"
 
-test "draws the example as it's shown in README.md" with scenarios {
+test "draws the examples as they're shown in README.md" with scenarios {
   with_tool(() => {
     write_file("2025.csv", example_2025)
     write_file("2026.csv", example_2026)
     expect run_command("2025.csv 2026.csv --currency $").stdout == example_chart.utf8_lossy()
+    expect run_command("2025.csv 2026.csv --by category --currency $").stdout
+      == example_by_category.utf8_lossy()
   })
 }
 
