@@ -77,6 +77,8 @@ pub fn group(products: [Product], names: [Text]) -> List<Category> {
   for done, members in groups.values() {
     invariant earlier_revenue(all_categories)
       == groups.values()[..done].sum(past => past.sum(product => product.earlier.revenue))
+
+    // The same goes for the later period, and for the effects that don't depend on growth.
     invariant later_revenue(all_categories)
       == groups.values()[..done].sum(past => past.sum(product => product.later.revenue))
     invariant every effect: Effect {
@@ -126,6 +128,7 @@ spec fn is_grouping(groups: Map<CategoryId, List<Product>>, products: [Product])
     }
 }
 
+// Any would do, since only volume and mix depend on it.
 const no_volume = Volume { earlier: 0, later: 0 }
 
 pub fn find(all_categories: [Category], name: Str) -> read Category? {

@@ -231,6 +231,9 @@ pub fn split_all(products: [Product], volume: Volume) -> List<Split> {
 
   var splits = List<Split>()
   for done, product in products {
+    // The prover finds this by itself, but only after a long search.
+    invariant splits.size == done
+      and every index in 0..done { is_split_of(splits[index], products[index], volume) }
     invariant every effect: Effect {
       splits.count(each_split => each_split.size_of(effect) != 0)
         == contributor_count(products[..done], effect, volume)

@@ -85,9 +85,6 @@ fn stack(parts: [Part], effect: Effect, start: Exact) -> List<Step> {
   for done, part in parts {
     invariant level == start + parts[..done].sum(past => past.amount)
     invariant steps.sum(step => step.to - step.from) == rounded(level) - rounded(start)
-    invariant every other: Effect {
-      shown_total(steps, other) == if other == effect { rounded(level) - rounded(start) } else { 0 }
-    }
 
     (from, to) = (money.to_cents(level), money.to_cents(level + part.amount))
     level += part.amount
