@@ -14,16 +14,38 @@ pub fn to_cents(amount: Exact) -> Cents {
   (amount + exact_per_cent / 2).floor_div(exact_per_cent)
 }
 
-// How amounts are written. The symbol goes before the digits, and may be empty.
-pub data Notation { symbol: Text = "", shows_cents: Bool = true }
+pub type Scale = thousands | millions
 
-// As in −$1,250.00.
+// How amounts are written. The symbol goes before the digits, and may be empty. With a scale, there
+// are never any cents.
+pub data Notation { symbol: Text = "", shows_cents: Bool = true, scale: Scale? = none }
+
+// What an amount's last written digit is worth.
+pub type Precision = Cents where it > 0
+
+pub fn Notation.precision(self) -> Precision {
+  match @scale {
+    none => if @shows_cents { 1 } else { 100 }
+    some(:thousands) => 1000 * 100
+    some(:millions) => 100_000 * 100
+  }
+}
+
+// As in −$1,250.00, $26,917K or $26.9M. Rounding is left to the caller, who knows what has to add
+// up.
 pub fn Notation.amount(self, cents: Cents) -> Text {
-  require @shows_cents or cents % 100 == 0
+  require cents % @precision() == 0
+
+  digits = cents.abs() / @precision()
+  (whole, ending) = match @scale {
+    none if @shows_cents => (digits / 100, ".{Int(digits % 100).zero_pad(2)}")
+    none => (digits, "")
+    some(:thousands) => (digits, "K")
+    some(:millions) => (digits / 10, ".{digits % 10}M")
+  }
 
   sign = if cents < 0 { "−" } else { "" }
-  fraction = if @shows_cents { ".{Int(cents.abs() % 100).zero_pad(2)}" } else { "" }
-  "{sign}{@symbol}{(cents.abs() / 100).text().with_commas()}{fraction}"
+  "{sign}{@symbol}{whole.text().with_commas()}{ending}"
 }
 
 // As in +$1,250.00.

@@ -14,6 +14,21 @@ test "amounts have a sign, a symbol, commas and cents" {
   expect Notation { shows_cents: false }.change(-100_000) == "−1,000"
 }
 
+test "thousands end in K, and millions have one decimal place and end in M" {
+  thousands = Notation { symbol: "$", scale: :thousands }
+  expect thousands.amount(26_917_000_00) == "$26,917K"
+  expect thousands.change(276_000_00) == "+$276K"
+  expect thousands.change(-1000_00) == "−$1K"
+  expect thousands.change(0) == "$0K"
+
+  millions = Notation { symbol: "$", shows_cents: each(true, false), scale: :millions }
+  expect millions.amount(26_900_000_00) == "$26.9M"
+  expect millions.amount(1_200_000_000_00) == "$1,200.0M"
+  expect millions.change(300_000_00) == "+$0.3M"
+  expect millions.change(-300_000_00) == "−$0.3M"
+  expect millions.change(0) == "$0.0M"
+}
+
 test "an amount reads back as it was" (cents: Int) {
   digits = Notation {}.amount(cents).replace(",", "").replace(".", "").replace("−", "-")
   expect digits.to_int() == cents
