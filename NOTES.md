@@ -71,6 +71,7 @@ Rule 12, and the sizes in rule 5, are about the full amounts.
   some are rounded the other way. Those closest to a half go first, and in a tie the earlier one gets
   the higher figure. But volume and mix give way before the other effects, as far as their sum can be
   rounded either way and no further, since rule 11 doesn't let the others depend on how it's split.
+  For the same reason, if both end in exactly a half, volume rounds up and mix rounds down.
 - With `--in`, the headline's amount is rounded by itself, as it's written, so a fall of 1,500 "fell
   by 2K". It may be 1K or 0.1M from the gap between the totals as they're shown.
 - A running total may dip below zero. The axis then reaches down to it, and isn't cut.

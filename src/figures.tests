@@ -1,0 +1,83 @@
+import arrays
+import ./samples { Row, Shelving, ShopRow }
+
+fn leading_from(opening: Cents, amounts: [Cents; 5]) -> Figures {
+  Figures { opening, effects: amounts, closing: opening + amounts.sum() }
+}
+
+test "an effect gives way if the nearest figures wouldn't add up" {
+  expect leading_from(10_000, [140, 0, 0, 130, 0]).rounded(100)
+    == leading_from(10_000, [200, 0, 0, 100, 0])
+  expect leading_from(10_049, [0, 0, 0, 2, -1]).rounded(100)
+    == leading_from(10_000, [0, 0, 0, 100, 0])
+}
+
+test "volume and mix give way first, so price is the same however they're split" {
+  expect leading_from(10_000, [140, 130, 0, 0, 0]).rounded(100).effects == [100, 200, 0, 0, 0]
+  expect leading_from(10_000, [140, 70, 60, 0, 0]).rounded(100).effects == [100, 100, 100, 0, 0]
+}
+
+test "even if that means that their two halves can't both round upward" {
+  expect leading_from(10_020, [140, 100, 0, 0, 0]).rounded(100).effects == [200, 100, 0, 0, 0]
+  expect leading_from(10_020, [140, 50, 50, 0, 0]).rounded(100).effects == [200, 100, 0, 0, 0]
+}
+
+// Tries every remainder of every amount, for a unit of four.
+test "otherwise each figure is the nearest, whenever those add up" {
+  for code in 0..4096 {
+    opening = i128(code % 4)
+    amounts = arrays.map([2, 4, 6, 8, 10], shift => i128((code >> shift) % 4 - 2))
+    in_full = leading_from(opening, amounts)
+    nearest = leading_from(
+      rounding.nearest(opening, 4),
+      arrays.map(amounts, amount => rounding.nearest(amount, 4)),
+    )
+    has_two_halves = amounts[1] == -2 and amounts[2] == -2
+    if nearest.closing == rounding.nearest(in_full.closing, 4) and not has_two_halves {
+      expect in_full.rounded(4) == nearest
+    }
+  }
+}
+
+fn check_figures(bridge: Bridge, unit: Precision) {
+  shown = totals(bridge, unit)
+  expect shown.opening + shown.effects.sum() == shown.closing
+  expect -unit < 2 * (shown.opening - bridge.opening) <= unit
+  expect -unit < 2 * (shown.closing - bridge.closing) <= unit
+  for effect in Effect.all {
+    expect (shown.total(effect) - bridge.total(effect)).abs() < unit
+
+    parts = steps(bridge, effect, unit)
+    expect parts.sum() == shown.total(effect)
+    for index, step in bridge.steps.filter(step => step.effect == effect) {
+      expect parts[index] % unit == 0 and (parts[index] - step.amount()).abs() < unit
+    }
+  }
+}
+
+fn check_sales(rows: [Row], shelving: Shelving, top: Size) {
+  products = samples.products_of(rows)
+  plain = Bridge(products, top)
+  grouped = Bridge.by_category(samples.categories_of(rows, shelving), top)
+  units: List<Precision> = [1, 100, 100_000, 10_000_000]
+  for unit in units {
+    check_figures(plain, unit)
+    check_figures(grouped, unit)
+    expect totals(plain, unit) == totals(Bridge(products, 0), unit)
+    for effect in [Effect.price, Effect.launches, Effect.withdrawals] {
+      expect totals(plain, unit).total(effect) == totals(grouped, unit).total(effect)
+    }
+  }
+}
+
+test "a shop's figures add up, and categories change only volume and mix" (
+  rows: List<ShopRow>,
+  shelving: Shelving,
+  top: u8,
+) {
+  check_sales(rows.map(row => row.as_row()), shelving, top % 4)
+}
+
+test "and so for any sales" (rows: List<Row>, shelving: Shelving, top: u8) {
+  check_sales(rows, shelving, top % 4)
+}
