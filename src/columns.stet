@@ -2,6 +2,7 @@
 import ./axis { Axis }
 import ./bridge { Bridge, Step }
 import ./effects { Effect }
+import ./figures
 import ./money { Cents, Notation }
 import ./plot { Bar }
 import ./wording { Names }
@@ -27,10 +28,10 @@ pub fn Column.in_full(self) -> Text {
 // Effects show their subtotals if any of them has more than one column to add up.
 pub data Group { title: Text, columns: List<Column>, subtotal: Text? = none }
 
-// Cents are left out only if every amount is whole, so the labels always add up as they stand.
+// Without a scale, cents are left out only if every amount is whole, so nothing has to be rounded.
 pub fn notation_for(bridge: Bridge, names: Names) -> Notation {
   shows_cents = bridge.opening % 100 != 0 or bridge.steps.any(step => step.amount() % 100 != 0)
-  Notation { symbol: names.currency, shows_cents }
+  Notation { symbol: names.currency, shows_cents, scale: names.scale }
 }
 
 pub fn arrange(bridge: Bridge, axis: Axis, names: Names) -> List<Group> {
@@ -45,8 +46,11 @@ pub fn arrange(bridge: Bridge, axis: Axis, names: Names) -> List<Group> {
   claim every effect: Effect { has_steps_of(result[Int(effect) + 1], bridge, effect) }
 
   notation = notation_for(bridge, names)
+  shown = figures.totals(bridge, notation.precision())
   has_subtotals = bridge.steps.size > Effect.all.size
-  var groups: List<Group> = [total_group(names.earlier, bridge.opening, axis, notation)]
+  var groups: List<Group> = [
+    total_group(names.earlier, bridge.opening, notation.amount(shown.opening), axis),
+  ]
   for done, effect in Effect.all {
     invariant groups.size == done + 1
     invariant every past: Effect {
@@ -54,14 +58,17 @@ pub fn arrange(bridge: Bridge, axis: Axis, names: Names) -> List<Group> {
     }
 
     steps = bridge.steps.filter(step => step.effect == effect)
+    amounts = figures.steps(bridge, effect, notation.precision())
     groups.push(Group {
       title: effect.title,
-      columns: steps.map(step => step_column(step, bridge, axis, notation)),
-      subtotal: if has_subtotals { notation.change(bridge.total(effect)) } else { none },
+      columns: List.filled_by(steps.size, index => {
+        step_column(steps[index], notation.change(amounts[index]), bridge, axis)
+      }),
+      subtotal: if has_subtotals { notation.change(shown.total(effect)) } else { none },
     })
   }
 
-  groups.push(total_group(names.later, bridge.closing, axis, notation))
+  groups.push(total_group(names.later, bridge.closing, notation.amount(shown.closing), axis))
   groups
 }
 
@@ -79,19 +86,19 @@ spec fn has_steps_of(group: Group, bridge: Bridge, effect: Effect) -> Bool {
     and every column in group.columns { column.kind != :total }
 }
 
-fn total_group(title: Str, total: Cents, axis: Axis, notation: Notation) -> Group {
+fn total_group(title: Str, total: Cents, amount: Str, axis: Axis) -> Group {
   (bar, end_y) = (plot.total_bar(axis, total), plot.y_of(axis, total))
-  Group { title, columns: [Column { kind: :total, bar, end_y, amount: notation.amount(total) }] }
+  Group { title, columns: [Column { kind: :total, bar, end_y, amount }] }
 }
 
-fn step_column(step: Step, bridge: Bridge, axis: Axis, notation: Notation) -> Column {
+fn step_column(step: Step, amount: Str, bridge: Bridge, axis: Axis) -> Column {
   claim result.kind != :total  // The cut may cross a total, and no step passes for one.
 
   Column {
     kind: if step.to > step.from { :rise } else if step.to < step.from { :fall } else { :flat },
     bar: plot.step_bar(axis, step),
     end_y: plot.y_of(axis, step.to),
-    amount: notation.change(step.amount()),
+    amount,
     name: wording.subject_name(step.subject) else "",
     units_label: units_label(step, bridge) else "",
   }

@@ -7,6 +7,7 @@ import ./axis { Axis }
 import ./bridge { Bridge }
 import ./categories
 import ./chart
+import ./money { Scale }
 import ./sales { Period, Sales }
 import ./sales_file
 import ./statement
@@ -24,6 +25,7 @@ data Options {
   from: Text?,      // the earlier period's name, in place of its file's
   to: Text?,        // the later period's name, in place of its file's
   currency: Text?,  // a symbol to put before amounts
+  scale: Text?,     // round amounts to thousands or millions
   by: Text?,        // the column that gives each product's category
   only: Text?,      // with --by, explain just this category, product by product
 } where only is none or by is not none, "--only needs --by"
@@ -35,6 +37,7 @@ Options is cli.Cli {
   from as "--from NAME",
   to as "--to NAME",
   currency as "--currency SYMBOL",
+  scale as "--in UNIT",
   by as "--by COLUMN",
   only as "--only NAME"
 }
@@ -75,6 +78,14 @@ claim never uses Stdout except [io.save_or_print, cli.read, cli.report]
 
 claim before io.save_or_print(_, _) {
   sales_file.read.calls.size == 2 and sales_file.read never failed
+}
+
+// A choice in `Options` would be refused without repeating the word.
+fn read_scale(word: Str) -> Scale {
+  Scale.from_name(word) else fail Failure {
+    exit_code: bad_arguments,
+    message: "--in takes thousands or millions, not {word}",
+  }
 }
 
 fn read_period(file: Path, period: Period, edit into: Sales, category_column: Str?) {
@@ -124,12 +135,13 @@ fn explain(take all_sales: Sales, options: Options) -> (Bridge, Scope) {
   (Bridge(category.products, options.top), Scope { column: options.by, only: category.name, moved })
 }
 
-fn render(options: Options, bridge: Bridge, scope: Scope) -> Text {
+fn render(options: Options, bridge: Bridge, scope: Scope, scale: Scale?) -> Text {
   (earlier, later) = period_names(options.earlier.text(), options.later.text())
   names = Names {
     earlier: options.from else earlier,
     later: options.to else later,
     currency: options.currency else "",
+    scale,
   }
 
   if options.table { return statement.write(bridge, names, scope) }
@@ -195,12 +207,13 @@ fn save(options: Options, output: Str) {
 }
 
 fn run(options: Options) {
+  scale = options.scale.map(word => read_scale(word))
   var all_sales = Sales.new()
   read_period(options.earlier.path(), :earlier, edit all_sales, options.by)
   read_period(options.later.path(), :later, edit all_sales, options.by)
 
   (bridge, scope) = explain(all_sales, options)
-  output = render(options, bridge, scope)
+  output = render(options, bridge, scope, scale)
   save(options, output) catch io.Error(e) {
     fail Failure { exit_code: output_lost, message: "{e.unquoted()}" }
   }

@@ -604,3 +604,234 @@ test "--only counts the products that moved in or out, and has no note if none d
       .ends_with("160.00\n")
   })
 }
+
+test "--in thousands rounds the totals, the effects and their contributors" with scenarios {
+  earlier = "{header_row}Tea,100000,2.001\nCocoa,50000,4\nRye,12050,2\n"
+  later = "{header_row}Tea,120000,2.25\nCocoa,45000,3.80\nOats,10030,3\n"
+  expected = """
+    Revenue rose by 47K (+11.1%)
+
+    a                   424K
+    Price               +21K
+      Tea         +30K
+      Cocoa        −9K
+    Volume              +40K
+    Mix                 −20K
+      Cocoa       −40K
+      Tea         +20K
+    New products        +30K
+      Oats        +30K
+    Discontinued        −24K
+      Rye         −24K
+    b                   471K
+
+    """
+  with_tool(() => {
+    expect table_of(earlier, later, " --in thousands") == CommandResult { stdout: expected }
+  })
+}
+
+test "--in millions has one decimal place" with scenarios {
+  earlier = "{header_row}Turbine,400,3000050\nSpares,1000,4310\n"
+  later = "{header_row}Turbine,380,3100000\nService,1000,2510\n"
+  expected = """
+    Revenue fell by 23.8M (−2.0%)
+
+    a               1,204.3M
+    Price             +38.0M
+    Volume            −60.0M
+    Mix                 0.0M
+    New products       +2.5M
+    Discontinued       −4.3M
+    b               1,180.5M
+
+    """
+  with_tool(() => {
+    expect table_of(earlier, later, " --in millions --top 0") == CommandResult { stdout: expected }
+  })
+}
+
+test "half a thousand rounds upward" with scenarios {
+  earlier = "{header_row}Tea,1000,10.50\n"
+  later = "{header_row}Tea,1000,1234.50\n"
+  expected = """
+    Revenue rose by 1,224K (+11,657.1%)
+
+    a                   11K
+    Price           +1,224K
+    Volume               0K
+    Mix                  0K
+    New products         0K
+    Discontinued         0K
+    b                1,235K
+
+    """
+  with_tool(() => {
+    expect table_of(earlier, later, " --in thousands --top 0") == CommandResult { stdout: expected }
+  })
+}
+
+test "an amount that shows as zero keeps its row, and the headline's is written in full"
+    with scenarios {
+  earlier = "{header_row}Tea,10000,10\nJam,50,2\n"
+  later = "{header_row}Tea,10000,10.03\n"
+  expected = """
+    Revenue rose by 200.00 (+0.2%)
+
+    a                 100K
+    Price               0K
+      Tea         0K
+    Volume              0K
+    Mix                 0K
+    New products        0K
+    Discontinued        0K
+      Jam         0K
+    b                 100K
+
+    """
+  with_tool(() => {
+    expect table_of(earlier, later, " --in thousands") == CommandResult { stdout: expected }
+  })
+}
+
+test "--in works with --by" with scenarios {
+  earlier = """
+    product,category,units,price
+    Tea,Drinks,100020,2
+    Cocoa,Food,50010,4
+    Jam,Food,50000,4
+    Rye,Food,10100,1
+    """
+  later = """
+    product,category,units,price
+    Tea,Drinks,100020,2.50
+    Cocoa,Drinks,80016,4
+    Jam,Food,40010,4
+    """
+  expected = """
+    Revenue rose by 120K (+19.7%)
+
+    a                   610K
+    Price               +50K
+      Drinks      +50K
+    Volume              +40K
+      Drinks      +80K
+      Food        −40K
+    Mix                 +40K
+      Drinks      +40K
+    New products          0K
+    Discontinued        −10K
+      Food        −10K
+    b                   730K
+
+    Volume and mix are measured within each category.
+    Products that changed category: 1
+
+    """
+  with_tool(() => {
+    expect table_of(earlier, later, " --in thousands --by category")
+      == CommandResult { stdout: expected }
+  })
+}
+
+test "--in works with --only" with scenarios {
+  earlier = """
+    product,category,units,price
+    Tea,Drinks,100020,2
+    Cocoa,Food,50010,4
+    Jam,Food,50000,4
+    Rye,Food,10100,1
+    """
+  later = """
+    product,category,units,price
+    Tea,Drinks,100020,2.50
+    Cocoa,Drinks,80016,4
+    Jam,Food,40010,4
+    """
+  expected = """
+    Revenue rose by 170K (+42.5%) in Drinks
+
+    a               400K
+    Price           +50K
+    Volume          +80K
+    Mix             +40K
+    New products      0K
+    Discontinued      0K
+    b               570K
+
+    Products that changed category: 1
+
+    """
+  with_tool(() => {
+    expect table_of(earlier, later, " --in thousands --top 0 --by category --only drinks")
+      == CommandResult { stdout: expected }
+  })
+}
+
+test "--in works with --currency" with scenarios {
+  earlier = "{header_row}Tea,1000000,2.01\n"
+  later = "{header_row}Tea,900000,2.56\n"
+  expected = """
+    Revenue rose by $0.3M (+14.6%)
+
+    a                $2.0M
+    Price           +$0.5M
+    Volume          −$0.2M
+    Mix              $0.0M
+    New products     $0.0M
+    Discontinued     $0.0M
+    b                $2.3M
+
+    """
+  with_tool(() => {
+    expect table_of(earlier, later, " --in millions --top 0 --currency $")
+      == CommandResult { stdout: expected }
+  })
+}
+
+test "any other word after --in is refused, and repeated" with scenarios {
+  with_tool(() => {
+    word = each("dozens", "Thousands", "million", "K")
+    expect run_command("2025.csv 2026.csv --in {word}")
+      == refusal(2, "--in takes thousands or millions, not {word}")
+  })
+}
+
+test "the table adds up even if the nearest thousands wouldn't" with scenarios {
+  earlier = "{header_row}Tea,1000,100\n"
+  later = "{header_row}Tea,1000,101.40\nOats,1,700\nFigs,1,600\n"
+  expected = """
+    Revenue rose by 3K (+2.7%)
+
+    a                  100K
+    Price               +2K
+      Tea         +2K
+    Volume               0K
+    Mix                  0K
+    New products        +1K
+      Oats        +1K
+      Figs         0K
+    Discontinued         0K
+    b                  103K
+
+    """
+  with_tool(() => {
+    expect table_of(earlier, later, " --in thousands") == CommandResult { stdout: expected }
+  })
+}
+
+test "the headline comes from the full change, whatever the totals round to" with scenarios {
+  (earlier, later, headline) = each(
+    ("10400", "10600", "Revenue rose by $200.00 (+1.9%)"),
+    ("10000", "9500.01", "Revenue fell by $499.99 (−5.0%)"),
+    ("10000", "9500", "Revenue fell by $1K (−5.0%)"),
+    ("9600", "10400", "Revenue rose by $1K (+8.3%)"),
+    ("10500", "10500", "Revenue was unchanged"),
+  )
+  options = " --in thousands --currency $"
+  with_tool(() => {
+    expect table_of("{header_row}Tea,1,{earlier}", "{header_row}Tea,1,{later}", options).stdout
+      .starts_with("{headline}\n")
+    expect run_command("a.csv b.csv{options}").stdout.contains(">{headline}<")
+  })
+}

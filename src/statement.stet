@@ -2,24 +2,27 @@
 import unicode
 import ./bridge { Bridge }
 import ./effects { Effect }
+import ./figures
 import ./money { Notation }
 import ./wording { Names, Scope }
 
 pub fn write(bridge: Bridge, names: Names, scope: Scope = Scope {}) -> Text {
-  notation = Notation { symbol: names.currency }
-  var rows: List<List<Text>> = [[names.earlier, "", notation.amount(bridge.opening)]]
+  notation = Notation { symbol: names.currency, scale: names.scale }
+  shown = figures.totals(bridge, notation.precision())
+  var rows: List<List<Text>> = [[names.earlier, "", notation.amount(shown.opening)]]
   for effect in Effect.all {
-    rows.push([effect.title, "", notation.change(bridge.total(effect))])
+    rows.push([effect.title, "", notation.change(shown.total(effect))])
 
     // Contributors have a column of their own, so that the last column adds up.
-    for step in bridge.steps {
-      if step.effect == effect and wording.subject_name(step.subject) is some(name) {
-        rows.push(["  {name}", notation.change(step.amount())])
+    amounts = figures.steps(bridge, effect, notation.precision())
+    for index, step in bridge.steps.filter(step => step.effect == effect) {
+      if wording.subject_name(step.subject) is some(name) {
+        rows.push(["  {name}", notation.change(amounts[index])])
       }
     }
   }
 
-  rows.push([names.later, "", notation.amount(bridge.closing)])
+  rows.push([names.later, "", notation.amount(shown.closing)])
 
   only = scope.only.map(name => as_in_a_cell(name))
   heading = wording.headline(bridge, notation, Scope { ..scope, only })
