@@ -1,7 +1,7 @@
 import ./bridge { Step }
 import ./categories { Category }
 import ./effects { Effect }
-import ./money { Cents }
+import ./money { Cents, Scale }
 import ./reading
 import ./sales
 import ./samples { Case, Row, Shelving, ShopRow }
@@ -447,4 +447,58 @@ test "only a volume step that names a category has a percentage, however long th
 
   whole = Bridge.by_category(samples.categories_from("a,A,100,2", "a,A,150,2"), 0)
   expect not draw(whole, Axis(whole), plain_names).contains("Like-for-like")
+}
+
+// Returns each bar's color, its top and bottom, and its tooltip without the amount that ends it.
+fn bars_without_amounts(svg: Str) -> List<(Text, Int, Int, Text)> {
+  (bars, amounts) = (elements(svg, bar_classes), elements(svg, ["amount"]))
+  List.filled_by(bars.size, index => {
+    (bar, amount) = (bars[index], between(amounts[index], ">", "<"))
+    name = between(bar, "<title>", "</title>").strip_suffix(amount) else panic("another amount")
+    (Text(between(bar, "fill=\"", "\"")), rectangle(bar).top, rectangle(bar).bottom, Text(name))
+  })
+}
+
+fn check_rounded_chart(bridge: Bridge, scale: Scale) {
+  in_full = draw(bridge, Axis(bridge), Names { ..plain_names, currency: "$" })
+  svg = draw(bridge, Axis(bridge), Names { ..plain_names, currency: "$", scale })
+  expect bars_without_amounts(svg) == bars_without_amounts(in_full)
+  expect svg.lines().filter(line => line.contains(`text-anchor="end"`))
+    == in_full.lines().filter(line => line.contains(`text-anchor="end"`))
+  check_scale(svg, bridge)
+  check_footnote(svg)
+
+  amounts = elements(svg, ["amount"]).map(element => between(element, ">", "<"))
+  var subtotals = [i128(0); 5]
+  for index, step in bridge.steps {
+    subtotals[Int(step.effect)] += reading.rounded_change(amounts[index + 1], scale, step.amount())
+  }
+
+  expect reading.rounded(amounts[0], scale, bridge.opening) + subtotals.sum()
+    == reading.rounded(amounts[amounts.size - 1], scale, bridge.closing)
+  if bridge.steps.size == 5 { return }
+
+  for index, effect in Effect.all {
+    subtotal = labels(title_blocks(svg)[index + 1])[1].words
+    expect reading.rounded_change(subtotal, scale, bridge.total(effect)) == subtotals[index]
+  }
+}
+
+test "a rounded chart keeps its bars and its axis, and adds up as it stands" {
+  check_rounded_chart(Bridge(each(Case.all).products(), each(0..3)), each(Scale.all))
+}
+
+test "so it does for any shop, with or without categories" (
+  shop_rows: List<ShopRow>,
+  shelving: Shelving,
+  top: u8,
+  scale: Scale,
+) {
+  rows = shop_rows.map(row => row.as_row())
+  check_rounded_chart(Bridge(samples.products_of(rows), top % 4), scale)
+  check_rounded_chart(Bridge.by_category(samples.categories_of(rows, shelving), top % 4), scale)
+}
+
+test "and for any sales" (rows: List<Row>, top: u8, scale: Scale) {
+  check_rounded_chart(Bridge(samples.products_of(rows), top % 4), scale)
 }

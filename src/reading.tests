@@ -1,6 +1,6 @@
 // Reads figures back from the output, as a person would, without the code that wrote them.
 import ./bridge { Step }
-import ./money { Cents }
+import ./money { Cents, Scale }
 
 // Reads an amount such as −$1,250.00 or $1,250.
 pub fn amount(text: Str) -> Cents {
@@ -28,6 +28,29 @@ pub fn tick(text: Str) -> Cents {
   }
 
   amount(text)
+}
+
+// Reads an amount such as $26,917K or −$0.3M, which has to be `in_full` rounded up or down.
+pub fn rounded(text: Str, scale: Scale, in_full: Cents) -> Cents {
+  (suffix, places, unit) = if scale == :thousands {
+    ("K", 0, 1000_00)
+  } else {
+    ("M", 1, 100_000_00)
+  }
+
+  number = text.strip_suffix(suffix) else panic("it ends in its scale's letter")
+  expect (number.cut('.').1 else "").size == places
+
+  cents = tick(text)
+  expect (cents - in_full).abs() < unit
+  expect text.starts_with("−") == (in_full < 0 and cents != 0)
+  cents
+}
+
+pub fn rounded_change(text: Str, scale: Scale, in_full: Cents) -> Cents {
+  cents = rounded(text.trim_prefix("+"), scale, in_full)
+  expect text.starts_with("+") == (in_full > 0 and cents != 0)
+  cents
 }
 
 // Reads the change from a headline such as "Revenue fell by $270.00 (−10.5%)".

@@ -1,7 +1,7 @@
-import ./money { Cents }
+import ./money { Cents, Scale }
 import ./reading
 import ./sales { Product }
-import ./samples { Case, Row, ShopRow }
+import ./samples { Case, Row, Shelving, ShopRow }
 
 // A row in the table's last column, and the products' rows under it.
 data Section { title: Text, amount: Text, parts: List<(Text, Cents)> = [] }
@@ -54,4 +54,51 @@ test "so does the table of any shop" (rows: List<ShopRow>, top: u8) {
 
 test "and of any sales" (rows: List<Row>, top: u8) {
   check_table(samples.products_of(rows), top % 4)
+}
+
+// Returns each row's label, with its indent, and its amount.
+fn rows_of(bridge: Bridge, scale: Scale?) -> List<(Text, Text)> {
+  written = write(bridge, Names { earlier: "Plan", later: "Actual", currency: "$", scale })
+  written.lines()[2..].map(line => {
+    (label, some(amount)) = line.cut_last(' ') else panic("a row has an amount")
+    (Text(label.trim_end()), Text(amount))
+  })
+}
+
+fn check_rounded_table(bridge: Bridge, scale: Scale) {
+  (in_full, rows) = (rows_of(bridge, none), rows_of(bridge, scale))
+  expect rows.map(row => row.0) == in_full.map(row => row.0)
+
+  var sections = List<(Cents, List<Cents>)>()
+  for index in 1..rows.size - 1 {
+    amount = reading.rounded_change(rows[index].1, scale, reading.change(in_full[index].1))
+    if rows[index].0.starts_with("  ") {
+      sections[sections.size - 1].1.push(amount)
+    } else {
+      sections.push((amount, []))
+    }
+  }
+
+  for (total, parts) in sections { expect parts.is_empty() or parts.sum() == total }
+  expect reading.rounded(rows[0].1, scale, bridge.opening) + sections.sum(section => section.0)
+    == reading.rounded(rows[rows.size - 1].1, scale, bridge.closing)
+}
+
+test "a rounded table keeps its rows, and adds up as it stands" {
+  check_rounded_table(Bridge(each(Case.all).products(), each(0..3)), each(Scale.all))
+}
+
+test "so it does for any shop, with or without categories" (
+  shop_rows: List<ShopRow>,
+  shelving: Shelving,
+  top: u8,
+  scale: Scale,
+) {
+  rows = shop_rows.map(row => row.as_row())
+  check_rounded_table(Bridge(samples.products_of(rows), top % 4), scale)
+  check_rounded_table(Bridge.by_category(samples.categories_of(rows, shelving), top % 4), scale)
+}
+
+test "and for any sales" (rows: List<Row>, top: u8, scale: Scale) {
+  check_rounded_table(Bridge(samples.products_of(rows), top % 4), scale)
 }
