@@ -58,7 +58,7 @@ pub fn arrange(bridge: Bridge, axis: Axis, names: Names) -> List<Group> {
     }
 
     steps = bridge.steps.filter(step => step.effect == effect)
-    amounts = figures.steps(bridge, effect, notation.precision())
+    amounts = figures.steps(bridge, effect, shown.total(effect), notation.precision())
     groups.push(Group {
       title: effect.title,
       columns: List.filled_by(steps.size, index => {

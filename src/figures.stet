@@ -35,8 +35,12 @@ fn Figures.rounded(self, unit: Precision) -> Figures {
   Figures { opening, effects: [rest[0], pair[0], pair[1], rest[1], rest[2]], closing }
 }
 
-// Returns a figure for each of the effect's steps, in order.
-pub fn steps(bridge: Bridge, effect: Effect, unit: Precision) -> List<Cents> {
-  amounts = bridge.steps.filter(step => step.effect == effect).map(step => step.amount())
-  rounding.to_total(amounts, totals(bridge, unit).total(effect), unit)
+// Returns a figure for each of the effect's steps, in order, given the figure for their `total`.
+pub fn steps(bridge: Bridge, effect: Effect, total: Cents, unit: Precision) -> List<Cents> {
+  var amounts = List<Cents>()
+  for step in bridge.steps {
+    if step.effect == effect { amounts.push(step.amount()) }
+  }
+
+  rounding.to_total(amounts, total, unit)
 }

@@ -47,7 +47,7 @@ fn check_figures(bridge: Bridge, unit: Precision) {
   for effect in Effect.all {
     expect (shown.total(effect) - bridge.total(effect)).abs() < unit
 
-    parts = steps(bridge, effect, unit)
+    parts = steps(bridge, effect, shown.total(effect), unit)
     expect parts.sum() == shown.total(effect)
     for index, step in bridge.steps.filter(step => step.effect == effect) {
       expect parts[index] % unit == 0 and (parts[index] - step.amount()).abs() < unit

@@ -14,10 +14,11 @@ pub fn write(bridge: Bridge, names: Names, scope: Scope = Scope {}) -> Text {
     rows.push([effect.title, "", notation.change(shown.total(effect))])
 
     // Contributors have a column of their own, so that the last column adds up.
-    amounts = figures.steps(bridge, effect, notation.precision())
-    for index, step in bridge.steps.filter(step => step.effect == effect) {
-      if wording.subject_name(step.subject) is some(name) {
-        rows.push(["  {name}", notation.change(amounts[index])])
+    amounts = figures.steps(bridge, effect, shown.total(effect), notation.precision())
+    first = bridge.steps.partition_point(step => Int(step.effect) < Int(effect))
+    for index, amount in amounts {
+      if wording.subject_name(bridge.steps[first + index].subject) is some(name) {
+        rows.push(["  {name}", notation.change(amount)])
       }
     }
   }
