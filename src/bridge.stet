@@ -197,7 +197,7 @@ spec fn stands_for(step: Step, product: Product, volume: Volume) -> Bool {
     and is_within_a_cent(step.to - step.from, effects.contribution(product, step.effect, volume))
 }
 
-spec fn shown_total(steps: [Step], effect: Effect) -> Int {
+pub spec fn shown_total(steps: [Step], effect: Effect) -> Int {
   steps.sum(step => if step.effect == effect { step.to - step.from } else { 0 })
 }
 
