@@ -21,8 +21,8 @@ closing=$(generate 50000 later.csv)
 
 # Checks that the chart has $1 bars, and that they lead from one total to the other.
 check_chart() {
-  # The amounts above the bars, in cents.
-  sed -n '/class="amount"/ { s/<[^>]*>//g; s/[,.+]//g; s/−/-/; p; }' chart.svg > amounts
+  # The amounts above the bars, in their smallest written unit.
+  sed -n '/class="amount"/ { s/<[^>]*>//g; s/[,.+K]//g; s/−/-/; p; }' chart.svg > amounts
   test "$(wc -l < amounts)" -eq "$1"
   test "$(head -n 1 amounts)" = "$opening"
   test "$(tail -n 1 amounts)" = "$closing"
@@ -38,3 +38,9 @@ check_chart 57
 # A category of one product has no mix.
 "$PROGRAM" earlier.csv later.csv --top 10 --by product -o chart.svg
 check_chart 47
+
+# In thousands, a great many steps still lead from one total to the other.
+opening=$(((opening + 50000) / 100000))
+closing=$(((closing + 50000) / 100000))
+"$PROGRAM" earlier.csv later.csv --top 10000 --in thousands -o chart.svg
+check_chart 40007
