@@ -32,6 +32,7 @@ The last command prints:
 | `--no-cut` | Keeps the whole axis |
 | `--from NAME`, `--to NAME` | Names the periods, which otherwise take their files' names |
 | `--currency SYMBOL` | Puts a symbol before amounts |
+| `--in thousands`, `--in millions` | Rounds amounts, as in $26,917K or $26.9M |
 | `--by COLUMN` | Explains the change by the categories in that column, as below |
 | `--only NAME` | With `--by`, looks inside one category |
 
@@ -113,6 +114,30 @@ new products and discontinued stay the same.
   products changed. Moving never makes a product new or discontinued.
 - Both files are checked whole, even with `--only`. A name that no product counts in exits with 2.
 
+## Thousands and millions
+`--in` shortens every amount in the chart or the table, apart from those on the axis:
+
+    tmp/bridge examples/2025.csv examples/2026.csv --in thousands --currency '$' --table --top 0
+
+    Revenue rose by $397K (+8.8%)
+
+    2025            $4,513K
+    Price             +$82K
+    Volume           +$128K
+    Mix               +$88K
+    New products     +$253K
+    Discontinued     −$153K
+    2026            $4,911K
+
+- Amounts go to the nearest 1K or 0.1M, and a half rounds upward.
+- **The figures still add up.** Where the nearest ones wouldn't, some steps are rounded the other
+  way. So 100,000 + 1,400 + 1,300 = 102,700 is shown as 100K + 2K + 1K = 103K. The two totals are
+  always the nearest.
+- The headline is rounded by itself, so it may be 1K or 0.1M from the gap between the totals, as it
+  is here. If it would show as zero, it's written in full with cents.
+- Percentages, which contributors are named, and the bars' heights and colors all come from the full
+  amounts.
+
 ## What's proved, and what's tested
 The proofs stop where text is parsed or written, and say nothing of a run that panics.
 
@@ -145,6 +170,14 @@ Proved of the steps by category, for any `--top`:
   by a changed price, a changed share, and so on.
 - No category is named while one that's more than a hundredth of a cent larger isn't.
 
+Proved of the figures that are worked out for `--in`:
+- Each total is the nearest figure, with a half rounding upward. The effects lead exactly from one
+  to the other, and each effect's steps add up to it.
+- Each effect and each step is its full amount, rounded either up or down. So a rise is never below
+  zero, nor a fall above it, and an amount that needs no rounding, such as zero, is left as it is.
+- Moving money between volume and mix, as `--by` does, changes neither total, nor price, new products
+  or discontinued.
+
 Proved of the layout:
 - The axis holds both ends of every step, and each effect has a column for each of its steps.
 - If the axis is cut, each step's bar is placed wholly above the cut's band. The heights of the
@@ -171,6 +204,8 @@ These are only tested:
 - Which category a row gives its product, the refusal of a second one, finding the one that `--only`
   names, and the count of products that moved.
 - How many categories are named or counted, their order, their ties, and that zeros are left out.
+- With `--in`, which steps are rounded the other way and when, and the headline's amount. That each
+  figure is written in its place with its sign, and that names, order, bars and axis don't change.
 - When the axis is cut, its ticks, and that the bars are to scale.
 - The table and the SVG themselves. The tests read both back, for fixed and generated sales, and
   compare each amount, sign, name and subtotal with the bridge. They measure the bars against the
