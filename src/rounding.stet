@@ -58,6 +58,8 @@ fn cutoff_for(amounts: [Cents], rising: Int, unit: Precision) -> Cents {
 
   var low: Cents = 1, high: Cents = unit
   while low < high {
+    // Few enough remainders exceed `high`, and enough reach `low`, so the answer is where they
+    // meet.
     invariant 1 <= low <= high <= unit
     invariant amounts.count(amount => amount.floor_mod(unit) > high) <= rising
     invariant rising <= amounts.count(amount => amount.floor_mod(unit) >= low)

@@ -40,8 +40,6 @@ pub proof fn gap_is_rounded(
 ) {
   require is_nearest(from, from_figure, unit) and is_nearest(to, to_figure, unit)
   claim is_rounded(to - from, to_figure - from_figure, unit)
-
-  prove to_figure - from_figure == unit * (to_figure.floor_div(unit) - from_figure.floor_div(unit))
 }
 
 pub proof fn figures_are_in_reach(amounts: [Cents], figures: [Cents], unit: Precision) {
@@ -53,7 +51,6 @@ pub proof fn figures_are_in_reach(amounts: [Cents], figures: [Cents], unit: Prec
     figures_are_in_reach(amounts[..last], figures[..last], unit)
     rounded_sum_is_in_reach([amounts[last]], figures[last], unit)
     spec units = units_in(figures[..last].sum(), unit) + units_in(figures[last], unit)
-    prove figures.sum() == unit * units
     prove units_in(figures.sum(), unit) == units
   }
 }
