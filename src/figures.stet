@@ -1,7 +1,6 @@
 // A bridge's amounts as they're shown. However coarsely they're rounded, they still add up.
 part proofs/figures
 
-import arrays
 import ./bridge { Bridge, Step, shown_total }
 import ./effects { Effect }
 import ./money { Cents, Precision }
@@ -31,7 +30,13 @@ fn unrounded(bridge: Bridge) -> Figures {
   proof effects_cover_the_steps(bridge.steps)
   Figures {
     opening: bridge.opening,
-    effects: arrays.map(Effect.all, effect => bridge.total(effect)),
+    effects: [
+      bridge.total(:price),
+      bridge.total(:volume),
+      bridge.total(:mix),
+      bridge.total(:launches),
+      bridge.total(:withdrawals),
+    ],
     closing: bridge.closing,
   }
 }

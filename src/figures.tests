@@ -1,4 +1,3 @@
-import arrays
 import ./samples { Row, Shelving, ShopRow }
 
 fn leading_from(opening: Cents, amounts: [Cents; 5]) -> Figures {
@@ -26,12 +25,14 @@ test "even if that means that their two halves can't both round upward" {
 test "otherwise each figure is the nearest, whenever those add up" {
   for code in 0..4096 {
     opening = i128(code % 4)
-    amounts = arrays.map([2, 4, 6, 8, 10], shift => i128((code >> shift) % 4 - 2))
+    var amounts = [i128(0); 5], nearest_amounts = [i128(0); 5]
+    for index in 0..5 {
+      amounts[index] = (code >> (2 * index + 2)) % 4 - 2
+      nearest_amounts[index] = rounding.nearest(amounts[index], 4)
+    }
+
     in_full = leading_from(opening, amounts)
-    nearest = leading_from(
-      rounding.nearest(opening, 4),
-      arrays.map(amounts, amount => rounding.nearest(amount, 4)),
-    )
+    nearest = leading_from(rounding.nearest(opening, 4), nearest_amounts)
     has_two_halves = amounts[1] == -2 and amounts[2] == -2
     if nearest.closing == rounding.nearest(in_full.closing, 4) and not has_two_halves {
       expect in_full.rounded(4) == nearest
