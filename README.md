@@ -139,33 +139,33 @@ new products and discontinued stay the same.
   amounts.
 
 ## What's proved, and what's tested
-The proofs stop where text is parsed or written, and say nothing of a run that panics.
+The proofs stop where text is parsed or written, and say nothing of a run that crashes. Below, "the
+formulas" are those under [The effects](#the-effects), taken to twelve decimal places.
 
 Proved of the steps without `--by`, or with `--only`, for any products and any `--top`:
 - Each step starts where the last ended, and they lead from the opening total to the closing total
   to the cent. Each total is the products' revenue, to the nearest cent. All five effects appear, in
   order.
-- Each effect, and each named product's step, is less than a cent from the formulas above, taken to
-  twelve places. Growth counts the units of just those products that sold in both periods.
-- A product sold in only one period is never named under price, volume or mix, and has no term in
+- Each effect, and each named product's step, is less than a cent from the formulas. Growth counts
+  the units of just those products that sold in both periods.
+- A product sold in only one period is never named under price, volume or mix, and adds nothing to
   their totals. All its revenue counts as new or discontinued.
 - Among the products that sold in both periods, one whose average price is unchanged has no price
   effect, and one whose share of their units is unchanged has no mix effect. If that's so of them
   all, those steps are exactly zero. So is volume, if their total units are unchanged.
-- Each effect adds up to the very same cents for any `--top`. Each but volume names as many of its
-  contributors as were asked for, or all of them if at most one would be left, and none for
-  `--top 0`. "N others" has the right count. No product is named while a larger contributor isn't.
-  Sizes are the exact formulas' answers, rounded up at the twelfth place, and are within two
-  trillionths of the amounts.
+- Each effect adds up to the very same cents for any `--top`.
+- Each effect but volume names as many products as were asked for, or all its contributors if at
+  most one would be left. `--top 0` names none. Any step called "N others" has the right count.
+- No product is named while one with a larger rise or fall isn't, comparing them at twelve places.
 
 Proved of the steps by category, for any `--top`:
 - They too lead from one total to the other, through all five effects. Both totals, price, new
   products and discontinued are the very same cents as for those products without categories.
-- A category has just the products whose later category it is, or whose earlier one if they have no
-  later. Its growth counts just those of them that sold in both periods. That every product with
-  sales has a category is checked on every run.
-- A named category's step is less than a cent from the formulas for its products alone, each taken
-  to twelve places. Each effect adds up to the very same cents for any `--top`.
+- A product counts in its later category, or in its earlier one if it has no later. That every
+  product with sales has a category is checked on every run.
+- A category's growth counts just its own products that sold in both periods.
+- A named category's step is less than a cent from the formulas for its products alone.
+- Each effect adds up to the very same cents for any `--top`.
 - An effect's steps are exactly zero unless some product gives it a cause within its own category,
   by a changed price, a changed share, and so on.
 - No category is named while one that's more than a hundredth of a cent larger isn't.
@@ -173,39 +173,47 @@ Proved of the steps by category, for any `--top`:
 Proved of the figures that are worked out for `--in`:
 - Each total is the nearest figure, with a half rounding upward. The effects lead exactly from one
   to the other, and each effect's steps add up to it.
-- Each effect and each step is its full amount, rounded either up or down. So a rise is never below
-  zero, nor a fall above it, and an amount that needs no rounding, such as zero, is left as it is.
+- Each effect and each step is its full amount, rounded either up or down. That needn't be the
+  nearest figure: 10.40 may be shown as +0.1M, while 49,000 beside it is shown as 0.0M.
+- A rise is never rounded to below zero, nor a fall to above it. An amount that needs no rounding,
+  such as zero, is left as it is.
 - Moving money between volume and mix, as `--by` does, changes neither total, nor price, new products
   or discontinued.
 
 Proved of the layout:
 - The axis holds both ends of every step, and each effect has a column for each of its steps.
-- If the axis is cut, each step's bar is placed wholly above the cut's band. The heights of the
-  zigzag lie within that band, and a total's bar spans it. Writing these as SVG is only tested.
+- If the axis is cut, every step's bar is placed wholly above the zigzag that marks the cut, and both
+  totals' bars cross it.
 
 Proved of reading and saving:
 - Once a row's name and numbers are read, adding it changes only that product and period, by its
   units and its units times its price. No two products have the same name.
 - No product's or category's name matches Total, Totals, Subtotal or Grand total, and no other name
-  is taken for a total. Which spellings match is only tested.
+  is taken for a total.
 - Giving a product its category changes no product's units or revenue.
 - No bridge is printed or saved unless two files were read to their ends, and every row that was
-  found below their headers was added. Finding the rows, and which are blank, is only tested.
-- The only file that's saved is one that the system has just said isn't either input, and in which
-  no sales header was found. If it was found to be an ordinary file, then it was just read, and was
-  empty or had one of the listed beginnings. Standard output and error are let off that last check.
-  The lists of beginnings and of those streams, and telling a file from a pipe or a device, are only
-  tested. Another program could still swap the files after the checks.
+  found below their headers was added.
+- Nothing is saved until the target has passed these checks, though another program could still swap
+  the files afterward:
+  - The system says that it isn't either input.
+  - No sales header is found in it.
+  - If it's an ordinary file, it's empty or has one of the beginnings that `-o` accepts. Standard
+    output and error skip this check.
 
 These are only tested:
-- Splitting the CSV into cells, reading its numbers, and which spellings of a name match.
+- Finding the CSV's rows, cells and columns, telling which rows are blank, and reading its numbers.
+- Which spellings of a name match. The rules above rely on that to tell whether a product sold in
+  both periods, and whether a row is a total.
 - That the command passes on the right files, periods and options.
-- The order of the named products within an effect, and that ties go in file order.
+- The order of the named products within an effect, that ties go in file order, and that the rest
+  are labeled "N others".
 - Which category a row gives its product, the refusal of a second one, finding the one that `--only`
   names, and the count of products that moved.
 - How many categories are named or counted, their order, their ties, and that zeros are left out.
-- With `--in`, which steps are rounded the other way and when, and the headline's amount. That each
-  figure is written in its place with its sign, and that names, order, bars and axis don't change.
+- With `--in`, that figures are rounded to 1K or 0.1M and not to some other unit, which steps don't
+  get their nearest figure, and the headline's amount.
+- With `--in`, that each figure is written in its place with its sign, and that names, order, bars
+  and axis don't change.
 - When the axis is cut, its ticks, and that the bars are to scale.
 - The table and the SVG themselves. The tests read both back, for fixed and generated sales, and
   compare each amount, sign, name and subtotal with the bridge. They measure the bars against the
@@ -213,9 +221,10 @@ These are only tested:
   check that volume's labels are whole and within their columns, and that a category's headline and
   notes fit in the picture, by estimated widths of Helvetica.
   Percentages and the chart's looks are tested on examples alone, such as examples/bridge.svg.
-- That a save is all or nothing, and that a link to an input, or a file with a sales header, is seen
-  for what it is. That the command's own output can be replaced, and that a standard stream is only
-  added to.
+- How the checks before a save recognize a link to an input, a sales header, an ordinary file or a
+  standard stream, and which beginnings they accept.
+- That a save is all or nothing, that the command's own output can be replaced, and that a standard
+  stream is only added to.
 
 The tests also compare the effects with a separate model in exact fractions, with and without
 categories, and check there that half a cent rounds upward and that contributors are ranked rightly.
