@@ -68,3 +68,60 @@ These follow README.md or NOTES.md, but could mislead or hurt someone.
   UTF-8, and printing to a full device.
 - A million products took 2 to 5 seconds, and up to 10 with 100,000 or more of them named.
 - Three charts in a browser, with a cut, a dip below zero, and long names.
+
+## 2027-01-07, a second review, of e37542b
+One new bug was found. The code is as it was, so the two above still stand, and the first of them is
+worse than this one. The examples are written as above.
+
+### Bug
+**3. A currency symbol in Arabic or Hebrew letters scrambles the chart's headline and amounts.**
+
+    a.csv: Tea,100000,10
+    b.csv: Tea,100000,9.12
+    bridge a.csv b.csv --top 0 --currency 'د.إ' -o chart.svg
+
+That's the UAE dirham. This is what Chromium draws, from left to right, with ¤ for the symbol:
+
+| | Drawn | Right |
+|-|-|-|
+| Headline | Revenue fell by **(%8.8−) 88,000¤** | Revenue fell by ¤88,000 (−8.8%) |
+| Top of the axis | **1.00¤M** | ¤1.00M |
+| Price, with `--in thousands` | **−88¤K** | −¤88K |
+
+README.md says that the symbol goes before amounts, and the ticket has them end in K or M. Here the
+percentage is back to front and comes before the amount, and the symbol parts each number from its K
+or M. The program exits 0, and the figures themselves are right. The SVG's text is in the right
+order, so this shows only in the picture. The Saudi riyal and the shekel in Hebrew letters go wrong
+in the same way, and ₪ is fine.
+
+### For the owner to decide
+These follow README.md or NOTES.md, but could mislead or hurt someone.
+- **Should a cell that swallows whole rows be refused?** Under `product,units,price,note`, the rows
+  `Tea,1,2," / Jam,5,2,ok / Rye,7,2,"` have two ditto marks, which CSV takes for one quoted cell. So
+  revenue is 2.00, and not 26.00. Against the same sales with plain notes, it "rose by 24.00
+  (+1,200.0%)", with Jam and Rye as new products, and no warning. It takes a file that was typed by
+  hand or exported without quoting. A single stray quote is refused.
+- **Should free items count toward volume?** From `Tea,100,2 / Bags,100,0` to
+  `Tea,100,2 / Bags,1000,0`, nothing that's paid for changed. The bridge shows Volume +900.00 and
+  Mix −900.00 on revenue of 200.00, and puts all of that mix down to Tea.
+- **May `--top` change a named product's figure?** It does with `--in`. From `Tea,1,10000` to
+  `Tea,1,10000 / Jam,1,1400 / Rye,1,300 / Oats,1,300`, `--in thousands` shows Jam as +1K with
+  `--top 1`, and as +2K with `--top 9`. So two slides of the same sales disagree. Those two settings
+  disagreed in 107 of 3,000 random pairs. This is another cost of NOTES.md's open question.
+- **Should more spellings match?** `Men's tea` and `Men’s tea`, with a curly apostrophe, are one
+  discontinued product and one new one. So are Καφές and ΚΑΦΕΣ, since Greek drops its accents in
+  capitals, and names that differ only by the invisible U+FE0F, U+061C, or U+202A and U+202C.
+- **Should a blank category in the later file move a product?** With `Jam,Drinks,50,4` and then
+  `Jam,,50,4`, `--only Drinks` leaves Jam out of both totals. The note does count one move.
+
+### What else was tried, with nothing found
+- 3,000 random pairs, with and without `--by` and `--no-cut`. Bars stood where the axis's labels say,
+  and the axis was cut just when NOTES.md says. The headline's percentage, like-for-like labels and
+  the count of moves were right. Splitting and shuffling rows changed no effect.
+- 597 charts measured in Chromium, with long names in several alphabets, wide symbols and large
+  amounts. No text overlapped other text or left the picture. No slide program was at hand to try.
+- 23 ways to write a number, line numbers after cells with line breaks, and odd values for options.
+- `-o` from 20 runs at once, past a limit on file size, to a 255-byte name, through a missing folder,
+  and to an input that's read as /dev/stdin. No file was damaged, and a replaced one kept its mode.
+- A million categories with every product moving, a million ties, five million rows of one product,
+  16,384 columns, and a name with 200,000 accents. The slowest took about 5 seconds.
