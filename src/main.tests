@@ -835,3 +835,42 @@ test "the headline comes from the full change, whatever the totals round to" wit
     expect run_command("a.csv b.csv{options}").stdout.contains(">{headline}<")
   })
 }
+
+test "a rise that's nearly all price is shown as price" with scenarios {
+  (earlier, later) = ("{header_row}Tea,100000,10.40\n", "{header_row}Tea,100001,10.89\n")
+  expected = """
+    Revenue rose by 49,010.89 (+4.7%)
+
+    a                1.0M
+    Price           +0.1M
+    Volume           0.0M
+    Mix              0.0M
+    New products     0.0M
+    Discontinued     0.0M
+    b                1.1M
+
+    """
+  with_tool(() => {
+    expect table_of(earlier, later, " --top 0 --in millions") == CommandResult { stdout: expected }
+  })
+}
+
+test "volume and mix both round a half upward, if that adds up" with scenarios {
+  earlier = "{header_row}Tea,1000,10\nJam,1000,20\n"
+  later = "{header_row}Tea,1000,10.40\nJam,1100,20\nOats,400,1\n"
+  expected = """
+    Revenue rose by 3K (+9.3%)
+
+    a               30K
+    Price            0K
+    Volume          +2K
+    Mix             +1K
+    New products     0K
+    Discontinued     0K
+    b               33K
+
+    """
+  with_tool(() => {
+    expect table_of(earlier, later, " --top 0 --in thousands") == CommandResult { stdout: expected }
+  })
+}
