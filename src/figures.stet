@@ -19,6 +19,15 @@ pub fn totals(bridge: Bridge, unit: Precision) -> Figures {
     rounding.is_rounded(shown_total(bridge.steps, effect), result.total(effect), unit)
   }
 
+  // The larger of two effects is never shown as the smaller, whether they rose or fell.
+  claim every one: Effect {
+    every other: Effect {
+      if shown_total(bridge.steps, one) < shown_total(bridge.steps, other) {
+        result.total(one) <= result.total(other)
+      }
+    }
+  }
+
   unrounded(bridge).rounded(unit)
 }
 

@@ -47,6 +47,10 @@ fn check_figures(bridge: Bridge, unit: Precision) {
   expect -unit < 2 * (shown.closing - bridge.closing) <= unit
   for effect in Effect.all {
     expect (shown.total(effect) - bridge.total(effect)).abs() < unit
+    for other in Effect.all {
+      expect bridge.total(effect) >= bridge.total(other)
+        or shown.total(effect) <= shown.total(other)
+    }
 
     parts = steps(bridge, effect, shown.total(effect), unit)
     expect parts.sum() == shown.total(effect)
