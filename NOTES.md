@@ -1,10 +1,7 @@
 # Notes
 
 ## Open questions
-- With `--in`, should the figures add up, or should each be the nearest? The ticket asks for the
-  nearest, but then 100,000 + 1,400 + 1,300 = 102,700 reads 100K + 1K + 1K = 103K, against rule 1.
-  The ticket doesn't lift that rule, and all its examples add up. So where the two clash, the rule is
-  kept, and this reads 100K + 2K + 1K = 103K.
+None.
 
 ## Rules that must always hold
 1. The steps lead from the opening total to the closing total, to the cent.
@@ -32,9 +29,10 @@
 14. `--in` never changes which products or categories are named, or their order.
 15. A rise is never shown with a minus sign, nor a fall with a plus.
 16. Without `--in`, rounding to thousands or millions changes no answer.
+17. With `--in`, of two effects that both rose or both fell, the larger is never shown as the smaller.
 
-With `--in`, rules 1, 4 and 11, and the sums in rule 5, also hold of the figures as they're shown.
-Rule 12, and the sizes in rule 5, are about the full amounts.
+With `--in`, rules 1 and 4, and the sums in rule 5, also hold of the figures as they're shown.
+Rules 11 and 12, and the sizes in rule 5, are about the full amounts.
 
 ## Other rules
 - A product is sold in a period if its units there are above zero, even at a price of zero. A row with
@@ -66,12 +64,6 @@ Rule 12, and the sizes in rule 5, are about the full amounts.
 - Without `--in`, the chart leaves out cents only if every amount on it is whole, and the table always
   shows them.
 - With `--in`, a half rounds upward even below zero, as half a cent does, so −1,500 is −1K.
-- With `--in`, both totals are always the nearest figure. If the nearest figures for the effects
-  wouldn't lead from one to the other, or those for an effect's contributors wouldn't add up to it,
-  some are rounded the other way. Those closest to a half go first, and in a tie the earlier one gets
-  the higher figure. But volume and mix give way before the other effects, as far as their sum can be
-  rounded either way and no further, since rule 11 doesn't let the others depend on how it's split.
-  For the same reason, if both end in exactly a half, volume rounds up and mix rounds down.
 - With `--in`, the headline's amount is rounded by itself, as it's written, so a fall of 1,500 "fell
   by 2K". It may be 1K or 0.1M from the gap between the totals as they're shown.
 - A running total may dip below zero. The axis then reaches down to it, and isn't cut.

@@ -91,7 +91,7 @@ categories. One whose amount is zero is neither named nor counted.
 **The split between volume and mix depends on the categories that you choose.** A shift within a
 category is mix, and a shift between categories is volume. Here volume is +136,922.14, where it was
 +127,807.10 without categories, and with `--by product` there's no mix at all. Both totals, price,
-new products and discontinued stay the same.
+new products and discontinued stay the same, to the cent.
 
 `--only` gives the ordinary bridge of the products that count in one category:
 
@@ -130,9 +130,13 @@ new products and discontinued stay the same.
     2026            $4,911K
 
 - Amounts go to the nearest 1K or 0.1M, and a half rounds upward.
-- **The figures still add up.** Where the nearest ones wouldn't, some steps are rounded the other
-  way. So 100,000 + 1,400 + 1,300 = 102,700 is shown as 100K + 2K + 1K = 103K. The two totals are
-  always the nearest.
+- **The figures still add up.** The two totals are always the nearest figure, and so are the five
+  effects if those lead from one to the other. Otherwise those closest to a half are rounded the
+  other way first, and in a tie the earlier gets the higher figure. So 100,000 + 1,400 + 1,300 =
+  102,700 is shown as 100K + 2K + 1K = 103K. An effect's contributors are rounded in the same way, to
+  add up to its figure.
+- So `--by`, which moves money between volume and mix, may shift another effect's rounded figure by
+  1K or 0.1M, as `--top` may a contributor's.
 - The headline is rounded by itself, so it may be 1K or 0.1M from the gap between the totals, as it
   is here. If it would show as zero, it's written in full with cents.
 - Percentages, which contributors are named, and the bars' heights and colors all come from the full
@@ -174,11 +178,11 @@ Proved of the figures that are worked out for `--in`:
 - Each total is the nearest figure, with a half rounding upward. The effects lead exactly from one
   to the other, and each effect's steps add up to it.
 - Each effect and each step is its full amount, rounded either up or down. That needn't be the
-  nearest figure: 10.40 may be shown as +0.1M, while 49,000 beside it is shown as 0.0M.
+  nearest figure: 10.40 is shown as +0.1M if it's all that takes the total past a half.
+- One effect is rounded up while another is rounded down only if it's closer to the figure above it,
+  or is as close and comes earlier. So the larger of two effects is never shown as the smaller.
 - A rise is never rounded to below zero, nor a fall to above it. An amount that needs no rounding,
   such as zero, is left as it is.
-- Moving money between volume and mix, as `--by` does, changes neither total, nor price, new products
-  or discontinued.
 
 Proved of the layout:
 - The axis holds both ends of every step, and each effect has a column for each of its steps.
@@ -210,8 +214,8 @@ These are only tested:
 - Which category a row gives its product, the refusal of a second one, finding the one that `--only`
   names, and the count of products that moved.
 - How many categories are named or counted, their order, their ties, and that zeros are left out.
-- With `--in`, that figures are rounded to 1K or 0.1M and not to some other unit, which steps don't
-  get their nearest figure, and the headline's amount.
+- With `--in`, that figures are rounded to 1K or 0.1M and not to some other unit, that each is the
+  nearest whenever those add up, which contributors give way if not, and the headline's amount.
 - With `--in`, that each figure is written in its place with its sign, and that names, order, bars
   and axis don't change.
 - When the axis is cut, its ticks, and that the bars are to scale.

@@ -19,6 +19,13 @@ pub fn totals(bridge: Bridge, unit: Precision) -> Figures {
     rounding.is_rounded(shown_total(bridge.steps, effect), result.total(effect), unit)
   }
 
+  // All five are treated alike, so those that are closest to a half give way.
+  claim rounding.are_fair(
+    Effect.all.map(effect => shown_total(bridge.steps, effect)),
+    result.effects,
+    unit,
+  )
+
   // The larger of two effects is never shown as the smaller, whether they rose or fell.
   claim every one: Effect {
     every other: Effect {
@@ -50,9 +57,6 @@ fn unrounded(bridge: Bridge) -> Figures {
   }
 }
 
-// Categories move money between volume and mix, and mustn't change any other figure. So those two
-// are rounded as one at first. They give way before the others do, since their own nearest figures
-// may well add up to the further one of their sum's.
 fn Figures.rounded(self, unit: Precision) -> Figures {
   proved require @opening + @effects.sum() == @closing
   claim rounding.is_nearest(@opening, result.opening, unit)
@@ -62,49 +66,20 @@ fn Figures.rounded(self, unit: Precision) -> Figures {
     rounding.is_rounded(@total(effect), result.total(effect), unit)
   }
 
-  [price, volume, mix, launches, withdrawals] = @effects
-  (opening, closing) = (rounding.nearest(@opening, unit), rounding.nearest(@closing, unit))
-  others = [price, launches, withdrawals]
-  proof rounding.gap_is_rounded(@opening, @closing, opening, closing, unit)
-  together = give_way(volume + mix, others, closing - opening, unit)
-
-  proof rounding.rounded_sum_is_in_reach([volume, mix], together, unit)
-  pair = rounding.to_total([volume, mix], together, unit)
-  rest = rounding.to_total(others, closing - opening - together, unit)
-  Figures { opening, effects: [rest[0], pair[0], pair[1], rest[1], rest[2]], closing }
-}
-
-// Rounds `amount` whichever way leaves the others closest to their nearest figures, if they're all
-// to add up to `total`.
-fn give_way(amount: Cents, others: [Cents], total: Cents, unit: Precision) -> Cents {
-  proved require rounding.is_rounded(others.sum() + amount, total, unit)
-  claim rounding.is_rounded(amount, result, unit)
-  claim rounding.can_reach(others, total - result, unit)
-
-  nearest = others.map(other => rounding.nearest(other, unit))
-  taken = nearest.sum()
-  figure = (total - taken).clamp(rounding.down(amount, unit), rounding.up(amount, unit))
-  proof rounding.figures_are_in_reach(others, nearest, unit)
-  proof giving_way_is_enough(amount, others, total, taken, figure, unit)
-  figure
-}
-
-// Moving money between volume and mix, as categories do, changes no other figure.
-pub proof fn only_volume_and_mix_change(one: Bridge, other: Bridge, unit: Precision) {
-  require one.opening == other.opening and one.closing == other.closing
-  require every effect: Effect {
-    effect is :volume | :mix or shown_total(one.steps, effect) == shown_total(other.steps, effect)
-  }
-
-  claim if totals(one, unit) returns first and totals(other, unit) returns second {
-    first.opening == second.opening and first.closing == second.closing and every effect: Effect {
-      effect is :volume | :mix or first.total(effect) == second.total(effect)
+  claim rounding.are_fair(@effects, result.effects, unit)
+  claim every one: Effect {
+    every other: Effect {
+      if @total(one) < @total(other) { result.total(one) <= result.total(other) }
     }
   }
 
-  if unrounded(one) returns first and unrounded(other) returns second {
-    rounding_ignores_the_split(first, second, unit)
-  }
+  (opening, closing) = (rounding.nearest(@opening, unit), rounding.nearest(@closing, unit))
+  gap = closing - opening
+  proof rounding.gap_is_rounded(@opening, @closing, opening, closing, unit)
+  proof rounding.rounded_sum_is_in_reach(@effects, gap, unit)
+  shown = rounding.to_total(@effects, gap, unit)
+  proof rounding.order_is_kept(@effects, shown, unit)
+  Figures { opening, effects: [shown[0], shown[1], shown[2], shown[3], shown[4]], closing }
 }
 
 // Returns a figure for each of the effect's steps, in order, given the figure for their `total`.

@@ -11,18 +11,21 @@ test "an effect gives way if the nearest figures wouldn't add up" {
     == leading_from(10_000, [0, 0, 0, 100, 0])
 }
 
-test "volume and mix give way first, so price is the same however they're split" {
-  expect leading_from(10_000, [140, 130, 0, 0, 0]).rounded(100).effects == [100, 200, 0, 0, 0]
+test "whichever it is, the one that's closest to a half goes first" {
+  expect leading_from(10_000, [140, 130, 0, 0, 0]).rounded(100).effects == [200, 100, 0, 0, 0]
+  expect leading_from(10_000, [130, 0, 140, 0, 0]).rounded(100).effects == [100, 0, 200, 0, 0]
   expect leading_from(10_000, [140, 70, 60, 0, 0]).rounded(100).effects == [100, 100, 100, 0, 0]
+  expect leading_from(10_020, [140, 100, 0, 0, 0]).rounded(100).effects == [200, 100, 0, 0, 0]
+  expect leading_from(10_020, [140, 50, 50, 0, 0]).rounded(100).effects == [100, 100, 100, 0, 0]
 }
 
-test "even if that means that their two halves can't both round upward" {
-  expect leading_from(10_020, [140, 100, 0, 0, 0]).rounded(100).effects == [200, 100, 0, 0, 0]
-  expect leading_from(10_020, [140, 50, 50, 0, 0]).rounded(100).effects == [200, 100, 0, 0, 0]
+test "in a tie, the earlier effect gets the higher figure" {
+  expect leading_from(10_000, [0, 30, 30, 30, 0]).rounded(100).effects == [0, 100, 0, 0, 0]
+  expect leading_from(10_000, [-30, 0, -30, 0, -30]).rounded(100).effects == [0, 0, 0, 0, -100]
 }
 
 // Tries every remainder of every amount, for a unit of four.
-test "otherwise each figure is the nearest, whenever those add up" {
+test "each figure is the nearest, whenever those add up" {
   for code in 0..4096 {
     opening = i128(code % 4)
     var amounts = [i128(0); 5], nearest_amounts = [i128(0); 5]
@@ -33,8 +36,7 @@ test "otherwise each figure is the nearest, whenever those add up" {
 
     in_full = leading_from(opening, amounts)
     nearest = leading_from(rounding.nearest(opening, 4), nearest_amounts)
-    has_two_halves = amounts[1] == -2 and amounts[2] == -2
-    if nearest.closing == rounding.nearest(in_full.closing, 4) and not has_two_halves {
+    if nearest.closing == rounding.nearest(in_full.closing, 4) {
       expect in_full.rounded(4) == nearest
     }
   }
@@ -70,12 +72,13 @@ fn check_sales(rows: [Row], shelving: Shelving, top: Size) {
     check_figures(grouped, unit)
     expect totals(plain, unit) == totals(Bridge(products, 0), unit)
     for effect in [Effect.price, Effect.launches, Effect.withdrawals] {
-      expect totals(plain, unit).total(effect) == totals(grouped, unit).total(effect)
+      shift = totals(grouped, unit).total(effect) - totals(plain, unit).total(effect)
+      expect shift == 0 or (unit > 1 and shift.abs() == unit)
     }
   }
 }
 
-test "a shop's figures add up, and categories change only volume and mix" (
+test "a shop's figures add up, and categories move price, new and discontinued one unit at most" (
   rows: List<ShopRow>,
   shelving: Shelving,
   top: u8,

@@ -26,6 +26,7 @@ pub fn to_total(amounts: [Cents], total: Cents, unit: Precision) -> List<Cents> 
   proved require can_reach(amounts, total, unit)
   claim result.sum() == total
   claim are_rounded(amounts, result, unit)
+  claim are_fair(amounts, result, unit)
 
   rising = Int(total.floor_div(unit) - amounts.sum(amount => amount.floor_div(unit)))
   proof remainders_bound_the_sum(amounts, unit)
@@ -34,6 +35,17 @@ pub fn to_total(amounts: [Cents], total: Cents, unit: Precision) -> List<Cents> 
   var figures = List<Cents>(), rising_ties = rising - count_from(amounts, cutoff + 1, unit)
   for done, amount in amounts {
     invariant are_rounded(amounts[..done], figures, unit)
+    invariant are_fair(amounts[..done], figures, unit)
+
+    // No tie has been lost while one is still to be won.
+    invariant every past in 0..done {
+      if figures[past] > amounts[past] {
+        amounts[past].floor_mod(unit) >= cutoff
+      } else {
+        amounts[past].floor_mod(unit) < cutoff + Int(rising_ties == 0)
+      }
+    }
+
     invariant 0 <= rising_ties <= amounts[done..].count(left => left.floor_mod(unit) == cutoff)
     invariant total
       == figures.sum()
@@ -87,6 +99,29 @@ pub spec fn is_rounded(amount: Int, figure: Int, unit: Int) -> Bool {
 pub spec fn are_rounded(amounts: [Int], figures: [Int], unit: Int) -> Bool {
   figures.size == amounts.size
     and every index, amount in amounts { is_rounded(amount, figures[index], unit) }
+}
+
+// An amount only goes up while another goes down if its remainder is larger, or is the same and it
+// comes earlier.
+pub spec fn are_fair(amounts: [Int], figures: [Int], unit: Int) -> Bool {
+  unit > 0 and figures.size == amounts.size and every raised in 0..amounts.size {
+    every lowered in 0..amounts.size {
+      if figures[raised] > amounts[raised] and figures[lowered] < amounts[lowered] {
+        lead = amounts[raised].floor_mod(unit) - amounts[lowered].floor_mod(unit)
+        lead > 0 or (lead == 0 and raised < lowered)
+      }
+    }
+  }
+}
+
+// The larger of two amounts never gets the smaller figure.
+pub proof fn order_is_kept(amounts: [Cents], figures: [Cents], unit: Precision) {
+  require are_rounded(amounts, figures, unit) and are_fair(amounts, figures, unit)
+  claim every one in 0..amounts.size {
+    every other in 0..amounts.size {
+      if amounts[one] < amounts[other] { figures[one] <= figures[other] }
+    }
+  }
 }
 
 // A rise never becomes a fall, nor a fall a rise, and an amount that needs no rounding is left as

@@ -41,20 +41,3 @@ pub proof fn gap_is_rounded(
   require is_nearest(from, from_figure, unit) and is_nearest(to, to_figure, unit)
   claim is_rounded(to - from, to_figure - from_figure, unit)
 }
-
-pub proof fn figures_are_in_reach(amounts: [Cents], figures: [Cents], unit: Precision) {
-  require are_rounded(amounts, figures, unit)
-  claim can_reach(amounts, figures.sum(), unit)
-
-  if amounts.size > 0 {
-    last = amounts.size - 1
-    figures_are_in_reach(amounts[..last], figures[..last], unit)
-    rounded_sum_is_in_reach([amounts[last]], figures[last], unit)
-    spec units = units_in(figures[..last].sum(), unit) + units_in(figures[last], unit)
-    prove units_in(figures.sum(), unit) == units
-  }
-}
-
-pub spec fn units_in(amount: Int, unit: Int) -> Int {
-  if unit > 0 { amount.floor_div(unit) } else { 0 }
-}
