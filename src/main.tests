@@ -874,3 +874,35 @@ test "volume and mix both round a half upward, if that adds up" with scenarios {
     expect table_of(earlier, later, " --top 0 --in thousands") == CommandResult { stdout: expected }
   })
 }
+
+test "ditto marks don't swallow the sales between them" with scenarios {
+  reason =
+    "a quote joins lines that look like separate sales. Take out any ditto marks or stray quotes"
+  plain = "{header_row}Tea,1,2\nJam,5,2\nRye,7,2\n"
+  with_tool(() => {
+    expect table_of("product,units,price,note\nTea,1,2,\"\nJam,5,2,ok\nRye,7,2,\"\n", plain)
+      == refusal(1, "a.csv: line 2: {reason}")
+    expect table_of(plain, "product,note,units,price\nTea,ok,1,2\nJam,\",5,2\nRye,\",7,2\n")
+      == refusal(1, "b.csv: line 3: {reason}")
+  })
+}
+
+test "an address may still run over several lines" with scenarios {
+  earlier = "product,units,price,note\nTea,100,2,\"Deliver to\nUnit 4, Mill Lane\"\nJam,50,4,ok\n"
+  later = "note,product,units,price\n\"Deliver to\nthe back door\",Tea,100,2.50\nok,Jam,50,4\n"
+  expected = """
+    Revenue rose by 50.00 (+12.5%)
+
+    a               400.00
+    Price           +50.00
+    Volume            0.00
+    Mix               0.00
+    New products      0.00
+    Discontinued      0.00
+    b               450.00
+
+    """
+  with_tool(() => {
+    expect table_of(earlier, later, " --top 0") == CommandResult { stdout: expected }
+  })
+}
