@@ -296,3 +296,40 @@ test "a category can't be named as a total" (slips: List<Slip>) {
 test "categories aren't checked unless they're asked for" {
   expect revenues("category,{category_header}a,Tea,Total,1,1\nb,Tea,Food,1,1") == [("Tea", 200)]
 }
+
+// What someone may type in a column of notes, without knowing that a quote means anything in CSV.
+table Note   | text: Str {
+  blank      | ""
+  plain      | "ok"
+  ditto      | "\""
+  two_quotes | "\"\""
+  opening    | "\"rush"
+  inches     | "12\""
+}
+
+data TypedLine { name: samples.Name, units: u8, price: u8, note: Note }
+
+// `turns` moves that many cells from the start of the line to its end.
+fn typed(cells: [Text], turns: u8) -> Text {
+  (cells[turns % cells.size..] + cells[..turns % cells.size]).join(",")
+}
+
+test "wherever quotes are typed, a file is refused or every line's sale counts" (
+  lines: List<TypedLine>,
+  turns: u8,
+  line_ending: csv.LineEnding,
+) {
+  // Most long files have a quote that CSV itself refuses, so each short run of lines is tried too.
+  for size in [2, 3, 4, lines.size + 1] {
+    for run in lines.chunks(size) {
+      var text = typed(["product", "units", "price", "note"], turns)
+      for line in run {
+        text.add(line_ending.text())
+        text.add(typed([line.name.name, "{line.units}", "{line.price}", line.note.text], turns))
+      }
+
+      found = revenues(text) catch _ { continue }
+      expect found.sum(product => product.1) == run.sum(line => 100 * i128(line.units) * line.price)
+    }
+  }
+}
