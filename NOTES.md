@@ -30,6 +30,7 @@ None.
 15. A rise is never shown with a minus sign, nor a fall with a plus.
 16. Without `--in`, rounding to thousands or millions changes no answer.
 17. With `--in`, of two effects that both rose or both fell, the larger is never shown as the smaller.
+18. Two lines that look like sales are never read as one row.
 
 With `--in`, rules 1 and 4, and the sums in rule 5, also hold of the figures as they're shown.
 Rules 11 and 12, and the sizes in rule 5, are about the full amounts.
@@ -51,6 +52,9 @@ Rules 11 and 12, and the sizes in rule 5, are about the full amounts.
 - Blank rows are ignored, even above the header, and a file with only a header is a period with no
   sales. Any other row has to have as many cells as the header. A row with a soft hyphen or a
   direction mark isn't blank.
+- The header is refused like any other row, if two of its lines look like sales. A line ends with LF
+  or CR LF, and is judged as it's written, so a number in quotes doesn't count as one. A number that
+  would be refused, such as -1, does count.
 - A file that has two columns for product, units or price is refused. Other names may be repeated.
 - A negative row, such as a return, is refused.
 - The axis is cut if the steps would otherwise fill a quarter of its height or less.

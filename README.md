@@ -54,6 +54,13 @@ Rows for the same product are added up, so invoice lines will do. Numbers have n
 separators or symbols, and up to six decimal places, and may be written as 1e+05. A price, and a
 period's total units, can be from 0 to a trillion. A million products take about a second.
 
+A cell in quotes may have line breaks, as an address does. But CSV also takes all that's between two
+ditto marks (`"`) for one cell, so a row is refused if two or more of its lines look like sales. A
+line looks like a sale if, split at every comma, it has as many cells as the header, with numbers
+under units and price. The rule goes no further. A sale with a comma in its name, a blank price or
+its numbers in quotes doesn't look like one, so it can still be lost between stray quotes. And a real
+note is refused if its lines happen to look like sales.
+
 Names of products, categories and columns match whatever their case, surrounding spaces or way of
 encoding accents. Any run of white space counts as one space, so "Greentea" isn't "Green tea". These
 invisible characters are ignored: U+00AD, U+200B, U+200E, U+200F, U+2060 and U+FEFF. A product's name
@@ -196,7 +203,7 @@ Proved of reading and saving:
   is taken for a total.
 - Giving a product its category changes no product's units or revenue.
 - No bridge is printed or saved unless two files were read to their ends, and every row that was
-  found below their headers was added.
+  found below their headers was added. Each row, and each header, passed the check for joined sales.
 - Nothing is saved until the target has passed these checks, though another program could still swap
   the files afterward:
   - The system says that it isn't either input.
@@ -206,6 +213,7 @@ Proved of reading and saving:
 
 These are only tested:
 - Finding the CSV's rows, cells and columns, telling which rows are blank, and reading its numbers.
+- That the check for joined sales refuses a row just if two or more of its lines look like sales.
 - Which spellings of a name match. The rules above rely on that to tell whether a product sold in
   both periods, and whether a row is a total.
 - That the command passes on the right files, periods and options.

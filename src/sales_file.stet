@@ -6,6 +6,7 @@ import ./spelling
 
 pub table Problem   | message: Str {
   missing_columns   | "the first row has to name the columns product, units and price, with commas between them"
+  joined_sales      | "a quote joins lines that look like separate sales. Take out any ditto marks or stray quotes"
   no_product        | "the product has no name"
   row_of_totals     | "leave out a row of totals, or rename the product if it is one"
   bad_units         | "units has to be a plain number from 0 to a trillion, with up to 6 decimal places, such as 1200"
@@ -31,7 +32,11 @@ pub fn read(text: Str, period: Period, edit into: Sales, category_column: Str? =
   claim if succeeds { Sales.add.calls.size == next_row.calls.size - 2 }
   claim if succeeds { next_row never failed and Sales.add never failed }
 
-  var reader = csv.reader(text, ',')
+  // And only if none of those rows, nor the header, was found to join two sales.
+  claim if succeeds { check_lines.calls.size == next_row.calls.size - 1 }
+  claim if succeeds { check_lines never failed }
+
+  var reader = csv.reader(text, ','), lines = Lines { rest: text }
   if not next_row(edit reader) {
     if category_column is some(name) {
       fail BadCategoryColumn { line: 1, name, is_repeated: false }
@@ -49,7 +54,10 @@ pub fn read(text: Str, period: Period, edit into: Sales, category_column: Str? =
     count: reader.row.size,
   }
 
+  check_lines(reader, columns, edit lines)
   while next_row(edit reader) {
+    check_lines(reader, columns, edit lines)
+
     // A row of totals is refused as one, even if it has too few cells or too many.
     name = sales.read_name(unicode.trim(reader.row.get(columns.product) else ""))
       else fail BadRow { line: reader.line, problem: :row_of_totals }
@@ -81,6 +89,40 @@ fn next_row(edit reader: csv.Reader) -> Bool {
   }
 
   false
+}
+
+// A file's lines as they're written, quotes and all. `rest` begins at the line called `number`.
+data Lines { rest: Str, number: Int = 1 }
+
+// Moves past the line with that number, and returns it.
+fn Lines.advance_to(edit self, number: Int) -> Str {
+  require number >= @number
+
+  loop {
+    (line, after) = @rest.cut('\n')
+    @rest = after else ""
+    @number += 1
+    if @number > number { return line }
+  }
+}
+
+// To CSV, whatever lies between two ditto marks is one quoted cell, even if it's other sales.
+fn check_lines(reader: csv.Reader, columns: Columns, edit lines: Lines) {
+  if not reader.row.any(cell => cell.has('\n')) { return }
+
+  var sale_count = 0
+  for number in reader.line..=reader.line + reader.row.sum(cell => cell.count("\n")) {
+    if looks_like_sale(lines.advance_to(number), columns) { sale_count += 1 }
+  }
+
+  if sale_count >= 2 { fail BadRow { line: reader.line, problem: :joined_sales } }
+}
+
+// Any number will do, so that a line that would be refused, such as a return, can't be hidden.
+fn looks_like_sale(line: Str, columns: Columns) -> Bool {
+  cells = line.split(',').list()
+  cells.size == columns.count
+    and [columns.units, columns.price].all(at => unicode.trim(cells[at]).to_float() is not none)
 }
 
 fn column_names(header: csv.Reader) -> List<Text> { header.row.map(cell => spelling.key(cell)) }

@@ -333,3 +333,46 @@ test "wherever quotes are typed, a file is refused or every line's sale counts" 
     }
   }
 }
+
+const note_header = "product,units,price,note\n"
+
+test "two lines that look like sales are refused, at the line where their row begins" {
+  above = "{note_header}\nOats,1,1,\"Unit 4\r\n\r\nMill Lane\"\n,,,\"\n\"\nFigs,1,1,ok\n"
+  row = each(
+    "Tea,1,2,\"\nJam,5,2,\"",
+    "Tea,1,2,\"\r\n\r\nnot a sale\r\nJam,5,2,\"\r\n",
+    "Tea,1,2,\"\nJam,5,2,ok\nthe end\"\nRye,1,1,ok\n",
+    "\"Tea, green\",1,2,\"\nJam,5,2,ok\nRye,7,2,\"\n",
+    "\",1,2,ok\n\",5,2,ok\n",
+  )
+  expect revenues(above + row) fails BadRow { line: 9, problem: :joined_sales }
+}
+
+test "the header can't swallow them either" {
+  expect revenues(
+    "\u{feff}product,units,price,\"\nTea,1,2,ok\nJam,5,2,\"\nRye,7,2,ok"
+  ) fails BadRow { line: 1, problem: :joined_sales }
+
+  expect revenues("product,units,price,\"Delivery\nnote\"\nRye,7,2,ok") == [("Rye", 1400)]
+}
+
+test "any number makes a line look like a sale, even one that would be refused" {
+  number = each("0", " 5\u{a0}", "+.5", "1e+05", "-1", "0.0000001", "1e30")
+  line = each("Jam,{number},2,ok", ",5,{number},")
+  expect revenues("{note_header}Tea,1,2,\"\n{line}\n\"") fails BadRow {
+    line: 2,
+    problem: :joined_sales,
+  }
+}
+
+test "a line with other cells doesn't look like one" {
+  line = each("Jam,5,2", "Jam,5,2,ok,", "Jam,five,2,ok", "Jam,5,,ok", "Jam,5,NaN,", "4,Mill,5,6")
+  expect revenues("{note_header}Tea,1,2,\"\n{line}\n{line}\"\nRye,1,3,\"\n\"")
+    == [("Tea", 200), ("Rye", 300)]
+}
+
+test "one line that looks like a sale isn't enough, and each is judged as it's written" {
+  first = each("\"Tea, green\",1,2", "Tea,\"1\",2")
+  expect revenues("{note_header}{first},\"Deliver to\nUnits,4,5,Mill Lane\"").map(sold => sold.1)
+    == [200]
+}

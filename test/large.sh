@@ -44,3 +44,17 @@ opening=$(((opening + 50000) / 100000))
 closing=$(((closing + 50000) / 100000))
 "$PROGRAM" earlier.csv later.csv --top 10000 --in thousands -o chart.svg
 check_chart 40007
+
+# A million rows with addresses of two lines are read, and ditto marks after them are still found.
+awk 'BEGIN {
+  print "product,units,price,note"
+  for (n = 0; n < 1000000; n++) printf "Product %d,1,2,\"Deliver to\nUnit %d, Mill Lane\"\n", n, n
+}' > notes.csv
+"$PROGRAM" notes.csv notes.csv --table > table
+grep -q ' 2,000,000\.00$' table
+
+printf 'Tea,1,2,"\nJam,5,2,"\n' >> notes.csv
+code=0
+"$PROGRAM" notes.csv later.csv 2> message || code=$?
+test "$code" = 1
+grep -qF 'notes.csv: line 2000002: a quote joins' message
