@@ -906,3 +906,35 @@ test "an address may still run over several lines" with scenarios {
     expect table_of(earlier, later, " --top 0") == CommandResult { stdout: expected }
   })
 }
+
+test "a Turkish name in capitals is the same product" with scenarios {
+  earlier = "{header_row}Fındık,100,2\nİncir,10,5\n"
+  later = "{header_row}FINDIK,100,3\nincir,10,6\n"
+  expected = """
+    Revenue rose by 110.00 (+44.0%)
+
+    a                       250.00
+    Price                  +110.00
+      Fındık      +100.00
+      İncir        +10.00
+    Volume                    0.00
+    Mix                       0.00
+    New products              0.00
+    Discontinued              0.00
+    b                       360.00
+
+    """
+  with_tool(() => {
+    expect table_of(earlier, later) == CommandResult { stdout: expected }
+  })
+}
+
+test "and so it is for a column, a category and --only" with scenarios {
+  earlier = "PRODUCT,ÇEŞİT,UNİTS,PRİCE\nÇay,Sıcak içecek,100,2\n"
+  later = "product,Çeşit,units,price\nÇay,SICAK İÇECEK,100,3\n"
+  with_tool(() => {
+    written = table_of(earlier, later, " --by çeşit --only 'sicak içecek'").stdout
+    expect written.starts_with("Revenue rose by 100.00 (+50.0%) in Sıcak içecek\n")
+    expect not written.contains("Products that changed")
+  })
+}
