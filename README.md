@@ -66,6 +66,9 @@ encoding accents. Any run of white space counts as one space, so "Greentea" isn'
 invisible characters are ignored: U+00AD, U+200B, U+200E, U+200F, U+2060 and U+FEFF. A product's name
 has to have something else in it.
 
+I, İ, ı and i count as one letter, so Fındık is FINDIK and İncir is incir. Other accents and
+punctuation still count, so a curly apostrophe isn't a straight one, and Καφές isn't ΚΑΦΕΣ.
+
 Leave out any row of totals. A row whose product matches Total, Totals, Subtotal or Grand total is
 refused, whatever its other cells hold. No other wording is caught, so "Sub total" or "Total 2025"
 would count as a product, as "Total Care" should.

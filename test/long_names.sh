@@ -6,9 +6,9 @@ set -eu
 echo 'product,units,price' > none.csv
 
 # A letter, a word, a space, a line break, a control, an accent, a zero-width space, a soft hyphen,
-# a Chinese character, half a flag and markup.
+# a Chinese character, half a flag, markup and a Turkish İ with a dot below.
 for piece in x 'ab ' ' ' '\n' '\001' '\314\201' '\342\200\213' '\302\255' '\350\214\266' \
-  '\360\237\207\253' '<&'; do
+  '\360\237\207\253' '<&' '\304\260\314\243'; do
   LC_ALL=C awk -v piece="$piece" 'BEGIN {
     printf "product,units,price\n\"a"
     for (n = 0; n < 200000; n++) printf "%s", piece
