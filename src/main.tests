@@ -938,3 +938,47 @@ test "and so it is for a column, a category and --only" with scenarios {
     expect not written.contains("Products that changed")
   })
 }
+
+test "the headline is the gap between the totals as they're shown" with scenarios {
+  expected = """
+    Revenue fell by 1K (−1.5%)
+
+    a               100K
+    Price            −1K
+    Volume            0K
+    Mix               0K
+    New products      0K
+    Discontinued      0K
+    b                99K
+
+    """
+  with_tool(() => {
+    expect table_of(
+      "{header_row}Tea,1,100000",
+      "{header_row}Tea,1,98500",
+      " --top 0 --in thousands",
+    ) == CommandResult { stdout: expected }
+  })
+}
+
+test "or the full change, if they're shown as the same" with scenarios {
+  expected = """
+    Revenue rose by 999.00 (+1.0%)
+
+    a               101K
+    Price             0K
+    Volume            0K
+    Mix               0K
+    New products      0K
+    Discontinued      0K
+    b               101K
+
+    """
+  with_tool(() => {
+    expect table_of(
+      "{header_row}Tea,1,100500",
+      "{header_row}Tea,1,101499",
+      " --top 0 --in thousands",
+    ) == CommandResult { stdout: expected }
+  })
+}
