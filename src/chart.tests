@@ -4,7 +4,7 @@ import ./effects { Effect }
 import ./money { Cents, Scale }
 import ./reading
 import ./sales
-import ./samples { Case, Row, Shelving, ShopRow }
+import ./samples { Case, NearHalf, Row, Shelving, ShopRow }
 
 const plain_names = Names { earlier: "Plan", later: "Actual" }
 
@@ -474,8 +474,10 @@ fn check_rounded_chart(bridge: Bridge, scale: Scale) {
     subtotals[Int(step.effect)] += reading.rounded_change(amounts[index + 1], scale, step.amount())
   }
 
-  expect reading.rounded(amounts[0], scale, bridge.opening) + subtotals.sum()
-    == reading.rounded(amounts[amounts.size - 1], scale, bridge.closing)
+  gap = reading.rounded(amounts[amounts.size - 1], scale, bridge.closing)
+    - reading.rounded(amounts[0], scale, bridge.opening)
+  expect subtotals.sum() == gap
+  reading.check_rounded_headline(labels(svg)[0].words, labels(in_full)[0].words, gap, scale)
   if bridge.steps.size == 5 { return }
 
   for index, effect in Effect.all {
@@ -501,4 +503,8 @@ test "so it does for any shop, with or without categories" (
 
 test "and for any sales" (rows: List<Row>, top: u8, scale: Scale) {
   check_rounded_chart(Bridge(samples.products_of(rows), top % 4), scale)
+}
+
+test "and for totals on either side of a half" (earlier: NearHalf, later: NearHalf, scale: Scale) {
+  check_rounded_chart(Bridge(samples.between(earlier, later, scale)), scale)
 }

@@ -63,6 +63,23 @@ pub fn headline(text: Str) -> Cents {
   }
 }
 
+// Checks a headline with --in against the one `in_full`, and the `gap` between the totals below it.
+pub fn check_rounded_headline(text: Str, in_full: Str, gap: Cents, scale: Scale) {
+  full_change = headline(in_full)
+  if full_change == 0 {
+    expect text == in_full
+    return
+  }
+
+  size = text.words().list()[3]
+  expect text.replace(" {size}", "") == in_full.replace(" {in_full.words().list()[3]}", "")
+  if gap == 0 or full_change.abs() < if scale == :thousands { 500_00 } else { 50_000_00 } {
+    expect size.contains(".") and headline(text) == full_change
+  } else {
+    expect full_change.sign() * rounded(size, scale, full_change.abs()) == gap
+  }
+}
+
 // Returns the name that a step should be shown with, which is empty for a whole effect.
 pub fn name_of(step: Step) -> Text {
   match step.subject {

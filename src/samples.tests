@@ -1,5 +1,6 @@
 // Sales for the other tests to work on.
 import ./categories { Category }
+import ./money { Scale }
 import ./sales { AllowedName, Period, Price, Product, Sales, Units }
 import ./sales_file
 
@@ -113,4 +114,18 @@ pub fn ShopRow.as_row(self) -> Row {
   units = sales.read_units("{@units}") else panic("in range")
   price = sales.read_price("{@price_in_tenths_of_a_cent}e-3") else panic("in range")
   Row { period: @period, name: @name, units, price }
+}
+
+// A total within a cent of a few halves of 1K or 0.1M, where rounding turns.
+pub data NearHalf { halves: FewHalves, cents: Nudge }
+pub type FewHalves = Int where 1 <= it <= 6
+pub type Nudge = Int where -1 <= it <= 1
+
+fn NearHalf.price(self, scale: Scale) -> Price {
+  half = if scale == :thousands { 500_00 } else { 50_000_00 }
+  sales.read_price("{@halves * half + @cents}e-2") else panic("in range")
+}
+
+pub fn between(earlier: NearHalf, later: NearHalf, scale: Scale) -> List<Product> {
+  products([("Tea", 1, earlier.price(scale), 1, later.price(scale))])
 }

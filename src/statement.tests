@@ -1,7 +1,7 @@
 import ./money { Cents, Scale }
 import ./reading
 import ./sales { Product }
-import ./samples { Case, Row, Shelving, ShopRow }
+import ./samples { Case, NearHalf, Row, Shelving, ShopRow }
 
 // A row in the table's last column, and the products' rows under it.
 data Section { title: Text, amount: Text, parts: List<(Text, Cents)> = [] }
@@ -56,10 +56,13 @@ test "and of any sales" (rows: List<Row>, top: u8) {
   check_table(samples.products_of(rows), top % 4)
 }
 
+fn table_in(bridge: Bridge, scale: Scale?) -> Text {
+  write(bridge, Names { earlier: "Plan", later: "Actual", currency: "$", scale })
+}
+
 // Returns each row's label, with its indent, and its amount.
 fn rows_of(bridge: Bridge, scale: Scale?) -> List<(Text, Text)> {
-  written = write(bridge, Names { earlier: "Plan", later: "Actual", currency: "$", scale })
-  written.lines()[2..].map(line => {
+  table_in(bridge, scale).lines()[2..].map(line => {
     (label, some(amount)) = line.cut_last(' ') else panic("a row has an amount")
     (Text(label.trim_end()), Text(amount))
   })
@@ -80,8 +83,12 @@ fn check_rounded_table(bridge: Bridge, scale: Scale) {
   }
 
   for (total, parts) in sections { expect parts.is_empty() or parts.sum() == total }
-  expect reading.rounded(rows[0].1, scale, bridge.opening) + sections.sum(section => section.0)
-    == reading.rounded(rows[rows.size - 1].1, scale, bridge.closing)
+  gap = reading.rounded(rows[rows.size - 1].1, scale, bridge.closing)
+    - reading.rounded(rows[0].1, scale, bridge.opening)
+  expect sections.sum(section => section.0) == gap
+
+  heading = table_in(bridge, scale).lines()[0]
+  reading.check_rounded_headline(heading, table_in(bridge, none).lines()[0], gap, scale)
 }
 
 test "a rounded table keeps its rows, and adds up as it stands" {
@@ -101,4 +108,8 @@ test "so it does for any shop, with or without categories" (
 
 test "and for any sales" (rows: List<Row>, top: u8, scale: Scale) {
   check_rounded_table(Bridge(samples.products_of(rows), top % 4), scale)
+}
+
+test "and for totals on either side of a half" (earlier: NearHalf, later: NearHalf, scale: Scale) {
+  check_rounded_table(Bridge(samples.between(earlier, later, scale)), scale)
 }
