@@ -31,6 +31,7 @@ None.
 16. Without `--in`, rounding to thousands or millions changes no answer.
 17. With `--in`, of two effects that both rose or both fell, the larger is never shown as the smaller.
 18. Two lines that look like sales are never read as one row.
+19. A rounded headline is exactly the gap between the totals shown.
 
 With `--in`, rules 1 and 4, and the sums in rule 5, also hold of the figures as they're shown.
 Rules 11 and 12, and the sizes in rule 5, are about the full amounts.
@@ -68,8 +69,6 @@ Rules 11 and 12, and the sizes in rule 5, are about the full amounts.
 - Without `--in`, the chart leaves out cents only if every amount on it is whole, and the table always
   shows them.
 - With `--in`, a half rounds upward even below zero, as half a cent does, so −1,500 is −1K.
-- With `--in`, the headline's amount is rounded by itself, as it's written, so a fall of 1,500 "fell
-  by 2K". It may be 1K or 0.1M from the gap between the totals as they're shown.
 - A running total may dip below zero. The axis then reaches down to it, and isn't cut.
 - Every bar is at least two pixels high. A long name is cut short after three lines, and a product's
   or a category's is given in full in its bar's tooltip. The picture widens for its headline and

@@ -129,7 +129,7 @@ new products and discontinued stay the same, to the cent.
 
     tmp/bridge examples/2025.csv examples/2026.csv --in thousands --currency '$' --table --top 0
 
-    Revenue rose by $397K (+8.8%)
+    Revenue rose by $398K (+8.8%)
 
     2025            $4,513K
     Price             +$82K
@@ -147,10 +147,10 @@ new products and discontinued stay the same, to the cent.
   add up to its figure.
 - So `--by`, which moves money between volume and mix, may shift another effect's rounded figure by
   1K or 0.1M, as `--top` may a contributor's.
-- The headline is rounded by itself, so it may be 1K or 0.1M from the gap between the totals, as it
-  is here. If it would show as zero, it's written in full with cents.
-- Percentages, which contributors are named, and the bars' heights and colors all come from the full
-  amounts.
+- The headline's amount is the gap between the totals as they're shown. If that's zero, or the full
+  change is under 500.00 for thousands or 50,000.00 for millions, it's the full change with cents.
+- Percentages, whether revenue rose or fell, which contributors are named, and the bars' heights and
+  colors all come from the full amounts.
 
 ## What's proved, and what's tested
 The proofs stop where text is parsed or written, and say nothing of a run that crashes. Below, "the
@@ -193,6 +193,8 @@ Proved of the figures that are worked out for `--in`:
   or is as close and comes earlier. So the larger of two effects is never shown as the smaller.
 - A rise is never rounded to below zero, nor a fall to above it. An amount that needs no rounding,
   such as zero, is left as it is.
+- The headline's figure is exactly the gap between the totals' figures, and goes the way that revenue
+  did. There's no such figure just if that gap is zero, or the full change is under half a unit.
 
 Proved of the layout:
 - The axis holds both ends of every step, and each effect has a column for each of its steps.
@@ -226,9 +228,9 @@ These are only tested:
   names, and the count of products that moved.
 - How many categories are named or counted, their order, their ties, and that zeros are left out.
 - With `--in`, that figures are rounded to 1K or 0.1M and not to some other unit, that each is the
-  nearest whenever those add up, which contributors give way if not, and the headline's amount.
-- With `--in`, that each figure is written in its place with its sign, and that names, order, bars
-  and axis don't change.
+  nearest whenever those add up, and which contributors give way if not.
+- With `--in`, that each figure is written in its place with its sign, that a headline with no figure
+  has the full change, and that names, order, bars and axis don't change.
 - When the axis is cut, its ticks, and that the bars are to scale.
 - The table and the SVG themselves. The tests read both back, for fixed and generated sales, and
   compare each amount, sign, name and subtotal with the bridge. They measure the bars against the

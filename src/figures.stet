@@ -82,6 +82,28 @@ fn Figures.rounded(self, unit: Precision) -> Figures {
   Figures { opening, effects: [shown[0], shown[1], shown[2], shown[3], shown[4]], closing }
 }
 
+// Returns the gap between the totals as they're shown. It's none if that would hide the change, or
+// make a whole unit of less than half of one.
+pub fn change(bridge: Bridge, unit: Precision) -> Cents? {
+  spec in_full = bridge.closing - bridge.opening
+  claim if totals(bridge, unit) returns shown {
+    if result is some(gap) {
+      gap == shown.closing - shown.opening
+    } else {
+      shown.closing == shown.opening or 2 * in_full.abs() < unit
+    }
+  }
+
+  // It's never nothing, nor the opposite of what revenue did.
+  claim if result is some(gap) {
+    (gap > 0 and 2 * in_full >= unit) or (gap < 0 and 2 * in_full <= -unit)
+  }
+
+  figures = totals(bridge, unit)
+  gap = figures.closing - figures.opening
+  if gap == 0 or 2 * (bridge.closing - bridge.opening).abs() < unit { none } else { gap }
+}
+
 // Returns a figure for each of the effect's steps, in order, given the figure for their `total`.
 pub fn steps(bridge: Bridge, effect: Effect, total: Cents, unit: Precision) -> List<Cents> {
   proved require rounding.is_rounded(shown_total(bridge.steps, effect), total, unit)

@@ -820,12 +820,16 @@ test "the table adds up even if the nearest thousands wouldn't" with scenarios {
   })
 }
 
-test "the headline comes from the full change, whatever the totals round to" with scenarios {
+test "the headline has cents if the change is under half a unit, or the totals hide it"
+    with scenarios {
   (earlier, later, headline) = each(
     ("10400", "10600", "Revenue rose by $200.00 (+1.9%)"),
     ("10000", "9500.01", "Revenue fell by $499.99 (−5.0%)"),
-    ("10000", "9500", "Revenue fell by $1K (−5.0%)"),
-    ("9600", "10400", "Revenue rose by $1K (+8.3%)"),
+    ("10000", "9500", "Revenue fell by $500.00 (−5.0%)"),
+    ("9600", "10400", "Revenue rose by $800.00 (+8.3%)"),
+    ("10000.01", "10500", "Revenue rose by $499.99 (+5.0%)"),
+    ("10000", "10500", "Revenue rose by $1K (+5.0%)"),
+    ("10499", "11500", "Revenue rose by $2K (+9.5%)"),
     ("10500", "10500", "Revenue was unchanged"),
   )
   options = " --in thousands --currency $"

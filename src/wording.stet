@@ -1,8 +1,8 @@
 // The words that go with a bridge's figures, in any form of output.
 import ./bridge { Bridge }
 import ./contributors { Subject }
-import ./money { Cents, Notation, Scale }
-import ./rounding
+import ./figures
+import ./money { Notation, Scale }
 
 // What the user calls the two periods, their currency's symbol, and what they count it in.
 pub data Names { earlier: Text, later: Text, currency: Text = "", scale: Scale? = none }
@@ -25,16 +25,14 @@ fn change_in_words(bridge: Bridge, notation: Notation) -> Text {
   if change == 0 { return "Revenue was unchanged" }
 
   verb = if change > 0 { "rose" } else { "fell" }
-  words = "Revenue {verb} by {size_in_words(change.abs(), notation)}"
+  words = "Revenue {verb} by {size_in_words(bridge, notation)}"
   percent = money.percent_change(bridge.opening, bridge.closing) else return words
   "{words} ({percent})"
 }
 
-// A change that would round to nothing is written in full.
-fn size_in_words(size: Cents, notation: Notation) -> Text {
-  rounded = rounding.nearest(size, notation.precision())
-  if rounded == 0 { return Notation { symbol: notation.symbol }.amount(size) }
-  notation.amount(rounded)
+fn size_in_words(bridge: Bridge, notation: Notation) -> Text {
+  if figures.change(bridge, notation.precision()) is some(gap) { return notation.amount(gap.abs()) }
+  Notation { symbol: notation.symbol }.amount((bridge.closing - bridge.opening).abs())
 }
 
 pub fn notes(scope: Scope) -> List<Text> {
