@@ -73,6 +73,10 @@ Rules 11 and 12, and the sizes in rule 5, are about the full amounts.
 - Every bar is at least two pixels high. A long name is cut short after three lines, and a product's
   or a category's is given in full in its bar's tooltip. The picture widens for its headline and
   notes.
+- On the chart, every amount reads sign, symbol, digits, then K or M, from left to right, even beside
+  a symbol or a name in right-to-left letters. Such a symbol has invisible direction marks around it,
+  and so has such a name in a tooltip or a note. The table has none, nor has a chart without such
+  letters.
 - If both files have the same name, the periods are named by their whole paths.
 - `-o` also refuses a file that it isn't allowed to read, and one with a sales header, however that
   begins.

@@ -31,7 +31,7 @@ The last command prints:
 | `--top N` | Names the N largest contributors to each effect, or to each but volume if they're products. It's 2 by default |
 | `--no-cut` | Keeps the whole axis |
 | `--from NAME`, `--to NAME` | Names the periods, which otherwise take their files' names |
-| `--currency SYMBOL` | Puts a symbol before amounts |
+| `--currency SYMBOL` | Puts a symbol before amounts. On the chart it stays there even if its letters read right to left |
 | `--in thousands`, `--in millions` | Rounds amounts, as in $26,917K or $26.9M |
 | `--by COLUMN` | Explains the change by the categories in that column, as below |
 | `--only NAME` | With `--by`, looks inside one category |
@@ -238,6 +238,8 @@ These are only tested:
   check that volume's labels are whole and within their columns, and that a category's headline and
   notes fit in the picture, by estimated widths of Helvetica.
   Percentages and the chart's looks are tested on examples alone, such as examples/bridge.svg.
+- That right-to-left letters don't reorder the chart's amounts. Generated charts are checked against
+  a short model of Unicode's rules, and a few are measured in Chromium, if it's installed.
 - How the checks before a save recognize a link to an input, a sales header, an ordinary file or a
   standard stream, and which beginnings they accept.
 - That a save is all or nothing, that the command's own output can be replaced, and that a standard

@@ -3,6 +3,7 @@ import markup
 import ./axis { Axis }
 import ./bridge { Bridge }
 import ./columns { Column, Group, Kind }
+import ./direction
 import ./lettering
 import ./plot
 import ./wording { Names, Scope }
@@ -63,6 +64,13 @@ fn wrap(text: Str, column_width: Int) -> List<Text> {
 }
 
 pub fn draw(bridge: Bridge, axis: Axis, names: Names, scope: Scope = Scope {}) -> Text {
+  // Numbers come right after both of these.
+  currency = direction.isolated(names.currency)
+  column = scope.column.map(name => direction.isolated(name))
+  draw_page(bridge, axis, Names { ..names, currency }, Scope { ..scope, column })
+}
+
+fn draw_page(bridge: Bridge, axis: Axis, names: Names, scope: Scope) -> Text {
   groups = columns.arrange(bridge, axis, names)
   frame = frame_for(groups, axis, names.currency)
   heading = wording.headline(bridge, columns.notation_for(bridge, names), scope)

@@ -1,6 +1,7 @@
 // What the chart shows, from left to right: a group of columns for each total and each effect.
 import ./axis { Axis }
 import ./bridge { Bridge, Step }
+import ./direction
 import ./effects { Effect }
 import ./figures
 import ./money { Cents, Notation }
@@ -21,7 +22,7 @@ pub data Column {
 
 // All that's written about a column, as in "Drinks Like-for-like units +20.0% +80".
 pub fn Column.in_full(self) -> Text {
-  texts = [@name, @units_label, @amount]
+  texts = [direction.isolated(@name), @units_label, @amount]
   texts.filter(text => not text.is_empty()).join(" ")
 }
 

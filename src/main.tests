@@ -986,3 +986,12 @@ test "or the full change, if they're shown as the same" with scenarios {
     ) == CommandResult { stdout: expected }
   })
 }
+
+test "the table has a right-to-left symbol just as it was typed" with scenarios {
+  dirham = "\u{62f}.\u{625}"
+  with_tool(() => {
+    written = run_command("2025.csv 2026.csv --table --currency {dirham}").stdout
+    expect written.replace(dirham, "AED")
+      == run_command("2025.csv 2026.csv --table --currency AED").stdout
+  })
+}

@@ -49,3 +49,10 @@ grep -qF 'The axis is cut between ¤0 and ¤0.90M.' drawn
 as_drawn --currency "$dal.$alef" --in thousands | sed "s/$alef\\.$dal/¤/g" > drawn
 grep -qxF '−¤88K' drawn
 as_drawn --currency ¤ --in thousands | cmp - drawn
+
+# Such a name doesn't turn the amount in its tooltip around, nor such a column the count in a note.
+printf 'product,%s,units,price\n%s,x,100,10\n' "$dal" "$dal$alef" > a.csv
+printf 'product,%s,units,price\n%s,y,100,12\n' "$dal" "$dal$alef" > b.csv
+as_drawn --currency '$' --by "$dal" --only y > drawn
+grep -qxF "$alef$dal +\$200" drawn
+grep -qxF "Products that changed $dal: 1" drawn
