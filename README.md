@@ -194,7 +194,7 @@ Proved of the figures that are worked out for `--in`:
 - A rise is never rounded to below zero, nor a fall to above it. An amount that needs no rounding,
   such as zero, is left as it is.
 - The headline's figure is exactly the gap between the totals' figures, and goes the way that revenue
-  did. There's no such figure just if that gap is zero, or the full change is under half a unit.
+  did. It has none just if that gap is zero, or the full change is under half of what's rounded to.
 
 Proved of the layout:
 - The axis holds both ends of every step, and each effect has a column for each of its steps.

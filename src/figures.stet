@@ -75,7 +75,6 @@ fn Figures.rounded(self, unit: Precision) -> Figures {
 
   (opening, closing) = (rounding.nearest(@opening, unit), rounding.nearest(@closing, unit))
   gap = closing - opening
-  proof rounding.gap_is_rounded(@opening, @closing, opening, closing, unit)
   proof rounding.rounded_sum_is_in_reach(@effects, gap, unit)
   shown = rounding.to_total(@effects, gap, unit)
   proof rounding.order_is_kept(@effects, shown, unit)

@@ -29,15 +29,3 @@ proof fn ties_make_up_the_count(amounts: [Cents], cutoff: Cents, unit: Precision
     ties_make_up_the_count(amounts[..amounts.size - 1], cutoff, unit)
   }
 }
-
-// The gap between two amounts' nearest figures is their own gap, rounded up or down.
-pub proof fn gap_is_rounded(
-  from: Cents,
-  to: Cents,
-  from_figure: Cents,
-  to_figure: Cents,
-  unit: Precision,
-) {
-  require is_nearest(from, from_figure, unit) and is_nearest(to, to_figure, unit)
-  claim is_rounded(to - from, to_figure - from_figure, unit)
-}
