@@ -18,6 +18,14 @@ pub fn refusal(exit_code: u8, message: Str) -> CommandResult {
   CommandResult { exit_code, stderr: "bridge: {message}\n" }
 }
 
+pub const header_row = "product,units,price\n"
+
+pub fn table_of(earlier: Str, later: Str, options: Str = "") -> CommandResult {
+  write_file("a.csv", earlier)
+  write_file("b.csv", later)
+  run_command("a.csv b.csv --table{options}")
+}
+
 test "prints the steps as a table" with scenarios {
   expected = """
     Revenue rose by 270.00 (+11.7%)
@@ -119,93 +127,6 @@ test "each failure has its message and its exit code, and saves nothing" with sc
       == refusal(3, "x/saved: no such file or folder")
     expect run_command("2025.csv").exit_code == 2
     expect read_file("saved") is none
-  })
-}
-
-test "a bad row stops the run, however many good ones are around it" with scenarios {
-  with_tool(() => {
-    write_file("saved", last_months)
-    write_file("bad.csv", sales_2025 + "Figs,1,2\n".repeat(100) + "Figs,one,2\nNuts,1,3\n")
-    for files in ["bad.csv 2026.csv", "2025.csv bad.csv"] {
-      for options in ["", " --table", " -o saved"] {
-        expect run_command("{files}{options}")
-          == refusal(1, "bad.csv: line 105: {sales_file.Problem.bad_units.message}")
-      }
-    }
-
-    expect read_file("saved") == last_months
-  })
-}
-
-fn table_of(earlier: Str, later: Str, options: Str = "") -> CommandResult {
-  write_file("a.csv", earlier)
-  write_file("b.csv", later)
-  run_command("a.csv b.csv --table{options}")
-}
-
-const header_row = "product,units,price\n"
-
-test "a no-break space doesn't make another product" with scenarios {
-  expected = """
-    Revenue rose by 40.00 (+20.0%)
-
-    a               200.00
-    Price             0.00
-    Volume          +40.00
-    Mix               0.00
-    New products      0.00
-    Discontinued      0.00
-    b               240.00
-
-    """
-  with_tool(() => {
-    expect table_of("{header_row}Green tea,100,2\n", "{header_row}Green\u{a0}tea,120,2\n")
-      == CommandResult { stdout: expected }
-  })
-}
-
-test "nor do two spaces or invisible characters, but no space does" with scenarios {
-  earlier = "{header_row}Green tea,100,2\nTotal Care,50,4\n"
-  later = """
-    product,units\u{200b},price
-    green  tea,60,2.50
-    \u{200e}Green tea\u{200b},40,2.50
-    Total Care,50,4
-    Greentea,10,3
-    """
-  expected = """
-    Revenue rose by 80.00 (+20.0%)
-
-    a                     400.00
-    Price                 +50.00
-      Green tea   +50.00
-    Volume                  0.00
-    Mix                     0.00
-    New products          +30.00
-      Greentea    +30.00
-    Discontinued            0.00
-    b                     480.00
-
-    """
-  with_tool(() => {
-    expect table_of(earlier, later) == CommandResult { stdout: expected }
-  })
-}
-
-test "an invisible name is no name" with scenarios {
-  with_tool(() => {
-    expect table_of("{header_row}Tea,100,2\n\u{200b},5,5\n", "{header_row}Tea,120,2\n")
-      == refusal(1, "a.csv: line 3: the product has no name")
-  })
-}
-
-test "a row of totals stops the run" with scenarios {
-  advice = "leave out a row of totals, or rename the product if it is one"
-  tea = "{header_row}Tea,120,2\n"
-  with_tool(() => {
-    expect table_of("{header_row}Tea,100,2\nJam,50,4\nTotal,150,2.67\n", tea)
-      == refusal(1, "a.csv: line 4: {advice}")
-    expect table_of(tea, "{tea} GRAND  TOTAL ,120,\n") == refusal(1, "b.csv: line 3: {advice}")
   })
 }
 
@@ -736,70 +657,6 @@ test "volume and mix both round a half upward, if that adds up" with scenarios {
     """
   with_tool(() => {
     expect table_of(earlier, later, " --top 0 --in thousands") == CommandResult { stdout: expected }
-  })
-}
-
-test "ditto marks don't swallow the sales between them" with scenarios {
-  reason =
-    "a quote joins lines that look like separate sales. Take out any ditto marks or stray quotes"
-  plain = "{header_row}Tea,1,2\nJam,5,2\nRye,7,2\n"
-  with_tool(() => {
-    expect table_of("product,units,price,note\nTea,1,2,\"\nJam,5,2,ok\nRye,7,2,\"\n", plain)
-      == refusal(1, "a.csv: line 2: {reason}")
-    expect table_of(plain, "product,note,units,price\nTea,ok,1,2\nJam,\",5,2\nRye,\",7,2\n")
-      == refusal(1, "b.csv: line 3: {reason}")
-  })
-}
-
-test "an address may still run over several lines" with scenarios {
-  earlier = "product,units,price,note\nTea,100,2,\"Deliver to\nUnit 4, Mill Lane\"\nJam,50,4,ok\n"
-  later = "note,product,units,price\n\"Deliver to\nthe back door\",Tea,100,2.50\nok,Jam,50,4\n"
-  expected = """
-    Revenue rose by 50.00 (+12.5%)
-
-    a               400.00
-    Price           +50.00
-    Volume            0.00
-    Mix               0.00
-    New products      0.00
-    Discontinued      0.00
-    b               450.00
-
-    """
-  with_tool(() => {
-    expect table_of(earlier, later, " --top 0") == CommandResult { stdout: expected }
-  })
-}
-
-test "a Turkish name in capitals is the same product" with scenarios {
-  earlier = "{header_row}Fındık,100,2\nİncir,10,5\n"
-  later = "{header_row}FINDIK,100,3\nincir,10,6\n"
-  expected = """
-    Revenue rose by 110.00 (+44.0%)
-
-    a                       250.00
-    Price                  +110.00
-      Fındık      +100.00
-      İncir        +10.00
-    Volume                    0.00
-    Mix                       0.00
-    New products              0.00
-    Discontinued              0.00
-    b                       360.00
-
-    """
-  with_tool(() => {
-    expect table_of(earlier, later) == CommandResult { stdout: expected }
-  })
-}
-
-test "and so it is for a column, a category and --only" with scenarios {
-  earlier = "PRODUCT,ÇEŞİT,UNİTS,PRİCE\nÇay,Sıcak içecek,100,2\n"
-  later = "product,Çeşit,units,price\nÇay,SICAK İÇECEK,100,3\n"
-  with_tool(() => {
-    written = table_of(earlier, later, " --by çeşit --only 'sicak içecek'").stdout
-    expect written.starts_with("Revenue rose by 100.00 (+50.0%) in Sıcak içecek\n")
-    expect not written.contains("Products that changed")
   })
 }
 
