@@ -86,6 +86,29 @@ test "a change from nothing has no percentage" with scenarios {
   })
 }
 
+test "steps of half a cent add up, since it's the running total that's rounded" with scenarios {
+  earlier = header_row
+  later = "{header_row}Tea,1,3.005\nJam,1,2.005\nRye,1,1.005\nOats,1,0.005\n"
+  expected = """
+    Revenue rose by 6.02
+
+    a                     0.00
+    Price                 0.00
+    Volume                0.00
+    Mix                   0.00
+    New products         +6.02
+      Tea         +3.01
+      Jam         +2.00
+      2 others    +1.01
+    Discontinued          0.00
+    b                     6.02
+
+    """
+  with_tool(() => {
+    expect table_of(earlier, later) == CommandResult { stdout: expected }
+  })
+}
+
 test "a rise and a fall of one size tie, even if they don't come out even" with scenarios {
   earlier = "{header_row}Tea,20,10\nJam,40,10\nRye,40,1\nOats,20,1\n"
   later = "{header_row}Tea,50,10\nJam,20,10\nRye,50,1\nOats,20,1\n"
@@ -149,6 +172,31 @@ test "the table has a right-to-left symbol just as it was typed" with scenarios 
 
 expect period_names("in/Q1.csv", "Q2.CSV") == ("Q1", "Q2")
 expect period_names("a/sales.csv", "b/sales.csv") == ("a/sales.csv", "b/sales.csv")
+
+test "files of one name give the periods their whole paths" with scenarios {
+  expected = """
+    Revenue was unchanged
+
+    q1/sales.csv          250.00
+    Price                 +40.00
+      Tea         +40.00
+    Volume                −40.00
+    Mix                     0.00
+    New products          +50.00
+      Oats        +50.00
+    Discontinued          −50.00
+      Rye         −50.00
+    q2/sales.csv          250.00
+
+    """
+  files: [(Str, [u8])] = [
+    ("q1/sales.csv", "{header_row}Tea,100,2\nRye,10,5\n"),
+    ("q2/sales.csv", "{header_row}Tea,80,2.50\nOats,25,2\n"),
+  ]
+  scenarios.run(main, autostart: false, files: files, () => {
+    expect run_command("q1/sales.csv q2/sales.csv --table") == CommandResult { stdout: expected }
+  })
+}
 
 // ## Failures
 

@@ -166,6 +166,14 @@ test "a mistake in the categories names the file, and the line or the column" wi
   })
 }
 
+test "a repeated column of categories is reported before a missing column of prices"
+    with scenarios {
+  with_tool(() => {
+    expect table_of("product,line,LINE,units\nTea,x,y,1\n", header_row, " --by Line")
+      == refusal(1, "a.csv: line 1: the first row has more than one column named Line")
+  })
+}
+
 test "--only gives the ordinary bridge of one category" with scenarios {
   expected = """
     Revenue rose by 170.00 (+42.5%) in Drinks
@@ -194,6 +202,32 @@ test "--only gives the ordinary bridge of one category" with scenarios {
     expect drawn.contains("<title>Like-for-like units +20.0% +80</title>")
     expect run_command("a.csv b.csv --table --by category --only gifts").stdout
       .starts_with("Revenue was unchanged in Gifts\n")
+  })
+}
+
+test "--only Uncategorized has the products whose category is blank, or says so" with scenarios {
+  earlier = "{category_header}Tea,Drinks,1000,20\nMug,,1000,5\nPot,Kit,100,30\n"
+  later = "{category_header}Tea,Drinks,1000,20\nMug,uncategorized,1300,5.40\nPot,,90,30\n"
+  expected = """
+    Revenue rose by 1,720.00 (+21.5%) in Uncategorized
+
+    a                         8,000.00
+    Price                      +520.00
+      Mug           +520.00
+    Volume                   +2,109.09
+    Mix                        −909.09
+      Pot         −1,090.91
+      Mug           +181.82
+    New products                  0.00
+    Discontinued                  0.00
+    b                         9,720.00
+
+    Products that changed category: 1
+
+    """
+  with_tool(() => {
+    expect table_of(earlier, later, " --by category --only UNCATEGORIZED")
+      == CommandResult { stdout: expected }
   })
 }
 

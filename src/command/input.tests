@@ -3,6 +3,32 @@ import server/scenarios { CommandResult, read_file, run_command, write_file }
 import ../main { header_row, last_months, refusal, sales_2025, table_of, with_tool }
 import ../sales_file
 
+test "a spreadsheet's export is read, and a product's rows are added up" with scenarios {
+  earlier = "\u{feff}Price,Region,PRODUCT,Units\r\n"
+    + "2,N,\"Tea, green\",60\r\n3,S,\"tea, green\",40\r\n,,,\r\n4,N,Jam,1e+02\r\n,S,Oats,0\r\n"
+  later = "{header_row}\"Tea, green\",150,2.50\nJam,100,4\nOats,10,3\n"
+  expected = """
+    Revenue rose by €165.00 (+25.8%)
+
+    Plan                     €640.00
+    Price                    +€15.00
+      Tea, green   +€15.00
+    Volume                  +€160.00
+    Mix                      −€40.00
+      Jam         −€100.00
+      Tea, green   +€60.00
+    New products             +€30.00
+      Oats         +€30.00
+    Discontinued               €0.00
+    Actual                   €805.00
+
+    """
+  with_tool(() => {
+    expect table_of(earlier, later, " --from Plan --to Actual --currency €")
+      == CommandResult { stdout: expected }
+  })
+}
+
 test "a bad row stops the run, however many good ones are around it" with scenarios {
   with_tool(() => {
     write_file("saved", last_months)
@@ -15,6 +41,13 @@ test "a bad row stops the run, however many good ones are around it" with scenar
     }
 
     expect read_file("saved") == last_months
+  })
+}
+
+test "a return is refused, and a blank line above it still counts as a line" with scenarios {
+  with_tool(() => {
+    expect table_of("{header_row}Tea,100,2\n", "{header_row}Tea,120,2\n\nTea,-5,2\n")
+      == refusal(1, "b.csv: line 4: {sales_file.Problem.bad_units.message}")
   })
 }
 

@@ -1,5 +1,5 @@
 // The command with --in.
-import server/scenarios { CommandResult, run_command }
+import server/scenarios { CommandResult, run_command, write_file }
 import ../main { header_row, refusal, table_of, with_tool }
 
 // ## The figures
@@ -152,6 +152,17 @@ test "an amount that shows as zero keeps its row, and the headline's is written 
     """
   with_tool(() => {
     expect table_of(earlier, later, " --in thousands") == CommandResult { stdout: expected }
+  })
+}
+
+const chart_in_thousands: [u8] = embed "in_thousands.svg"
+
+test "a chart in thousands has its cut axis in millions" with scenarios {
+  with_tool(() => {
+    write_file("a.csv", "{header_row}Tea,100000,10\n")
+    write_file("b.csv", "{header_row}Tea,110000,9.124\n")
+    expect run_command("a.csv b.csv --top 0 --in thousands --currency $")
+      == CommandResult { stdout: chart_in_thousands.utf8_lossy() }
   })
 }
 
