@@ -5,8 +5,9 @@ import ./bridge { Bridge }
 import ./columns { Column, Group, Kind }
 import ./direction
 import ./lettering
+import ./money { Notation }
 import ./plot
-import ./wording { Names, Scope }
+import ./wording { PeriodNames, Scope }
 
 const margin = 28
 const small_font = 12
@@ -63,17 +64,30 @@ fn wrap(text: Str, column_width: Int) -> List<Text> {
   lettering.wrap(text, small_font, column_width - 8, 3)
 }
 
-pub fn draw(bridge: Bridge, axis: Axis, names: Names, scope: Scope = Scope {}) -> Text {
+pub fn draw(
+  bridge: Bridge,
+  axis: Axis,
+  names: PeriodNames,
+  notation: Notation,
+  scope: Scope = Scope {},
+) -> Text {
   // Numbers come right after both of these.
-  currency = direction.isolated(names.currency)
+  symbol = direction.isolated(notation.symbol)
   column = scope.column.map(name => direction.isolated(name))
-  draw_page(bridge, axis, Names { ..names, currency }, Scope { ..scope, column })
+  marked = columns.notation_for(bridge, Notation { ..notation, symbol })
+  draw_page(bridge, axis, names, marked, Scope { ..scope, column })
 }
 
-fn draw_page(bridge: Bridge, axis: Axis, names: Names, scope: Scope) -> Text {
-  groups = columns.arrange(bridge, axis, names)
-  frame = frame_for(groups, axis, names.currency)
-  heading = wording.headline(bridge, columns.notation_for(bridge, names), scope)
+fn draw_page(
+  bridge: Bridge,
+  axis: Axis,
+  names: PeriodNames,
+  notation: Notation,
+  scope: Scope,
+) -> Text {
+  groups = columns.arrange(bridge, axis, names, notation)
+  frame = frame_for(groups, axis, notation.symbol)
+  heading = wording.headline(bridge, notation, scope)
   subheading = "Revenue bridge from {names.earlier} to {names.later}"
   notes = wording.notes(scope)
 
@@ -90,7 +104,7 @@ fn draw_page(bridge: Bridge, axis: Axis, names: Names, scope: Scope) -> Text {
   notes_y = if axis.is_cut() { footnotes_y + footnote_spacing } else { footnotes_y }
   width = max(frame.right, margin + text_width) + margin
   height = max(footnotes_y, notes_y + (notes.size - 1) * footnote_spacing) + 16
-  cut: Html = if axis.is_cut() { draw_cut(axis, frame, names.currency, footnotes_y) } else { "" }
+  cut: Html = if axis.is_cut() { draw_cut(axis, frame, notation.symbol, footnotes_y) } else { "" }
   picture: Html = """
     <svg xmlns="http://www.w3.org/2000/svg" width="{width}" height="{height}" viewBox="0 0 {width} {height}" role="img" font-family="Helvetica, Arial, sans-serif" font-size="{small_font}" fill="{ink}">
     <title>{subheading}</title>
@@ -98,7 +112,7 @@ fn draw_page(bridge: Bridge, axis: Axis, names: Names, scope: Scope) -> Text {
     <text x="{margin}" y="44" font-size="{heading_font}" font-weight="bold">{heading}</text>
     <text x="{margin}" y="67" font-size="14" fill="{faint_ink}">{subheading}</text>
     {draw_groups(groups, frame)}
-    {draw_grid(axis, frame, names.currency)}
+    {draw_grid(axis, frame, notation.symbol)}
     {draw_columns(groups.flat_map(group => group.columns), frame)}
     {cut}{draw_notes(notes, notes_y)}
     </svg>

@@ -7,7 +7,9 @@ import ./reading
 import ./sales
 import ./samples { Case, NearHalf, Row, Shelving, ShopRow }
 
-const plain_names = Names { earlier: "Plan", later: "Actual" }
+const plain_names = PeriodNames { earlier: "Plan", later: "Actual" }
+const no_symbol = Notation {}
+const dollars = Notation { symbol: "$" }
 
 // Returns the lines of the picture that hold an element of any of these classes.
 fn elements(svg: Str, classes: [Str]) -> List<Str> {
@@ -32,14 +34,14 @@ fn written_amounts(svg: Str) -> List<i128> {
 
 test "the written amounts add up to the closing total" (rows: List<Row>, top: u8) {
   bridge = Bridge(samples.products_of(rows), top % 4)
-  amounts = written_amounts(draw(bridge, Axis(bridge), plain_names))
+  amounts = written_amounts(draw(bridge, Axis(bridge), plain_names, no_symbol))
   expect amounts.size == bridge.steps.size + 2
   expect amounts[..amounts.size - 1].sum() == amounts[amounts.size - 1]
 }
 
 test "each bar is joined to the next" (rows: List<Row>) {
   bridge = Bridge(samples.products_of(rows), 2)
-  svg = draw(bridge, Axis(bridge), plain_names)
+  svg = draw(bridge, Axis(bridge), plain_names, no_symbol)
   bars = elements(svg, ["total", "rise", "fall", "flat"])
   connectors = elements(svg, ["connector"])
   expect connectors.size == bars.size - 1
@@ -57,7 +59,8 @@ test "each bar is joined to the next" (rows: List<Row>) {
 
 test "names can't put markup in the picture" {
   bridge = Bridge(samples.products([("<b>R&D\u{1}", 0, 0, 1, 5)]), 2)
-  svg = draw(bridge, Axis(bridge), Names { earlier: "<b>", later: "<b>", currency: "<b>" })
+  names = PeriodNames { earlier: "<b>", later: "<b>" }
+  svg = draw(bridge, Axis(bridge), names, Notation { symbol: "<b>" })
   expect svg.contains("&lt;b&gt;R&amp;D\u{fffd}")
   expect not svg.contains("<b>")
 }
@@ -65,7 +68,7 @@ test "names can't put markup in the picture" {
 // Returns whether there's a cut.
 fn check_cut(products: [sales.Product]) -> Bool {
   bridge = Bridge(products, 2)
-  svg = draw(bridge, Axis(bridge), plain_names)
+  svg = draw(bridge, Axis(bridge), plain_names, no_symbol)
   [cut] = elements(svg, ["cut"]) else {
     expect not Axis(bridge).is_cut()
     return false
@@ -313,7 +316,7 @@ fn check_layers(svg: Str) {
 
 fn check_chart(products: [sales.Product], top: Size, may_cut: Bool) {
   bridge = Bridge(products, top)
-  svg = draw(bridge, Axis(bridge, may_cut), Names { ..plain_names, currency: "$" })
+  svg = draw(bridge, Axis(bridge, may_cut), plain_names, dollars)
   check_scale(svg, bridge)
   check_footnote(svg)
   check_columns(svg, bridge)
@@ -340,7 +343,7 @@ expect Axis(Bridge(Case.below_zero.products(), 2)).low < 0
 test "a long name is cut short after three lines, and is whole in its tooltip" {
   name = "Espresso beans, dark roast, in bags of one kilogram"
   bridge = Bridge(samples.products([(name, 0, 0, 1, 5)]), 2)
-  svg = draw(bridge, Axis(bridge), plain_names)
+  svg = draw(bridge, Axis(bridge), plain_names, no_symbol)
   expect centered_on(bars_in(svg)[4..5], labels(svg)).map(label => label.words)
     == ["+5", "Espresso", "beans, dark", "roast, in bags…", "New products"]
   expect svg.contains("<title>{name} +5</title>")
@@ -348,14 +351,15 @@ test "a long name is cut short after three lines, and is whole in its tooltip" {
 
 test "the picture widens to hold long names of periods" {
   bridge = Bridge(samples.shop())
-  svg = draw(bridge, Axis(bridge), Names { earlier: "Plan ".repeat(40), later: "Actual" })
+  names = PeriodNames { ..plain_names, earlier: "Plan ".repeat(40) }
+  svg = draw(bridge, Axis(bridge), names, no_symbol)
   subheading = labels(svg)[1]
   expect subheading.x + lettering.width(subheading.words, 14) < number(svg, "width")
 }
 
 test "the volume step says that its units are like for like" {
   bridge = Bridge(samples.products([("Tea", 100, 2, 150, 2), ("Rye", 50, 2, 0, 0)]), 2)
-  svg = draw(bridge, Axis(bridge), plain_names)
+  svg = draw(bridge, Axis(bridge), plain_names, no_symbol)
   expect centered_on(bars_in(svg)[2..3], labels(svg)).map(label => label.words)
     == ["+100", "Like-for-like", "units +50.0%", "Volume"]
 }
@@ -376,12 +380,8 @@ test "even the longest" {
 test "the notes go below all else, one under another" {
   bridge = Bridge(each(Case.shop, Case.cut).products(), 2)
   scope = Scope { column: "line", only: each(none, "Drinks"), moved: each(0, 1200) }
-  svg = draw(
-    bridge,
-    Axis(bridge),
-    Names { ..plain_names, later: "Actual ".repeat(9), currency: "$" },
-    scope,
-  )
+  names = PeriodNames { ..plain_names, later: "Actual ".repeat(9) }
+  svg = draw(bridge, Axis(bridge), names, dollars, scope)
   check_page(svg, bridge)
 
   var expected = List<Text>()
@@ -407,7 +407,7 @@ test "the headline and the notes fit, however long and wide the names are" {
     (Scope { column: name }, small_font),
     (Scope { column: name, only: "Tea", moved: 1 }, small_font),
   ] {
-    svg = draw(bridge, Axis(bridge), plain_names, scope)
+    svg = draw(bridge, Axis(bridge), plain_names, no_symbol, scope)
     line = labels(svg).first_where(label => label.words.contains(name)) else panic("it's whole")
     rest = lettering.width(line.words.replace(name, ""), font_size)
     expect line.x + rest + 900 * thousandths * font_size / 1000 < number(svg, "width")
@@ -417,7 +417,7 @@ test "the headline and the notes fit, however long and wide the names are" {
 fn check_chart_by_category(all_categories: [Category], top: Size) {
   bridge = Bridge.by_category(all_categories, top)
   scope = Scope { column: "category", moved: 1 }
-  svg = draw(bridge, Axis(bridge), Names { ..plain_names, currency: "$" }, scope)
+  svg = draw(bridge, Axis(bridge), plain_names, dollars, scope)
   check_scale(svg, bridge)
   check_columns(svg, bridge, all_categories)
   check_groups(svg, bridge)
@@ -439,7 +439,7 @@ test "only a volume step that names a category has a percentage, however long th
   earlier = "a,{name},100,2\nb,B,10,1\nc,C,10,1"
   later = "a,{name},150,2\nb,B,9,1\nc,C,12,1"
   bridge = Bridge.by_category(samples.categories_from(earlier, later), 1)
-  svg = draw(bridge, Axis(bridge), plain_names)
+  svg = draw(bridge, Axis(bridge), plain_names, no_symbol)
   expect centered_on(bars_in(svg)[2..3], labels(svg)).map(label => label.words)
     == ["+100", "Espresso", "beans in bags", "of one…", "Like-for-like", "units +50.0%"]
   expect centered_on(bars_in(svg)[3..4], labels(svg)).map(label => label.words)
@@ -447,7 +447,7 @@ test "only a volume step that names a category has a percentage, however long th
   expect svg.contains("<title>{name} Like-for-like units +50.0% +100</title>")
 
   whole = Bridge.by_category(samples.categories_from("a,A,100,2", "a,A,150,2"), 0)
-  expect not draw(whole, Axis(whole), plain_names).contains("Like-for-like")
+  expect not draw(whole, Axis(whole), plain_names, no_symbol).contains("Like-for-like")
 }
 
 // Returns each bar's color, its top and bottom, and its tooltip without the amount that ends it.
@@ -461,8 +461,8 @@ fn bars_without_amounts(svg: Str) -> List<(Text, Int, Int, Text)> {
 }
 
 fn check_rounded_chart(bridge: Bridge, scale: Scale) {
-  in_full = draw(bridge, Axis(bridge), Names { ..plain_names, currency: "$" })
-  svg = draw(bridge, Axis(bridge), Names { ..plain_names, currency: "$", scale })
+  in_full = draw(bridge, Axis(bridge), plain_names, dollars)
+  svg = draw(bridge, Axis(bridge), plain_names, Notation { ..dollars, scale })
   expect bars_without_amounts(svg) == bars_without_amounts(in_full)
   expect svg.lines().filter(line => line.contains(`text-anchor="end"`))
     == in_full.lines().filter(line => line.contains(`text-anchor="end"`))
@@ -565,13 +565,9 @@ test "every number reads from left to right, whatever alphabet is beside it" (
   (symbol, category) = (currency.text(), "x{name.text()}")
   (earlier, later) = ("a,\"{category}\",100000,10", "a,\"{category}\",100100,9.12")
   bridge = Bridge.by_category(samples.categories_from(earlier, later), 2)
-  names = Names { earlier: period.text(), later: "2026", currency: symbol, scale }
-  svg = draw(bridge, Axis(bridge), names, Scope {
-    column: column.text(),
-    only: category,
-    moved: 1200,
-  })
-
+  names = PeriodNames { earlier: period.text(), later: "2026" }
+  scope = Scope { column: column.text(), only: category, moved: 1200 }
+  svg = draw(bridge, Axis(bridge), names, Notation { symbol, scale }, scope)
   expect svg.contains("The axis is cut")
 
   tooltips = svg.split_text("<title>").list()[1..].map(rest => Text(rest.cut('<').0))
@@ -586,6 +582,6 @@ test "every number reads from left to right, whatever alphabet is beside it" (
 
 test "so does the amount in the tooltip of a product with an Arabic name" {
   bridge = Bridge(samples.products([("\u{634}\u{627}\u{64a}", 0, 0, 1, 5)]), 2)
-  svg = draw(bridge, Axis(bridge), Names { ..plain_names, currency: "$" })
+  svg = draw(bridge, Axis(bridge), plain_names, dollars)
   expect has_numbers_in_order(between(elements(svg, ["rise"])[0], "<title>", "</title>"))
 }

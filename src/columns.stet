@@ -6,7 +6,7 @@ import ./effects { Effect }
 import ./figures
 import ./money { Cents, Notation }
 import ./plot { Bar }
-import ./wording { Names }
+import ./wording { PeriodNames }
 
 pub type Kind = total | rise | fall | flat
 
@@ -30,12 +30,12 @@ pub fn Column.in_full(self) -> Text {
 pub data Group { title: Text, columns: List<Column>, subtotal: Text? = none }
 
 // Without a scale, cents are left out only if every amount is whole, so nothing has to be rounded.
-pub fn notation_for(bridge: Bridge, names: Names) -> Notation {
+pub fn notation_for(bridge: Bridge, asked_for: Notation) -> Notation {
   shows_cents = bridge.opening % 100 != 0 or bridge.steps.any(step => step.amount() % 100 != 0)
-  Notation { symbol: names.currency, shows_cents, scale: names.scale }
+  Notation { ..asked_for, shows_cents }
 }
 
-pub fn arrange(bridge: Bridge, axis: Axis, names: Names) -> List<Group> {
+pub fn arrange(bridge: Bridge, axis: Axis, names: PeriodNames, notation: Notation) -> List<Group> {
   claim if axis.is_cut() {
     every group in result {
       every column in group.columns { suits_a_cut(column) }
@@ -46,7 +46,6 @@ pub fn arrange(bridge: Bridge, axis: Axis, names: Names) -> List<Group> {
   claim result.size == Effect.all.size + 2
   claim every effect: Effect { has_steps_of(result[Int(effect) + 1], bridge, effect) }
 
-  notation = notation_for(bridge, names)
   shown = figures.totals(bridge, notation.precision())
   has_subtotals = bridge.steps.size > Effect.all.size
   var groups: List<Group> = [

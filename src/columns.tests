@@ -3,7 +3,8 @@ import ./samples
 
 fn outline(products: [sales.Product]) -> List<Text> {
   bridge = Bridge(products, 2)
-  groups = arrange(bridge, Axis(bridge), Names { earlier: "Plan", later: "Actual" })
+  names = PeriodNames { earlier: "Plan", later: "Actual" }
+  groups = arrange(bridge, Axis(bridge), names, notation_for(bridge, Notation {}))
   groups.map(group => {
     columns = group.columns.map(column => {
       Text("{column.kind.name} {column.amount} {column.name}{column.units_label}".trim())

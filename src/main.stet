@@ -7,11 +7,11 @@ import ./axis { Axis }
 import ./bridge { Bridge }
 import ./categories
 import ./chart
-import ./money { Scale }
+import ./money { Notation, Scale }
 import ./sales { Period, Sales }
 import ./sales_file
 import ./statement
-import ./wording { Names, Scope }
+import ./wording { PeriodNames, Scope }
 
 // Explains the change in revenue between two periods as price, volume, mix, new products and
 // discontinued ones. EARLIER and LATER are CSV files with the columns product, units and price.
@@ -137,15 +137,10 @@ fn explain(take all_sales: Sales, options: Options) -> (Bridge, Scope) {
 
 fn render(options: Options, bridge: Bridge, scope: Scope, scale: Scale?) -> Text {
   (earlier, later) = period_names(options.earlier.text(), options.later.text())
-  names = Names {
-    earlier: options.from else earlier,
-    later: options.to else later,
-    currency: options.currency else "",
-    scale,
-  }
-
-  if options.table { return statement.write(bridge, names, scope) }
-  chart.draw(bridge, Axis(bridge, may_cut: not options.no_cut), names, scope)
+  names = PeriodNames { earlier: options.from else earlier, later: options.to else later }
+  notation = Notation { symbol: options.currency else "", scale }
+  if options.table { return statement.write(bridge, names, notation, scope) }
+  chart.draw(bridge, Axis(bridge, may_cut: not options.no_cut), names, notation, scope)
 }
 
 const output_starts: [Str] = ["<svg", "Revenue rose by", "Revenue fell by", "Revenue was unchanged"]

@@ -4,10 +4,14 @@ import ./bridge { Bridge }
 import ./effects { Effect }
 import ./figures
 import ./money { Notation }
-import ./wording { Names, Scope }
+import ./wording { PeriodNames, Scope }
 
-pub fn write(bridge: Bridge, names: Names, scope: Scope = Scope {}) -> Text {
-  notation = Notation { symbol: names.currency, scale: names.scale }
+pub fn write(
+  bridge: Bridge,
+  names: PeriodNames,
+  notation: Notation,
+  scope: Scope = Scope {},
+) -> Text {
   shown = figures.totals(bridge, notation.precision())
   var rows: List<List<Text>> = [[names.earlier, "", notation.amount(shown.opening)]]
   for effect in Effect.all {

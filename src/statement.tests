@@ -22,7 +22,8 @@ fn sections_of(lines: [Str]) -> List<Section> {
 
 fn check_table(products: [Product], top: Size) {
   bridge = Bridge(products, top)
-  written = write(bridge, Names { earlier: "Plan", later: "Actual", currency: "$" })
+  written =
+    write(bridge, PeriodNames { earlier: "Plan", later: "Actual" }, Notation { symbol: "$" })
   lines = written.lines()
   sections = sections_of(lines[2..])
   expect sections.map(section => section.title) == ["Plan"] + reading.effect_titles + ["Actual"]
@@ -57,7 +58,7 @@ test "and of any sales" (rows: List<Row>, top: u8) {
 }
 
 fn table_in(bridge: Bridge, scale: Scale?) -> Text {
-  write(bridge, Names { earlier: "Plan", later: "Actual", currency: "$", scale })
+  write(bridge, PeriodNames { earlier: "Plan", later: "Actual" }, Notation { symbol: "$", scale })
 }
 
 // Returns each row's label, with its indent, and its amount.

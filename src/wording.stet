@@ -2,10 +2,9 @@
 import ./bridge { Bridge }
 import ./contributors { Subject }
 import ./figures
-import ./money { Notation, Scale }
+import ./money { Notation }
 
-// What the user calls the two periods, their currency's symbol, and what they count it in.
-pub data Names { earlier: Text, later: Text, currency: Text = "", scale: Scale? = none }
+pub data PeriodNames { earlier: Text, later: Text }
 
 // How a bridge used categories, if it did.
 pub data Scope {
