@@ -4,6 +4,7 @@ import ./axis { Axis }
 import ./bridge { Bridge }
 import ./columns { Column, Group, Kind }
 import ./direction
+import ./figures { Figures }
 import ./lettering
 import ./money { Notation }
 import ./plot
@@ -85,9 +86,10 @@ fn draw_page(
   notation: Notation,
   scope: Scope,
 ) -> Text {
-  groups = columns.arrange(bridge, axis, names, notation)
+  figures = Figures(bridge, notation.precision())
+  groups = columns.arrange(figures, axis, names, notation)
   frame = frame_for(groups, axis, notation.symbol)
-  heading = wording.headline(bridge, notation, scope)
+  heading = wording.headline(figures, notation, scope)
   subheading = "Revenue bridge from {names.earlier} to {names.later}"
   notes = wording.notes(scope)
 

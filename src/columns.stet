@@ -3,7 +3,7 @@ import ./axis { Axis }
 import ./bridge { Bridge, Step }
 import ./direction
 import ./effects { Effect }
-import ./figures
+import ./figures { EffectFigure, Figures }
 import ./money { Cents, Notation }
 import ./plot { Bar }
 import ./wording { PeriodNames }
@@ -35,7 +35,12 @@ pub fn notation_for(bridge: Bridge, asked_for: Notation) -> Notation {
   Notation { ..asked_for, shows_cents }
 }
 
-pub fn arrange(bridge: Bridge, axis: Axis, names: PeriodNames, notation: Notation) -> List<Group> {
+pub fn arrange(
+  figures: Figures,
+  axis: Axis,
+  names: PeriodNames,
+  notation: Notation,
+) -> List<Group> {
   claim if axis.is_cut() {
     every group in result {
       every column in group.columns { suits_a_cut(column) }
@@ -44,31 +49,16 @@ pub fn arrange(bridge: Bridge, axis: Axis, names: PeriodNames, notation: Notatio
 
   // Between the two totals, each effect has a column for each of its steps.
   claim result.size == Effect.all.size + 2
-  claim every effect: Effect { has_steps_of(result[Int(effect) + 1], bridge, effect) }
-
-  shown = figures.totals(bridge, notation.precision())
-  has_subtotals = bridge.steps.size > Effect.all.size
-  var groups: List<Group> = [
-    total_group(names.earlier, bridge.opening, notation.amount(shown.opening), axis),
-  ]
-  for done, effect in Effect.all {
-    invariant groups.size == done + 1
-    invariant every past: Effect {
-      Int(past) >= done or has_steps_of(groups[Int(past) + 1], bridge, past)
-    }
-
-    steps = bridge.steps.filter(step => step.effect == effect)
-    amounts = figures.steps(bridge, effect, shown.total(effect), notation.precision())
-    groups.push(Group {
-      title: effect.title,
-      columns: List.filled_by(steps.size, index => {
-        step_column(steps[index], notation.change(amounts[index]), bridge, axis)
-      }),
-      subtotal: if has_subtotals { notation.change(shown.total(effect)) } else { none },
-    })
+  claim every effect: Effect {
+    has_steps_of(result[Int(effect) + 1], figures.bridge, effect)
   }
 
-  groups.push(total_group(names.later, bridge.closing, notation.amount(shown.closing), axis))
+  bridge = figures.bridge
+  var groups: List<Group> = [
+    total_group(names.earlier, bridge.opening, notation.amount(figures.opening), axis),
+  ]
+  groups.append(figures.effects.map(total => effect_group(total, bridge, axis, notation)))
+  groups.push(total_group(names.later, bridge.closing, notation.amount(figures.closing), axis))
   groups
 }
 
@@ -89,6 +79,22 @@ spec fn has_steps_of(group: Group, bridge: Bridge, effect: Effect) -> Bool {
 fn total_group(title: Str, total: Cents, amount: Str, axis: Axis) -> Group {
   (bar, end_y) = (plot.total_bar(axis, total), plot.y_of(axis, total))
   Group { title, columns: [Column { kind: :total, bar, end_y, amount }] }
+}
+
+fn effect_group(total: EffectFigure, bridge: Bridge, axis: Axis, notation: Notation) -> Group {
+  claim result.columns.size == total.steps.size
+  claim every column in result.columns {
+    column.kind != :total and (suits_a_cut(column) or not axis.is_cut())
+  }
+
+  has_subtotals = bridge.steps.size > Effect.all.size
+  Group {
+    title: total.effect.title,
+    columns: total.steps.map(
+      part => step_column(part.step, notation.change(part.figure), bridge, axis)
+    ),
+    subtotal: if has_subtotals { notation.change(total.figure) } else { none },
+  }
 }
 
 fn step_column(step: Step, amount: Str, bridge: Bridge, axis: Axis) -> Column {

@@ -4,7 +4,8 @@ import ./samples
 fn outline(products: [sales.Product]) -> List<Text> {
   bridge = Bridge(products, 2)
   names = PeriodNames { earlier: "Plan", later: "Actual" }
-  groups = arrange(bridge, Axis(bridge), names, notation_for(bridge, Notation {}))
+  notation = notation_for(bridge, Notation {})
+  groups = arrange(Figures(bridge, notation.precision()), Axis(bridge), names, notation)
   groups.map(group => {
     columns = group.columns.map(column => {
       Text("{column.kind.name} {column.amount} {column.name}{column.units_label}".trim())

@@ -1,7 +1,7 @@
 import ./samples { Row, Shelving, ShopRow }
 
-fn leading_from(opening: Cents, amounts: [Cents; 5]) -> Figures {
-  Figures { opening, effects: amounts, closing: opening + amounts.sum() }
+fn leading_from(opening: Cents, amounts: [Cents; 5]) -> Totals {
+  Totals { opening, effects: amounts, closing: opening + amounts.sum() }
 }
 
 test "an effect gives way if the nearest figures wouldn't add up" {
@@ -43,8 +43,8 @@ test "each figure is the nearest, whenever those add up" {
 }
 
 fn check_figures(bridge: Bridge, unit: Precision) {
-  shown = totals(bridge, unit)
-  expect shown.opening + shown.effects.sum() == shown.closing
+  shown = Figures(bridge, unit)
+  expect shown.opening + shown.effects.sum(total => total.figure) == shown.closing
   expect -unit < 2 * (shown.opening - bridge.opening) <= unit
   expect -unit < 2 * (shown.closing - bridge.closing) <= unit
   for effect in Effect.all {
@@ -54,12 +54,18 @@ fn check_figures(bridge: Bridge, unit: Precision) {
         or shown.total(effect) <= shown.total(other)
     }
 
-    parts = steps(bridge, effect, shown.total(effect), unit)
-    expect parts.sum() == shown.total(effect)
+    parts = shown.effects[Int(effect)].steps
+    expect parts.sum(part => part.figure) == shown.total(effect)
     for index, step in bridge.steps.filter(step => step.effect == effect) {
-      expect parts[index] % unit == 0 and (parts[index] - step.amount()).abs() < unit
+      expect parts[index].step == step
+      expect parts[index].figure % unit == 0 and (parts[index].figure - step.amount()).abs() < unit
     }
   }
+}
+
+fn totals_shown(bridge: Bridge, unit: Precision) -> List<Cents> {
+  shown = Figures(bridge, unit)
+  [shown.opening, shown.closing] + shown.effects.map(total => total.figure)
 }
 
 fn check_sales(rows: [Row], shelving: Shelving, top: Size) {
@@ -70,9 +76,9 @@ fn check_sales(rows: [Row], shelving: Shelving, top: Size) {
   for unit in units {
     check_figures(plain, unit)
     check_figures(grouped, unit)
-    expect totals(plain, unit) == totals(Bridge(products, 0), unit)
+    expect totals_shown(plain, unit) == totals_shown(Bridge(products, 0), unit)
     for effect in [Effect.price, Effect.launches, Effect.withdrawals] {
-      shift = totals(grouped, unit).total(effect) - totals(plain, unit).total(effect)
+      shift = Figures(grouped, unit).total(effect) - Figures(plain, unit).total(effect)
       expect shift == 0 or (unit > 1 and shift.abs() == unit)
     }
   }

@@ -1,8 +1,7 @@
 // A bridge as a plain-text table.
 import unicode
 import ./bridge { Bridge }
-import ./effects { Effect }
-import ./figures
+import ./figures { Figures }
 import ./money { Notation }
 import ./wording { PeriodNames, Scope }
 
@@ -12,25 +11,23 @@ pub fn write(
   notation: Notation,
   scope: Scope = Scope {},
 ) -> Text {
-  shown = figures.totals(bridge, notation.precision())
-  var rows: List<List<Text>> = [[names.earlier, "", notation.amount(shown.opening)]]
-  for effect in Effect.all {
-    rows.push([effect.title, "", notation.change(shown.total(effect))])
+  figures = Figures(bridge, notation.precision())
+  var rows: List<List<Text>> = [[names.earlier, "", notation.amount(figures.opening)]]
+  for total in figures.effects {
+    rows.push([total.effect.title, "", notation.change(total.figure)])
 
     // Contributors have a column of their own, so that the last column adds up.
-    amounts = figures.steps(bridge, effect, shown.total(effect), notation.precision())
-    first = bridge.steps.partition_point(step => Int(step.effect) < Int(effect))
-    for index, amount in amounts {
-      if wording.subject_name(bridge.steps[first + index].subject) is some(name) {
-        rows.push(["  {name}", notation.change(amount)])
+    for part in total.steps {
+      if wording.subject_name(part.step.subject) is some(name) {
+        rows.push(["  {name}", notation.change(part.figure)])
       }
     }
   }
 
-  rows.push([names.later, "", notation.amount(shown.closing)])
+  rows.push([names.later, "", notation.amount(figures.closing)])
 
   only = scope.only.map(name => as_in_a_cell(name))
-  heading = wording.headline(bridge, notation, Scope { ..scope, only })
+  heading = wording.headline(figures, notation, Scope { ..scope, only })
   notes = wording.notes(scope)
   footer = if notes.is_empty() { "" } else { "\n{notes.join("\n")}\n" }
   "{heading}\n\n{unicode.format_table(rows, [:left, :right, :right])}{footer}"

@@ -2,6 +2,7 @@ import ./money { Cents, Scale }
 import ./reading
 import ./sales { Product }
 import ./samples { Case, NearHalf, Row, Shelving, ShopRow }
+import ./effects { Effect }
 
 // A row in the table's last column, and the products' rows under it.
 data Section { title: Text, amount: Text, parts: List<(Text, Cents)> = [] }

@@ -1,7 +1,6 @@
 // The words that go with a bridge's figures, in any form of output.
-import ./bridge { Bridge }
 import ./contributors { Subject }
-import ./figures
+import ./figures { Figures }
 import ./money { Notation }
 
 pub data PeriodNames { earlier: Text, later: Text }
@@ -14,24 +13,26 @@ pub data Scope {
 }
 
 // As in "Revenue rose by $270.00 (+11.7%) in Drinks".
-pub fn headline(bridge: Bridge, notation: Notation, scope: Scope) -> Text {
-  words = change_in_words(bridge, notation)
+pub fn headline(figures: Figures, notation: Notation, scope: Scope) -> Text {
+  words = change_in_words(figures, notation)
   if scope.only is some(category) { "{words} in {category}" } else { words }
 }
 
-fn change_in_words(bridge: Bridge, notation: Notation) -> Text {
-  change = bridge.closing - bridge.opening
-  if change == 0 { return "Revenue was unchanged" }
+fn change_in_words(figures: Figures, notation: Notation) -> Text {
+  (opening, closing) = (figures.bridge.opening, figures.bridge.closing)
+  if closing == opening { return "Revenue was unchanged" }
 
-  verb = if change > 0 { "rose" } else { "fell" }
-  words = "Revenue {verb} by {size_in_words(bridge, notation)}"
-  percent = money.percent_change(bridge.opening, bridge.closing) else return words
+  verb = if closing > opening { "rose" } else { "fell" }
+  words = "Revenue {verb} by {size_in_words(figures, notation)}"
+  percent = money.percent_change(opening, closing) else return words
   "{words} ({percent})"
 }
 
-fn size_in_words(bridge: Bridge, notation: Notation) -> Text {
-  if figures.change(bridge, notation.precision()) is some(gap) { return notation.amount(gap.abs()) }
-  Notation { symbol: notation.symbol }.amount((bridge.closing - bridge.opening).abs())
+fn size_in_words(figures: Figures, notation: Notation) -> Text {
+  if figures.change is some(gap) { return notation.amount(gap.abs()) }
+  Notation { symbol: notation.symbol }.amount(
+    (figures.bridge.closing - figures.bridge.opening).abs()
+  )
 }
 
 pub fn notes(scope: Scope) -> List<Text> {
