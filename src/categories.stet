@@ -1,4 +1,6 @@
 // Sorts products into the categories that they count in.
+part proofs/categories
+
 import ./effects { Effect, Split, Volume }
 import ./estimates { Estimate }
 import ./money { Exact }
@@ -180,17 +182,4 @@ fn sizes_for(effect: Effect, all_categories: [Category], sums: [Split]) -> List<
     size: sums[index].size_of(effect),
     error: 2 * all_categories[index].products.size,
   }))
-}
-
-proof fn nothing_is_unexplained(all_categories: [Category]) {
-  require every category in all_categories {
-    Effect.all.sum(effect => amount(category, effect)) == effects.revenue_change(category.products)
-  }
-
-  claim Effect.all.sum(effect => effect_total(all_categories, effect))
-    == later_revenue(all_categories) - earlier_revenue(all_categories)
-
-  if all_categories.size > 0 {
-    nothing_is_unexplained(all_categories[..all_categories.size - 1])
-  }
 }

@@ -1,4 +1,6 @@
 // Splits the change in each product's revenue among the five effects.
+part formulas, sizes, proofs/effects
+
 import ./money { Exact }
 import ./sales { Product }
 
@@ -12,23 +14,6 @@ pub table Effect | title: Str {
 
 // The total units of the products that sold in both periods, in millionths.
 pub data Volume { earlier: Int, later: Int }
-
-// These terms are for claims. They share nothing with the code, so that one slip can't change both.
-pub spec fn is_sold_in_both(product: Product) -> Bool {
-  product.earlier.units != 0 and product.later.units != 0
-}
-
-pub spec fn earlier_volume(products: [Product]) -> Int {
-  products.filter(product => is_sold_in_both(product)).sum(product => product.earlier.units.units)
-}
-
-pub spec fn later_volume(products: [Product]) -> Int {
-  products.filter(product => is_sold_in_both(product)).sum(product => product.later.units.units)
-}
-
-pub spec fn is_volume_of(volume: Volume, products: [Product]) -> Bool {
-  volume.earlier == earlier_volume(products) and volume.later == later_volume(products)
-}
 
 pub fn continuing_volume(products: [Product]) -> Volume {
   claim is_volume_of(result, products)
@@ -100,116 +85,6 @@ pub fn Split.with_sizes(
   require price_size >= 0 and volume_size >= 0 and mix_size >= 0
 
   Split { ..self, price_size, volume_size, mix_size }
-}
-
-pub spec fn exact_total(splits: [Split], effect: Effect) -> Int {
-  splits.sum(each_split => each_split.of(effect))
-}
-
-// What one product adds to an effect, by the formulas in README.md.
-pub spec fn contribution(product: Product, effect: Effect, volume: Volume) -> Int {
-  (earlier, later) = (product.earlier, product.later)
-  if earlier.units == 0 {
-    return if effect == :launches { later.revenue } else { 0 }
-  }
-
-  if later.units == 0 {
-    return if effect == :withdrawals { -earlier.revenue } else { 0 }
-  }
-
-  // These are the earlier price times the later units, and times the earlier units after growth.
-  repriced = quotient(earlier.revenue * later.units.units, earlier.units.units)
-  grown = if has_same_share(product, volume) {
-    repriced
-  } else {
-    -quotient(-earlier.revenue * volume.later, volume.earlier)
-  }
-
-  match effect {
-    :price => later.revenue - repriced
-    :volume => grown - earlier.revenue
-    :mix => repriced - grown
-    :launches | :withdrawals => 0
-  }
-}
-
-// How large a contribution is, up or down. Price and mix are worked out exactly and then rounded
-// up, so sizes that are equal by the formulas are equal here.
-pub spec fn size(product: Product, effect: Effect, volume: Volume) -> Int {
-  if not is_sold_in_both(product) or effect is not :price | :mix {
-    return contribution(product, effect, volume).abs()
-  }
-
-  (earlier, later) = (product.earlier, product.later)
-  if effect == :price {
-    change = later.revenue * earlier.units.units - earlier.revenue * later.units.units
-    -quotient(-magnitude(change), earlier.units.units)
-  } else {
-    shift = later.units.units * volume.earlier - earlier.units.units * volume.later
-    -quotient(-earlier.revenue * magnitude(shift), earlier.units.units * volume.earlier)
-  }
-}
-
-pub spec fn magnitude(amount: Int) -> Int { max(amount, -amount) }
-
-spec fn quotient(over: Int, under: Int) -> Int {
-  if under > 0 { over.floor_div(under) } else { 0 }
-}
-
-pub spec fn effect_total(products: [Product], effect: Effect, volume: Volume) -> Int {
-  products.sum(product => contribution(product, effect, volume))
-}
-
-pub spec fn contributor_count(products: [Product], effect: Effect, volume: Volume) -> Int {
-  products.count(product => size(product, effect, volume) != 0)
-}
-
-// An effect's total, from just the products that may count toward it.
-pub spec fn eligible_total(products: [Product], effect: Effect, volume: Volume) -> Int {
-  match effect {
-    :price | :volume | :mix =>
-      effect_total(products.filter(product => is_sold_in_both(product)), effect, volume)
-    :launches =>
-      products.filter(product => product.earlier.units == 0).sum(product => product.later.revenue)
-    :withdrawals =>
-      products.filter(product => product.later.units == 0).sum(product => -product.earlier.revenue)
-  }
-}
-
-pub proof fn only_eligible_products_count(products: [Product], effect: Effect, volume: Volume) {
-  claim effect_total(products, effect, volume) == eligible_total(products, effect, volume)
-}
-
-pub proof fn growth_affects_only_volume_and_mix(products: [Product]) {
-  claim every effect: Effect {
-    every one: Volume {
-      every other: Volume {
-        effect is :volume | :mix
-          or effect_total(products, effect, one) == effect_total(products, effect, other)
-      }
-    }
-  }
-}
-
-// Whether a product has any reason to show under an effect. This says nothing of the formulas.
-pub spec fn has_cause(product: Product, effect: Effect, volume: Volume) -> Bool {
-  match effect {
-    :price => is_sold_in_both(product) and not has_same_price(product)
-    :volume => is_sold_in_both(product) and volume.later != volume.earlier
-    :mix => is_sold_in_both(product) and not has_same_share(product, volume)
-    :launches => product.earlier.units == 0 and product.later.units != 0
-    :withdrawals => product.earlier.units != 0 and product.later.units == 0
-  }
-}
-
-pub spec fn is_split_of(each_split: Split, product: Product, volume: Volume) -> Bool {
-  each_split.name == product.name and every effect: Effect {
-    each_split.of(effect) == contribution(product, effect, volume)
-      and (each_split.of(effect) == 0 or has_cause(product, effect, volume))
-      and each_split.size_of(effect) == size(product, effect, volume)
-      and (each_split.size_of(effect) == 0 or has_cause(product, effect, volume))
-      and (each_split.size_of(effect) != 0 or each_split.of(effect) == 0)
-  }
 }
 
 pub fn split_all(products: [Product], volume: Volume) -> List<Split> {
@@ -353,19 +228,6 @@ fn split(product: Product, volume: Volume) -> Split {
   }
 }
 
-pub spec fn revenue_change(products: [Product]) -> Int {
-  products.sum(product => product.later.revenue) - products.sum(product => product.earlier.revenue)
-}
-
-spec fn has_same_price(product: Product) -> Bool {
-  product.later.revenue * product.earlier.units.units
-    == product.earlier.revenue * product.later.units.units
-}
-
-spec fn has_same_share(product: Product, volume: Volume) -> Bool {
-  product.later.units.units * volume.earlier == product.earlier.units.units * volume.later
-}
-
 fn scale(revenue: Exact, to_units: Int, from_units: Int) -> Exact {
   require from_units > 0
   claim result * from_units <= revenue * to_units < (result + 1) * from_units
@@ -374,70 +236,16 @@ fn scale(revenue: Exact, to_units: Int, from_units: Int) -> Exact {
   revenue.mul_div(to_units, from_units, :floor) else panic("the limits on sales keep this in range")
 }
 
-// Returns `scale`'s answer, and what its division left over.
-fn scale_exactly(revenue: Exact, to_units: Int, from_units: Int) -> (Exact, i128) {
-  require from_units > 0
-  claim result.0 == quotient(revenue * to_units, from_units)
-  claim result.0 * from_units + result.1 == revenue * to_units and 0 <= result.1 < from_units
-
-  // The whole product may not fit, so the revenue is divided first.
-  (per_unit, left_over) = (revenue.floor_div(from_units), revenue.floor_mod(from_units) * to_units)
-  (per_unit * to_units + left_over.floor_div(from_units), left_over.floor_mod(from_units))
+pub spec fn exact_total(splits: [Split], effect: Effect) -> Int {
+  splits.sum(each_split => each_split.of(effect))
 }
 
-fn price_size(product: Product) -> Exact {
-  require product.is_continuing()
-  claim every volume: Volume { is_size_of(result, product, :price, volume) }
-
-  (earlier, later) = (product.earlier, product.later)
-  (at_same_price, rest) = scale_exactly(earlier.revenue, later.units.units, earlier.units.units)
-  size_of_sum(later.revenue - at_same_price, -rest, earlier.units.units)
-}
-
-// This could be one division, but its numerator outgrows 128 bits, which is much slower.
-fn mix_size(product: Product, volume: Volume) -> Exact {
-  require product.is_continuing() and volume.earlier > 0
-  claim is_size_of(result, product, :mix, volume)
-
-  (revenue, units) = (product.earlier.revenue, product.earlier.units.units)
-  (gained, gained_rest) = scale_exactly(revenue, product.later.units.units, units)
-  (lost, lost_rest) = scale_exactly(-revenue, volume.later, volume.earlier)
-  rest = gained_rest * volume.earlier + lost_rest * units
-  under = i128(units) * volume.earlier
-  found = size_of_sum(gained + lost, rest, under)
-
-  spec shift = product.later.units.units * volume.earlier - units * volume.later
-
-  // What was summed is exactly the formula for mix.
-  prove (gained + lost) * under + rest == revenue * shift
-  proof rounds_up(found, revenue * magnitude(shift), under)
-  proof size_is_near(found, gained + lost, rest, under)
-  found
-}
-
-// Ranking by size is ranking by amount, but for rounding at the twelfth place.
-spec fn is_size_of(found: Int, product: Product, effect: Effect, volume: Volume) -> Bool {
-  amount = contribution(product, effect, volume)
-  found == size(product, effect, volume)
-    and magnitude(found - magnitude(amount)) <= 2
-    and if found == 0 { amount == 0 } else { found > 0 and has_cause(product, effect, volume) }
-}
-
-// Returns the size of `whole + over / under`, rounded up.
-fn size_of_sum(whole: Exact, over: i128, under: i128) -> Exact {
-  require under > 0
-  claim (result - 1) * under < magnitude(whole * under + over) <= result * under
-
-  max(whole - (-over).floor_div(under), -whole - over.floor_div(under))
-}
-
-proof fn rounds_up(found: Int, over: Int, under: Int) {
-  require under > 0 and (found - 1) * under < over <= found * under
-  claim found == -quotient(-over, under)
-}
-
-proof fn size_is_near(found: Int, whole: Int, over: Int, under: Int) {
-  require 0 <= over < 2 * under
-  require (found - 1) * under < magnitude(whole * under + over) <= found * under
-  claim found >= 0 and magnitude(found - magnitude(whole)) <= 2
+pub spec fn is_split_of(each_split: Split, product: Product, volume: Volume) -> Bool {
+  each_split.name == product.name and every effect: Effect {
+    each_split.of(effect) == contribution(product, effect, volume)
+      and (each_split.of(effect) == 0 or has_cause(product, effect, volume))
+      and each_split.size_of(effect) == size(product, effect, volume)
+      and (each_split.size_of(effect) == 0 or has_cause(product, effect, volume))
+      and (each_split.size_of(effect) != 0 or each_split.of(effect) == 0)
+  }
 }

@@ -1,0 +1,27 @@
+part of effects
+
+pub proof fn only_eligible_products_count(products: [Product], effect: Effect, volume: Volume) {
+  claim effect_total(products, effect, volume) == eligible_total(products, effect, volume)
+}
+
+pub proof fn growth_affects_only_volume_and_mix(products: [Product]) {
+  claim every effect: Effect {
+    every one: Volume {
+      every other: Volume {
+        effect is :volume | :mix
+          or effect_total(products, effect, one) == effect_total(products, effect, other)
+      }
+    }
+  }
+}
+
+proof fn rounds_up(found: Int, over: Int, under: Int) {
+  require under > 0 and (found - 1) * under < over <= found * under
+  claim found == -quotient(-over, under)
+}
+
+proof fn size_is_near(found: Int, whole: Int, over: Int, under: Int) {
+  require 0 <= over < 2 * under
+  require (found - 1) * under < magnitude(whole * under + over) <= found * under
+  claim found >= 0 and magnitude(found - magnitude(whole)) <= 2
+}
