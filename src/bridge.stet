@@ -3,7 +3,7 @@ part by_category, staircase, proofs/bridge
 
 import ./categories { Category }
 import ./contributors { Part, Subject }
-import ./effects { Effect, Split, Volume }
+import ./effects { Effect, Split, Growth }
 import ./money { Cents, Exact }
 import ./sales { Product }
 
@@ -11,14 +11,14 @@ pub data Step { effect: Effect, subject: Subject, from: Cents, to: Cents }
 
 pub fn Step.amount(self) -> Cents { @to - @from }
 
-// The like-for-like units that volume and mix were measured by. Categories go by their names.
-pub type Growth = overall(Volume) | by_category(Map<Text, Volume>)
+// The growth that volume and mix were measured by. Categories go by their names.
+pub type GrowthUsed = overall(Growth) | by_category(Map<Text, Growth>)
 
 pub type Bridge {
   pub readonly opening: Cents,
   pub readonly steps: List<Step>,
   pub readonly closing: Cents,
-  pub readonly growth: Growth,
+  pub readonly growth: GrowthUsed,
 }
   // Each step starts where the last one ended, and they lead from one total to the other.
   claim leads(@opening, @steps, @closing)
@@ -37,8 +37,8 @@ pub fn Bridge.new(products: [Product], top: Size = 0) -> Bridge {
   claim result.opening == rounded(products.sum(product => product.earlier.revenue))
   claim result.closing == rounded(products.sum(product => product.later.revenue))
 
-  spec units = effects.continuing_volume(products)
-  claim result.growth == :overall(units) and effects.is_volume_of(units, products)
+  spec units = effects.growth_of(products)
+  claim result.growth == :overall(units) and effects.is_growth_of(units, products)
 
   // No effect is invented: a step is flat unless some product gives it a cause.
   claim every step in result.steps { is_explained(step, products, units) }
@@ -90,20 +90,20 @@ pub fn Bridge.new(products: [Product], top: Size = 0) -> Bridge {
     shown_total(result.steps, effect) == rounded_total(products, effect, units)
   }
 
-  volume = effects.continuing_volume(products)
-  splits = effects.split_all(products, volume)
+  growth = effects.growth_of(products)
+  splits = effects.split_all(products, growth)
   opening = products.sum(product => product.earlier.revenue)
   closing = products.sum(product => product.later.revenue)
 
   // Volume is the same percentage of every product's revenue, so no product stands out in it.
-  steps = climb(opening, splits, Tops { volume: 0, others: top })
-  proof ranking_carries_over(products, volume, splits, steps)
-  proof totals_carry_over(products, volume, splits, opening)
+  steps = climb(opening, splits, Tops { volume: 0, other_effects: top })
+  proof ranking_carries_over(products, growth, splits, steps)
+  proof totals_carry_over(products, growth, splits, opening)
   Bridge {
     opening: money.to_cents(opening),
     steps,
     closing: money.to_cents(closing),
-    growth: :overall(volume),
+    growth: :overall(growth),
   }
 }
 
@@ -122,13 +122,13 @@ pub fn Bridge.total(self, effect: Effect) -> Cents {
   @steps.sum(step => if step.effect == effect { step.amount() } else { 0 })
 }
 
-// The like-for-like units behind a volume step. There are none for several categories together,
-// since unlike units don't add.
-pub fn Bridge.units_behind(self, step: Step) -> Volume? {
+// The growth behind a volume step. There's none for several categories together, since unlike units
+// don't add.
+pub fn Bridge.growth_behind(self, step: Step) -> Growth? {
   if step.effect != :volume { return none }
   match @growth {
-    :overall(volume) => volume
-    :by_category(volumes) => if step.subject is :named(name) { volumes[name] } else { none }
+    :overall(growth) => growth
+    :by_category(growths) => if step.subject is :named(name) { growths[name] } else { none }
   }
 }
 
@@ -143,38 +143,38 @@ spec fn is_in_order(steps: [Step]) -> Bool {
   every index in 1..steps.size { Int(steps[index - 1].effect) <= Int(steps[index].effect) }
 }
 
-spec fn is_explained(step: Step, products: [Product], volume: Volume) -> Bool {
+spec fn is_explained(step: Step, products: [Product], growth: Growth) -> Bool {
   step.from == step.to
-    or any product in products { effects.has_cause(product, step.effect, volume) }
+    or any product in products { effects.has_cause(product, step.effect, growth) }
 }
 
-spec fn is_rightly_named(step: Step, products: [Product], volume: Volume) -> Bool {
-  step.subject is not :named(_) or any product in products { stands_for(step, product, volume) }
+spec fn is_rightly_named(step: Step, products: [Product], growth: Growth) -> Bool {
+  step.subject is not :named(_) or any product in products { stands_for(step, product, growth) }
 }
 
-spec fn hides_none_larger(steps: [Step], products: [Product], volume: Volume) -> Bool {
+spec fn hides_none_larger(steps: [Step], products: [Product], growth: Growth) -> Bool {
   every step in steps {
     every product in products {
-      if step.subject is :named(_) and not is_named(product, step.effect, steps, volume) {
-        names_one_as_large(step, product, products, volume)
+      if step.subject is :named(_) and not is_named(product, step.effect, steps, growth) {
+        names_one_as_large(step, product, products, growth)
       }
     }
   }
 }
 
-spec fn is_named(product: Product, effect: Effect, steps: [Step], volume: Volume) -> Bool {
-  any step in steps { step.effect == effect and stands_for(step, product, volume) }
+spec fn is_named(product: Product, effect: Effect, steps: [Step], growth: Growth) -> Bool {
+  any step in steps { step.effect == effect and stands_for(step, product, growth) }
 }
 
 spec fn names_one_as_large(
   step: Step,
   other: Product,
   products: [Product],
-  volume: Volume,
+  growth: Growth,
 ) -> Bool {
   any product in products {
-    stands_for(step, product, volume)
-      and effects.size(product, step.effect, volume) >= effects.size(other, step.effect, volume)
+    stands_for(step, product, growth)
+      and effects.size(product, step.effect, growth) >= effects.size(other, step.effect, growth)
   }
 }
 
@@ -182,29 +182,29 @@ spec fn named_count(steps: [Step], effect: Effect) -> Int {
   steps.count(step => step.effect == effect and step.subject is :named(_))
 }
 
-spec fn counts_the_others(step: Step, products: [Product], volume: Volume, top: Int) -> Bool {
+spec fn counts_the_others(step: Step, products: [Product], growth: Growth, top: Int) -> Bool {
   if step.subject is :others(count) {
-    count == effects.contributor_count(products, step.effect, volume) - top
+    count == effects.contributor_count(products, step.effect, growth) - top
   } else {
     true
   }
 }
 
-spec fn stands_for(step: Step, product: Product, volume: Volume) -> Bool {
+spec fn stands_for(step: Step, product: Product, growth: Growth) -> Bool {
   step.subject is :named(name)
     and name == product.name
-    and effects.has_cause(product, step.effect, volume)
-    and is_within_a_cent(step.to - step.from, effects.contribution(product, step.effect, volume))
+    and effects.has_cause(product, step.effect, growth)
+    and is_within_a_cent(step.to - step.from, effects.contribution(product, step.effect, growth))
 }
 
 pub spec fn shown_total(steps: [Step], effect: Effect) -> Int {
   steps.sum(step => if step.effect == effect { step.to - step.from } else { 0 })
 }
 
-spec fn rounded_total(products: [Product], effect: Effect, volume: Volume) -> Int {
+spec fn rounded_total(products: [Product], effect: Effect, growth: Growth) -> Int {
   start = products.sum(product => product.earlier.revenue)
-    + Effect.all[..Int(effect)].sum(past => effects.effect_total(products, past, volume))
-  rounded(start + effects.effect_total(products, effect, volume)) - rounded(start)
+    + Effect.all[..Int(effect)].sum(past => effects.effect_total(products, past, growth))
+  rounded(start + effects.effect_total(products, effect, growth)) - rounded(start)
 }
 
 spec fn is_within_a_cent(cents: Int, exact: Int) -> Bool {

@@ -25,14 +25,14 @@ pub fn Bridge.by_category(all_categories: [Category], top: Size = 0) -> Bridge {
   opening =
     all_categories.sum(category => category.products.sum(product => product.earlier.revenue))
   closing = all_categories.sum(category => category.products.sum(product => product.later.revenue))
-  steps = climb(opening, splits, Tops { volume: top, others: top })
+  steps = climb(opening, splits, Tops { volume: top, other_effects: top })
   proof category_totals_carry_over(all_categories, splits, opening)
   proof category_ranking_carries_over(all_categories, splits, steps)
   Bridge {
     opening: money.to_cents(opening),
     steps,
     closing: money.to_cents(closing),
-    growth: :by_category(Map.of(all_categories, category => (category.name, category.volume))),
+    growth: :by_category(Map.of(all_categories, category => (category.name, category.growth))),
   }
 }
 

@@ -1,7 +1,7 @@
 // Sorts products into the categories that they count in.
 part proofs/categories
 
-import ./effects { Effect, Split, Volume }
+import ./effects { Effect, Split, Growth }
 import ./estimates { Estimate }
 import ./money { Exact }
 import ./sales { CategoryId, Product }
@@ -11,10 +11,10 @@ pub type Category {
   pub readonly id: CategoryId,
   pub readonly name: Text,
   pub readonly products: List<Product>,
-  pub readonly volume: Volume,
+  pub readonly growth: Growth,
 }
   // Its growth is that of its own products that sold in both periods.
-  claim effects.is_volume_of(@volume, @products)
+  claim effects.is_growth_of(@growth, @products)
 
 // These terms are for claims.
 spec fn counts_in(product: Product, id: CategoryId) -> Bool {
@@ -24,7 +24,7 @@ spec fn counts_in(product: Product, id: CategoryId) -> Bool {
 
 // What the formulas give for a category's products alone.
 pub spec fn amount(category: Category, effect: Effect) -> Int {
-  effects.effect_total(category.products, effect, category.volume)
+  effects.effect_total(category.products, effect, category.growth)
 }
 
 pub spec fn effect_total(all_categories: [Category], effect: Effect) -> Int {
@@ -40,7 +40,7 @@ pub spec fn later_revenue(all_categories: [Category]) -> Int {
 }
 
 pub spec fn has_cause(category: Category, effect: Effect) -> Bool {
-  any product in category.products { effects.has_cause(product, effect, category.volume) }
+  any product in category.products { effects.has_cause(product, effect, category.growth) }
 }
 
 pub spec fn is_split_of(split: Split, category: Category) -> Bool {
@@ -68,9 +68,9 @@ pub fn group(products: [Product], names: [Text]) -> List<Category> {
   claim earlier_revenue(result) == products.sum(product => product.earlier.revenue)
   claim later_revenue(result) == products.sum(product => product.later.revenue)
   claim every effect: Effect {
-    every volume: Volume {
+    every growth: Growth {
       effect is :volume | :mix
-        or effect_total(result, effect) == effects.effect_total(products, effect, volume)
+        or effect_total(result, effect) == effects.effect_total(products, effect, growth)
     }
   }
 
@@ -86,13 +86,13 @@ pub fn group(products: [Product], names: [Text]) -> List<Category> {
     invariant every effect: Effect {
       effect is :volume | :mix
         or effect_total(all_categories, effect)
-          == groups.values()[..done].sum(past => effects.effect_total(past, effect, no_volume))
+          == groups.values()[..done].sum(past => effects.effect_total(past, effect, any_growth))
     }
 
     id = groups.key_at(done)
-    volume = effects.continuing_volume(members)
+    growth = effects.growth_of(members)
     proof effects.growth_affects_only_volume_and_mix(members)
-    all_categories.push(Category { id, name: names[id], products: members, volume })
+    all_categories.push(Category { id, name: names[id], products: members, growth })
   }
 
   proof effects.growth_affects_only_volume_and_mix(products)
@@ -125,13 +125,13 @@ spec fn is_grouping(groups: Map<CategoryId, List<Product>>, products: [Product])
     and groups.values().sum(members => members.sum(product => product.later.revenue))
       == products.sum(product => product.later.revenue)
     and every effect: Effect {
-      groups.values().sum(members => effects.effect_total(members, effect, no_volume))
-        == effects.effect_total(products, effect, no_volume)
+      groups.values().sum(members => effects.effect_total(members, effect, any_growth))
+        == effects.effect_total(products, effect, any_growth)
     }
 }
 
 // Any would do, since only volume and mix depend on it.
-const no_volume = Volume { earlier: 0, later: 0 }
+const any_growth = Growth { earlier: 0, later: 0 }
 
 pub fn find(all_categories: [Category], name: Str) -> read Category? {
   key = spelling.key(name)
@@ -157,7 +157,7 @@ pub fn split_all(all_categories: [Category]) -> List<Split> {
     == later_revenue(all_categories) - earlier_revenue(all_categories)
 
   sums = all_categories.map(
-    category => effects.split_together(category.name, category.products, category.volume)
+    category => effects.split_together(category.name, category.products, category.growth)
   )
 
   proof nothing_is_unexplained(all_categories)

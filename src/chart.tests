@@ -255,14 +255,14 @@ fn check_columns(svg: Str, bridge: Bridge, all_categories: [Category] = []) {
 
 // A volume step has the change in the units of all the products, or of the category that it names.
 fn units_label(step: Step, bridge: Bridge, all_categories: [Category]) -> Text {
-  volume = if bridge.growth is :overall(units) {
-    units
+  growth = if bridge.growth is :overall(overall) {
+    overall
   } else {
-    all_categories.first_where(category => step.subject == :named(category.name))?.volume
+    all_categories.first_where(category => step.subject == :named(category.name))?.growth
       else return ""
   }
 
-  percent = money.percent_change(volume.earlier, volume.later) else return ""
+  percent = money.percent_change(growth.earlier, growth.later) else return ""
   "Like-for-like units {percent}"
 }
 

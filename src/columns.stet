@@ -111,6 +111,6 @@ fn step_column(step: Step, amount: Str, bridge: Bridge, axis: Axis) -> Column {
 }
 
 fn units_label(step: Step, bridge: Bridge) -> Text? {
-  volume = try bridge.units_behind(step)
-  "Like-for-like units {try money.percent_change(volume.earlier, volume.later)}"
+  growth = try bridge.growth_behind(step)
+  "Like-for-like units {try money.percent_change(growth.earlier, growth.later)}"
 }

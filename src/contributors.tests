@@ -8,7 +8,7 @@ fn parts_of(effect: Effect, top: Size) -> List<(Subject, money.Cents)> {
     ("raised", 1, 10, 1, 15),
     ("tied", 1, 10, 1, 5),
   ])
-  splits = effects.split_all(products, effects.continuing_volume(products))
+  splits = effects.split_all(products, effects.growth_of(products))
   break_out(splits, effect, top).map(part => (part.subject, money.to_cents(part.amount)))
 }
 

@@ -12,11 +12,12 @@ pub table Effect | title: Str {
   withdrawals    | "Discontinued"
 }
 
-// The total units of the products that sold in both periods, in millionths.
-pub data Volume { earlier: Int, later: Int }
+// The later units over the earlier, of the products that sold in both periods. The ratio is kept as
+// its two totals, in millionths, so that it's exact.
+pub data Growth { earlier: Int, later: Int }
 
-pub fn continuing_volume(products: [Product]) -> Volume {
-  claim is_volume_of(result, products)
+pub fn growth_of(products: [Product]) -> Growth {
+  claim is_growth_of(result, products)
 
   // No product's share is more than the whole, so there's never a share of nothing.
   claim every product in products {
@@ -26,7 +27,7 @@ pub fn continuing_volume(products: [Product]) -> Volume {
     }
   }
 
-  Volume {
+  Growth {
     earlier: products.sum(product => if product.is_continuing() {
       product.earlier.units.units
     } else {
@@ -87,70 +88,70 @@ pub fn Split.with_sizes(
   Split { ..self, price_size, volume_size, mix_size }
 }
 
-pub fn split_all(products: [Product], volume: Volume) -> List<Split> {
+pub fn split_all(products: [Product], growth: Growth) -> List<Split> {
   claim Effect.all.sum(effect => exact_total(result, effect)) == revenue_change(products)
   claim result.size == products.size
   claim every index, product in products {
     if product.earlier.units == 0 or product.later.units == 0 { result[index].price == 0 }
   }
 
-  claim every index, product in products { is_split_of(result[index], product, volume) }
+  claim every index, product in products { is_split_of(result[index], product, growth) }
   claim every effect: Effect {
-    exact_total(result, effect) == effect_total(products, effect, volume)
+    exact_total(result, effect) == effect_total(products, effect, growth)
   }
 
   claim every effect: Effect {
     result.count(each_split => each_split.size_of(effect) != 0)
-      == contributor_count(products, effect, volume)
+      == contributor_count(products, effect, growth)
   }
 
   var splits = List<Split>()
   for done, product in products {
     // The prover finds this by itself, but only after a long search.
     invariant splits.size == done
-      and every index in 0..done { is_split_of(splits[index], products[index], volume) }
+      and every index in 0..done { is_split_of(splits[index], products[index], growth) }
     invariant every effect: Effect {
       splits.count(each_split => each_split.size_of(effect) != 0)
-        == contributor_count(products[..done], effect, volume)
+        == contributor_count(products[..done], effect, growth)
     }
 
     invariant Effect.all.sum(effect => exact_total(splits, effect))
       == revenue_change(products[..done])
     invariant every effect: Effect {
-      exact_total(splits, effect) == effect_total(products[..done], effect, volume)
+      exact_total(splits, effect) == effect_total(products[..done], effect, growth)
     }
 
-    splits.push(split(product, volume))
+    splits.push(split(product, growth))
   }
 
   splits
 }
 
 // Adds up some products' parts, under one name.
-pub fn split_together(name: Str, products: [Product], volume: Volume) -> Split {
+pub fn split_together(name: Str, products: [Product], growth: Growth) -> Split {
   claim result.name == name
   claim every effect: Effect {
-    result.of(effect) == effect_total(products, effect, volume)
+    result.of(effect) == effect_total(products, effect, growth)
       and result.size_of(effect) == magnitude(result.of(effect))
   }
 
   claim every effect: Effect {
-    result.of(effect) == 0 or any product in products { has_cause(product, effect, volume) }
+    result.of(effect) == 0 or any product in products { has_cause(product, effect, growth) }
   }
 
   claim Effect.all.sum(effect => result.of(effect)) == revenue_change(products)
 
-  splits = split_all(products, volume)
-  (price, growth, mix) = (total(splits, :price), total(splits, :volume), total(splits, :mix))
+  splits = split_all(products, growth)
+  (price, volume, mix) = (total(splits, :price), total(splits, :volume), total(splits, :mix))
   Split {
     name,
     price,
-    volume: growth,
+    volume,
     mix,
     launches: total(splits, :launches),
     withdrawals: total(splits, :withdrawals),
     price_size: price.abs(),
-    volume_size: growth.abs(),
+    volume_size: volume.abs(),
     mix_size: mix.abs(),
   }
 }
@@ -162,13 +163,13 @@ fn total(splits: [Split], effect: Effect) -> Exact {
   splits.sum(each_split => each_split.of(effect))
 }
 
-fn split(product: Product, volume: Volume) -> Split {
-  require volume.earlier > 0 or not product.is_continuing()
+fn split(product: Product, growth: Growth) -> Split {
+  require growth.earlier > 0 or not product.is_continuing()
 
   claim result.name == product.name
-  claim every effect: Effect { result.of(effect) == contribution(product, effect, volume) }
-  claim every effect: Effect { result.of(effect) == 0 or has_cause(product, effect, volume) }
-  claim every effect: Effect { is_size_of(result.size_of(effect), product, effect, volume) }
+  claim every effect: Effect { result.of(effect) == contribution(product, effect, growth) }
+  claim every effect: Effect { result.of(effect) == 0 or has_cause(product, effect, growth) }
+  claim every effect: Effect { is_size_of(result.size_of(effect), product, effect, growth) }
 
   // Nothing is left unexplained.
   claim result.price + result.volume + result.mix + result.launches + result.withdrawals
@@ -184,8 +185,8 @@ fn split(product: Product, volume: Volume) -> Split {
 
   // What didn't change has no effect.
   claim if has_same_price(product) { result.price == 0 }
-  claim if volume.later == volume.earlier { result.volume == 0 }
-  claim if has_same_share(product, volume) { result.mix == 0 }
+  claim if growth.later == growth.earlier { result.volume == 0 }
+  claim if has_same_share(product, growth) { result.mix == 0 }
 
   // Rounding never leaves the running total short, or an exact half cent would round down. Price
   // comes first, so it may only err high. Mix ends on an exact amount, so it may only err low.
@@ -197,8 +198,8 @@ fn split(product: Product, volume: Volume) -> Split {
   }
 
   claim if is_sold_in_both(product) {
-    result.mix * (earlier_units * volume.earlier)
-      <= product.earlier.revenue * (later_units * volume.earlier - earlier_units * volume.later)
+    result.mix * (earlier_units * growth.earlier)
+      <= product.earlier.revenue * (later_units * growth.earlier - earlier_units * growth.later)
   }
 
   (earlier, later) = (product.earlier, product.later)
@@ -209,12 +210,12 @@ fn split(product: Product, volume: Volume) -> Split {
   // Revenue goes from earlier to later by way of two amounts at the earlier price: what the product
   // would have made if it had kept its share of the units, and what its later units would have
   // made. The first is rounded up and the second down, unless they're the same amount.
-  at_same_price = scale(earlier.revenue, later.units.units, earlier.units.units)
-  kept_share = i128(later.units.units) * volume.earlier == i128(earlier.units.units) * volume.later
+  at_same_price = prorate(earlier.revenue, later.units.units, earlier.units.units)
+  kept_share = i128(later.units.units) * growth.earlier == i128(earlier.units.units) * growth.later
   at_same_share = if kept_share {
     at_same_price
   } else {
-    -scale(-earlier.revenue, volume.later, volume.earlier)
+    -prorate(-earlier.revenue, growth.later, growth.earlier)
   }
 
   Split {
@@ -224,11 +225,11 @@ fn split(product: Product, volume: Volume) -> Split {
     price: later.revenue - at_same_price,
     price_size: price_size(product),
     volume_size: (at_same_share - earlier.revenue).abs(),
-    mix_size: mix_size(product, volume),
+    mix_size: mix_size(product, growth),
   }
 }
 
-fn scale(revenue: Exact, to_units: Int, from_units: Int) -> Exact {
+fn prorate(revenue: Exact, to_units: Int, from_units: Int) -> Exact {
   require from_units > 0
   claim result * from_units <= revenue * to_units < (result + 1) * from_units
   claim result == quotient(revenue * to_units, from_units)
@@ -240,12 +241,12 @@ pub spec fn exact_total(splits: [Split], effect: Effect) -> Int {
   splits.sum(each_split => each_split.of(effect))
 }
 
-pub spec fn is_split_of(each_split: Split, product: Product, volume: Volume) -> Bool {
+pub spec fn is_split_of(each_split: Split, product: Product, growth: Growth) -> Bool {
   each_split.name == product.name and every effect: Effect {
-    each_split.of(effect) == contribution(product, effect, volume)
-      and (each_split.of(effect) == 0 or has_cause(product, effect, volume))
-      and each_split.size_of(effect) == size(product, effect, volume)
-      and (each_split.size_of(effect) == 0 or has_cause(product, effect, volume))
+    each_split.of(effect) == contribution(product, effect, growth)
+      and (each_split.of(effect) == 0 or has_cause(product, effect, growth))
+      and each_split.size_of(effect) == size(product, effect, growth)
+      and (each_split.size_of(effect) == 0 or has_cause(product, effect, growth))
       and (each_split.size_of(effect) != 0 or each_split.of(effect) == 0)
   }
 }

@@ -2,9 +2,9 @@ import ./samples
 
 // Returns each product's five effects, in cents.
 fn splits(products: [Product]) -> List<List<money.Cents>> {
-  volume = continuing_volume(products)
+  growth = growth_of(products)
   products.map(
-    product => Effect.all.map(effect => money.to_cents(split(product, volume).of(effect)))
+    product => Effect.all.map(effect => money.to_cents(split(product, growth).of(effect)))
   )
 }
 

@@ -2,10 +2,10 @@
 part of bridge
 
 // How many contributors to break out of volume, and of each other effect.
-data Tops { volume: Size, others: Size }
+data Tops { volume: Size, other_effects: Size }
 
 fn Tops.of(self, effect: Effect) -> Size {
-  if effect == :volume { @volume } else { @others }
+  if effect == :volume { @volume } else { @other_effects }
 }
 
 fn climb(opening: Exact, splits: [Split], tops: Tops) -> List<Step> {

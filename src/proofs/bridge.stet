@@ -14,22 +14,22 @@ proof fn joining_hides_nothing(first: [Step], second: [Step], splits: [Split]) {
 }
 
 // What's so of the products' splits is so of the products.
-proof fn ranking_carries_over(products: [Product], volume: Volume, splits: [Split], steps: [Step]) {
+proof fn ranking_carries_over(products: [Product], growth: Growth, splits: [Split], steps: [Step]) {
   require splits.size == products.size
-  require every index, product in products { effects.is_split_of(splits[index], product, volume) }
+  require every index, product in products { effects.is_split_of(splits[index], product, growth) }
   require shows_the_largest(steps, splits)
-  claim every step in steps { is_rightly_named(step, products, volume) }
-  claim hides_none_larger(steps, products, volume)
+  claim every step in steps { is_rightly_named(step, products, growth) }
+  claim hides_none_larger(steps, products, growth)
 }
 
-proof fn totals_carry_over(products: [Product], volume: Volume, splits: [Split], opening: Int) {
+proof fn totals_carry_over(products: [Product], growth: Growth, splits: [Split], opening: Int) {
   require opening == products.sum(product => product.earlier.revenue)
   require every effect: Effect {
-    effects.exact_total(splits, effect) == effects.effect_total(products, effect, volume)
+    effects.exact_total(splits, effect) == effects.effect_total(products, effect, growth)
   }
 
   claim every effect: Effect {
-    rounded_rise(opening, splits, effect) == rounded_total(products, effect, volume)
+    rounded_rise(opening, splits, effect) == rounded_total(products, effect, growth)
   }
 }
 

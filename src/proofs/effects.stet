@@ -1,13 +1,13 @@
 part of effects
 
-pub proof fn only_eligible_products_count(products: [Product], effect: Effect, volume: Volume) {
-  claim effect_total(products, effect, volume) == eligible_total(products, effect, volume)
+pub proof fn only_eligible_products_count(products: [Product], effect: Effect, growth: Growth) {
+  claim effect_total(products, effect, growth) == eligible_total(products, effect, growth)
 }
 
 pub proof fn growth_affects_only_volume_and_mix(products: [Product]) {
   claim every effect: Effect {
-    every one: Volume {
-      every other: Volume {
+    every one: Growth {
+      every other: Growth {
         effect is :volume | :mix
           or effect_total(products, effect, one) == effect_total(products, effect, other)
       }
