@@ -3,7 +3,7 @@ part by_category, staircase, proofs/bridge
 
 import ./categories { Category }
 import ./contributors { Part, Subject }
-import ./effects { Effect, Split, Growth }
+import ./effects { Effect, Growth, Split }
 import ./money { Cents, Exact }
 import ./sales { Product }
 

@@ -1,7 +1,7 @@
 // Sorts products into the categories that they count in.
 part proofs/categories
 
-import ./effects { Effect, Split, Growth }
+import ./effects { Amounts, Effect, Growth, Sizes, Split }
 import ./estimates { Estimate }
 import ./money { Exact }
 import ./sales { CategoryId, Product }
@@ -47,8 +47,7 @@ pub spec fn is_split_of(split: Split, category: Category) -> Bool {
   split.name == category.name and every effect: Effect {
     split.of(effect) == amount(category, effect)
       and (split.of(effect) == 0 or has_cause(category, effect))
-      and 200 * effects.magnitude(split.size_of(effect) - effects.magnitude(split.of(effect)))
-        <= money.exact_per_cent
+      and estimates.is_close(split.size_of(effect), effects.magnitude(split.of(effect)))
   }
 }
 
@@ -156,30 +155,26 @@ pub fn split_all(all_categories: [Category]) -> List<Split> {
   claim Effect.all.sum(effect => effects.exact_total(result, effect))
     == later_revenue(all_categories) - earlier_revenue(all_categories)
 
-  sums = all_categories.map(
-    category => effects.split_together(category.name, category.products, category.growth)
-  )
-
+  sums = all_categories.map(category => effects.add_up(category.products, category.growth))
   proof nothing_is_unexplained(all_categories)
   price = sizes_for(:price, all_categories, sums)
   volume = sizes_for(:volume, all_categories, sums)
   mix = sizes_for(:mix, all_categories, sums)
-  List.filled_by(
-    sums.size,
-    index => sums[index].with_sizes(price[index], volume[index], mix[index]),
-  )
+  List.filled_by(sums.size, index => {
+    sizes = Sizes { price: price[index], volume: volume[index], mix: mix[index] }
+    Split(all_categories[index].name, sums[index], sizes)
+  })
 }
 
 // Each product's amount is rounded at most twice, by less than a trillionth each time.
-fn sizes_for(effect: Effect, all_categories: [Category], sums: [Split]) -> List<Exact> {
+fn sizes_for(effect: Effect, all_categories: [Category], sums: [Amounts]) -> List<Exact> {
   claim result.size == sums.size
   claim every index, sum in sums {
-    result[index] >= 0
-      and 200 * effects.magnitude(result[index] - sum.size_of(effect)) <= money.exact_per_cent
+    result[index] >= 0 and estimates.is_close(result[index], effects.magnitude(sum.of(effect)))
   }
 
   estimates.settle(List.filled_by(sums.size, index => Estimate {
-    size: sums[index].size_of(effect),
+    size: sums[index].of(effect).abs(),
     error: 2 * all_categories[index].products.size,
   }))
 }

@@ -42,21 +42,15 @@ pub fn growth_of(products: [Product]) -> Growth {
 }
 
 // One product's or category's part in each effect.
-pub type Split {
-  pub readonly name: Text,
+pub data Amounts {
   price: Exact = 0,
   volume: Exact = 0,
   mix: Exact = 0,
   launches: Exact = 0,
   withdrawals: Exact = 0,
-  price_size: Exact = 0,
-  volume_size: Exact = 0,
-  mix_size: Exact = 0,
-}
-  where min(launches, withdrawals) > i128.min_value()  // So each has a size.
-  claim @price_size >= 0 and @volume_size >= 0 and @mix_size >= 0
+} where min(launches, withdrawals) > i128.min_value()  // So each has a size.
 
-pub fn Split.of(self, effect: Effect) -> Exact {
+pub fn Amounts.of(self, effect: Effect) -> Exact {
   match effect {
     :price => @price
     :volume => @volume
@@ -67,32 +61,36 @@ pub fn Split.of(self, effect: Effect) -> Exact {
 }
 
 // What contributors are ranked by. The amounts won't do, since price and mix are rounded one way
-// whatever their sign, so a rise and a fall of a third would differ.
-pub fn Split.size_of(self, effect: Effect) -> Exact {
-  match effect {
-    :price => @price_size
-    :volume => @volume_size
-    :mix => @mix_size
-    :launches | :withdrawals => @of(effect).abs()
-  }
+// whatever their sign, so a rise and a fall of a third would differ. The other two effects are
+// never rounded, and need no entry.
+pub data Sizes { price: Exact = 0, volume: Exact = 0, mix: Exact = 0 }
+
+// A contributor to the effects, which is a product or a category.
+pub type Split { pub readonly name: Text, amounts: Amounts, sizes: Sizes }
+  claim @sizes.price >= 0 and @sizes.volume >= 0 and @sizes.mix >= 0
+
+pub fn Split.new(name: Str, amounts: Amounts, sizes: Sizes) -> Split {
+  require sizes.price >= 0 and sizes.volume >= 0 and sizes.mix >= 0
+
+  Split { name, amounts, sizes }
 }
 
-pub fn Split.with_sizes(
-  take self,
-  price_size: Exact,
-  volume_size: Exact,
-  mix_size: Exact,
-) -> Split {
-  require price_size >= 0 and volume_size >= 0 and mix_size >= 0
+pub fn Split.of(self, effect: Effect) -> Exact { @amounts.of(effect) }
 
-  Split { ..self, price_size, volume_size, mix_size }
+pub fn Split.size_of(self, effect: Effect) -> Exact {
+  match effect {
+    :price => @sizes.price
+    :volume => @sizes.volume
+    :mix => @sizes.mix
+    :launches | :withdrawals => @of(effect).abs()
+  }
 }
 
 pub fn split_all(products: [Product], growth: Growth) -> List<Split> {
   claim Effect.all.sum(effect => exact_total(result, effect)) == revenue_change(products)
   claim result.size == products.size
   claim every index, product in products {
-    if product.earlier.units == 0 or product.later.units == 0 { result[index].price == 0 }
+    if product.earlier.units == 0 or product.later.units == 0 { result[index].of(:price) == 0 }
   }
 
   claim every index, product in products { is_split_of(result[index], product, growth) }
@@ -127,14 +125,9 @@ pub fn split_all(products: [Product], growth: Growth) -> List<Split> {
   splits
 }
 
-// Adds up some products' parts, under one name.
-pub fn split_together(name: Str, products: [Product], growth: Growth) -> Split {
-  claim result.name == name
-  claim every effect: Effect {
-    result.of(effect) == effect_total(products, effect, growth)
-      and result.size_of(effect) == magnitude(result.of(effect))
-  }
-
+// Adds up some products' parts in each effect.
+pub fn add_up(products: [Product], growth: Growth) -> Amounts {
+  claim every effect: Effect { result.of(effect) == effect_total(products, effect, growth) }
   claim every effect: Effect {
     result.of(effect) == 0 or any product in products { has_cause(product, effect, growth) }
   }
@@ -142,17 +135,12 @@ pub fn split_together(name: Str, products: [Product], growth: Growth) -> Split {
   claim Effect.all.sum(effect => result.of(effect)) == revenue_change(products)
 
   splits = split_all(products, growth)
-  (price, volume, mix) = (total(splits, :price), total(splits, :volume), total(splits, :mix))
-  Split {
-    name,
-    price,
-    volume,
-    mix,
+  Amounts {
+    price: total(splits, :price),
+    volume: total(splits, :volume),
+    mix: total(splits, :mix),
     launches: total(splits, :launches),
     withdrawals: total(splits, :withdrawals),
-    price_size: price.abs(),
-    volume_size: volume.abs(),
-    mix_size: mix.abs(),
   }
 }
 
@@ -172,39 +160,45 @@ fn split(product: Product, growth: Growth) -> Split {
   claim every effect: Effect { is_size_of(result.size_of(effect), product, effect, growth) }
 
   // Nothing is left unexplained.
-  claim result.price + result.volume + result.mix + result.launches + result.withdrawals
+  claim result.of(:price)
+      + result.of(:volume)
+      + result.of(:mix)
+      + result.of(:launches)
+      + result.of(:withdrawals)
     == product.later.revenue - product.earlier.revenue
 
   // A product that's sold in only one period is new or discontinued, and nothing else.
   claim if product.earlier.units == 0 or product.later.units == 0 {
-    result.price == 0 and result.volume == 0 and result.mix == 0
+    result.of(:price) == 0 and result.of(:volume) == 0 and result.of(:mix) == 0
   }
 
-  claim result.launches == if product.earlier.units == 0 { product.later.revenue } else { 0 }
-  claim result.withdrawals == if product.later.units == 0 { -product.earlier.revenue } else { 0 }
+  claim result.of(:launches) == if product.earlier.units == 0 { product.later.revenue } else { 0 }
+  claim result.of(:withdrawals)
+    == if product.later.units == 0 { -product.earlier.revenue } else { 0 }
 
   // What didn't change has no effect.
-  claim if has_same_price(product) { result.price == 0 }
-  claim if growth.later == growth.earlier { result.volume == 0 }
-  claim if has_same_share(product, growth) { result.mix == 0 }
+  claim if has_same_price(product) { result.of(:price) == 0 }
+  claim if growth.later == growth.earlier { result.of(:volume) == 0 }
+  claim if has_same_share(product, growth) { result.of(:mix) == 0 }
 
   // Rounding never leaves the running total short, or an exact half cent would round down. Price
   // comes first, so it may only err high. Mix ends on an exact amount, so it may only err low.
   spec earlier_units = product.earlier.units.units
   spec later_units = product.later.units.units
   claim if is_sold_in_both(product) {
-    result.price * earlier_units
+    result.of(:price) * earlier_units
       >= product.later.revenue * earlier_units - product.earlier.revenue * later_units
   }
 
   claim if is_sold_in_both(product) {
-    result.mix * (earlier_units * growth.earlier)
+    result.of(:mix) * (earlier_units * growth.earlier)
       <= product.earlier.revenue * (later_units * growth.earlier - earlier_units * growth.later)
   }
 
   (earlier, later) = (product.earlier, product.later)
   if not product.is_continuing() {
-    return Split { name: product.name, launches: later.revenue, withdrawals: -earlier.revenue }
+    amounts = Amounts { launches: later.revenue, withdrawals: -earlier.revenue }
+    return Split { name: product.name, amounts, sizes: Sizes {} }
   }
 
   // Revenue goes from earlier to later by way of two amounts at the earlier price: what the product
@@ -218,15 +212,19 @@ fn split(product: Product, growth: Growth) -> Split {
     -prorate(-earlier.revenue, growth.later, growth.earlier)
   }
 
-  Split {
-    name: product.name,
+  amounts = Amounts {
+    price: later.revenue - at_same_price,
     volume: at_same_share - earlier.revenue,
     mix: at_same_price - at_same_share,
-    price: later.revenue - at_same_price,
-    price_size: price_size(product),
-    volume_size: (at_same_share - earlier.revenue).abs(),
-    mix_size: mix_size(product, growth),
   }
+
+  sizes = Sizes {
+    price: price_size(product),
+    volume: amounts.volume.abs(),
+    mix: mix_size(product, growth),
+  }
+
+  Split { name: product.name, amounts, sizes }
 }
 
 fn prorate(revenue: Exact, to_units: Int, from_units: Int) -> Exact {

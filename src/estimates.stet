@@ -11,12 +11,17 @@ fn Estimate.most(self) -> Exact { @size + @error }
 // Sizes within a hundredth of a cent may count as equal, so each may move by half of that.
 const most_moved = money.exact_per_cent / 200
 
+// The same limit, for claims: a settled size is within half a hundredth of a cent of its own.
+pub spec fn is_close(settled: Int, own: Int) -> Bool {
+  200 * max(settled - own, own - settled) <= money.exact_per_cent
+}
+
 // Returns a size for each estimate. It's zero if the formulas' may be, and otherwise the same for
 // any whose sizes may be equal by the formulas.
 pub fn settle(all_estimates: [Estimate]) -> List<Exact> {
   claim result.size == all_estimates.size
   claim every index, estimate in all_estimates {
-    result[index] >= 0 and 200 * (result[index] - estimate.size).abs() <= money.exact_per_cent
+    result[index] >= 0 and is_close(result[index], estimate.size)
   }
 
   // It would take millions of products for a proposal to be too far off.
