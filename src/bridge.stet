@@ -32,63 +32,28 @@ pub type Bridge {
 
 // `top` is how many products to break out of each effect.
 pub fn Bridge.new(products: [Product], top: Size = 0) -> Bridge {
-  claim is_nearest_cent(result.opening, products.sum(product => product.earlier.revenue))
-  claim is_nearest_cent(result.closing, products.sum(product => product.later.revenue))
   claim result.opening == rounded(products.sum(product => product.earlier.revenue))
   claim result.closing == rounded(products.sum(product => product.later.revenue))
 
-  spec units = effects.growth_of(products)
-  claim result.growth == :overall(units) and effects.is_growth_of(units, products)
+  spec overall = effects.growth_of(products)
+  claim result.growth == :overall(overall) and effects.is_growth_of(overall, products)
+
+  // Each effect is what the rounded running total moves by, which doesn't depend on `top`.
+  claim every effect: Effect {
+    shown_total(result.steps, effect) == rounded_total(products, effect, overall)
+  }
 
   // No effect is invented: a step is flat unless some product gives it a cause.
-  claim every step in result.steps { is_explained(step, products, units) }
+  claim every step in result.steps { is_explained(step, products, overall) }
 
-  // A step that names a product shows that product's own contribution, which has such a cause.
-  claim every step in result.steps { is_rightly_named(step, products, units) }
-
-  // No product is named while a larger contributor to the same effect isn't.
-  claim hides_none_larger(result.steps, products, units)
+  // A named step shows that product's own contribution, and no larger one goes unnamed.
+  claim every step in result.steps { is_rightly_named(step, products, overall) }
+  claim hides_none_larger(result.steps, products, overall)
 
   // As many products are named as were asked for, and the others are counted.
-  claim every effect: Effect {
-    named_count(result.steps, effect) == contributors.named_count(
-      effects.contributor_count(products, effect, units),
-      if effect == :volume { 0 } else { top },
-    )
-  }
-
-  claim every step in result.steps { counts_the_others(step, products, units, top) }
+  claim names_as_many_as_asked(result.steps, products, overall, top)
+  claim every step in result.steps { counts_the_others(step, products, overall, top) }
   claim every step in result.steps { step.subject != :rounding }
-
-  // A product that's sold in only one period is never named under price, volume or mix.
-  claim every step in result.steps {
-    if step.effect is :price | :volume | :mix and step.subject is :named(name) {
-      any product in products { product.name == name and effects.is_sold_in_both(product) }
-    }
-  }
-
-  // Nor is it among their unnamed products, since all of its revenue is new or discontinued.
-  claim every effect: Effect {
-    is_within_a_cent(
-      shown_total(result.steps, effect),
-      effects.eligible_total(products, effect, units),
-    )
-  } by {
-    effects.only_eligible_products_count(products, effect, units)
-  }
-
-  // However many products are broken out, each effect's steps are less than a cent from its total.
-  claim every effect: Effect {
-    is_within_a_cent(
-      shown_total(result.steps, effect),
-      effects.effect_total(products, effect, units),
-    )
-  }
-
-  // In fact it's what the rounded running total moves by, which doesn't depend on `top` at all.
-  claim every effect: Effect {
-    shown_total(result.steps, effect) == rounded_total(products, effect, units)
-  }
 
   growth = effects.growth_of(products)
   splits = effects.split_all(products, growth)
@@ -104,6 +69,31 @@ pub fn Bridge.new(products: [Product], top: Size = 0) -> Bridge {
     steps,
     closing: money.to_cents(closing),
     growth: :overall(growth),
+  }
+}
+
+// A product that's sold in only one period never gets a price effect, nor one of volume or mix.
+pub proof fn one_period_products_get_no_price_effect(products: [Product], top: Size) {
+  // It's never named under those three.
+  claim if Bridge(products, top) returns bridge {
+    every step in bridge.steps {
+      if step.effect is :price | :volume | :mix and step.subject is :named(name) {
+        any product in products { product.name == name and effects.is_sold_in_both(product) }
+      }
+    }
+  }
+
+  // Nor is it among their unnamed products, since all of its revenue is new or discontinued.
+  spec overall = effects.growth_of(products)
+  claim every effect: Effect {
+    if Bridge(products, top) returns bridge {
+      is_within_a_cent(
+        shown_total(bridge.steps, effect),
+        effects.eligible_total(products, effect, overall),
+      )
+    }
+  } by {
+    effects.only_eligible_products_count(products, effect, overall)
   }
 }
 
@@ -182,6 +172,20 @@ spec fn named_count(steps: [Step], effect: Effect) -> Int {
   steps.count(step => step.effect == effect and step.subject is :named(_))
 }
 
+spec fn names_as_many_as_asked(
+  steps: [Step],
+  products: [Product],
+  growth: Growth,
+  top: Int,
+) -> Bool {
+  every effect: Effect {
+    named_count(steps, effect) == contributors.named_count(
+      effects.contributor_count(products, effect, growth),
+      if effect == :volume { 0 } else { top },
+    )
+  }
+}
+
 spec fn counts_the_others(step: Step, products: [Product], growth: Growth, top: Int) -> Bool {
   if step.subject is :others(count) {
     count == effects.contributor_count(products, step.effect, growth) - top
@@ -213,8 +217,4 @@ spec fn is_within_a_cent(cents: Int, exact: Int) -> Bool {
 
 spec fn rounded(exact: Int) -> Int {
   (exact + money.exact_per_cent / 2).floor_div(money.exact_per_cent)
-}
-
-spec fn is_nearest_cent(cents: Int, exact: Int) -> Bool {
-  2 * (cents * money.exact_per_cent - exact).abs() <= money.exact_per_cent
 }

@@ -156,44 +156,18 @@ fn split(product: Product, growth: Growth) -> Split {
 
   claim result.name == product.name
   claim every effect: Effect { result.of(effect) == contribution(product, effect, growth) }
-  claim every effect: Effect { result.of(effect) == 0 or has_cause(product, effect, growth) }
-  claim every effect: Effect { is_size_of(result.size_of(effect), product, effect, growth) }
 
-  // Nothing is left unexplained.
-  claim result.of(:price)
-      + result.of(:volume)
-      + result.of(:mix)
-      + result.of(:launches)
-      + result.of(:withdrawals)
+  // No effect is invented, and nothing is left unexplained.
+  claim every effect: Effect { result.of(effect) == 0 or has_cause(product, effect, growth) }
+  claim Effect.all.sum(effect => result.of(effect))
     == product.later.revenue - product.earlier.revenue
 
-  // A product that's sold in only one period is new or discontinued, and nothing else.
+  // A product that's sold in only one period never gets a price effect, nor one of volume or mix.
   claim if product.earlier.units == 0 or product.later.units == 0 {
     result.of(:price) == 0 and result.of(:volume) == 0 and result.of(:mix) == 0
   }
 
-  claim result.of(:launches) == if product.earlier.units == 0 { product.later.revenue } else { 0 }
-  claim result.of(:withdrawals)
-    == if product.later.units == 0 { -product.earlier.revenue } else { 0 }
-
-  // What didn't change has no effect.
-  claim if has_same_price(product) { result.of(:price) == 0 }
-  claim if growth.later == growth.earlier { result.of(:volume) == 0 }
-  claim if has_same_share(product, growth) { result.of(:mix) == 0 }
-
-  // Rounding never leaves the running total short, or an exact half cent would round down. Price
-  // comes first, so it may only err high. Mix ends on an exact amount, so it may only err low.
-  spec earlier_units = product.earlier.units.units
-  spec later_units = product.later.units.units
-  claim if is_sold_in_both(product) {
-    result.of(:price) * earlier_units
-      >= product.later.revenue * earlier_units - product.earlier.revenue * later_units
-  }
-
-  claim if is_sold_in_both(product) {
-    result.of(:mix) * (earlier_units * growth.earlier)
-      <= product.earlier.revenue * (later_units * growth.earlier - earlier_units * growth.later)
-  }
+  claim every effect: Effect { is_size_of(result.size_of(effect), product, effect, growth) }
 
   (earlier, later) = (product.earlier, product.later)
   if not product.is_continuing() {

@@ -15,6 +15,19 @@ pub proof fn growth_affects_only_volume_and_mix(products: [Product]) {
   }
 }
 
+// The formulas never leave the running total short, or an exact half cent would round down. Price
+// comes first, so it may only err high. Mix ends on an exact amount, so it may only err low.
+pub proof fn rounding_never_falls_short(product: Product, growth: Growth) {
+  require is_sold_in_both(product) and growth.earlier > 0
+
+  spec earlier_units = product.earlier.units.units
+  spec later_units = product.later.units.units
+  claim contribution(product, :price, growth) * earlier_units
+    >= product.later.revenue * earlier_units - product.earlier.revenue * later_units
+  claim contribution(product, :mix, growth) * (earlier_units * growth.earlier)
+    <= product.earlier.revenue * (later_units * growth.earlier - earlier_units * growth.later)
+}
+
 proof fn rounds_up(found: Int, over: Int, under: Int) {
   require under > 0 and (found - 1) * under < over <= found * under
   claim found == -quotient(-over, under)
