@@ -1,6 +1,5 @@
 // The command, which reads the two periods' files and prints or saves their bridge.
 import cli
-import csv
 import io
 import system
 import ./axis { Axis }
@@ -93,17 +92,9 @@ fn read_period(file: Path, period: Period, edit into: Sales, category_column: St
     fail Failure { exit_code: bad_arguments, message: "{e.unquoted()}" }
   }
 
-  sales_file.read(text, period, edit into, category_column) catch e {
-    (line, reason) = match e {
-      sales_file.BadRow(row) => (row.line, "{row.problem.message}")
-      sales_file.BadCategoryColumn(column) => {
-        how_many = if column.is_repeated { "more than one" } else { "no" }
-        (column.line, "the first row has {how_many} column named {column.name}")
-      }
-      csv.ParseError(error) => (error.line, "{error.kind.message()}")
-    }
-
-    fail Failure { exit_code: bad_sales, message: "{file.display()}: line {line}: {reason}" }
+  sales_file.read(text, period, edit into, category_column) catch row {
+    message = "{file.display()}: line {row.line}: {row.problem.message()}"
+    fail Failure { exit_code: bad_sales, message }
   }
 }
 

@@ -4,22 +4,45 @@ import unicode
 import ./sales { Period, AllowedName, Sales }
 import ./spelling
 
-pub table Problem   | message: Str {
-  missing_columns   | "the first row has to name the columns product, units and price, with commas between them"
-  joined_sales      | "a quote joins lines that look like separate sales. Take out any ditto marks or stray quotes"
-  no_product        | "the product has no name"
-  row_of_totals     | "leave out a row of totals, or rename the product if it is one"
-  bad_units         | "units has to be a plain number from 0 to a trillion, with up to 6 decimal places, such as 1200"
-  bad_price         | "price has to be a plain number from 0 to a trillion, with up to 6 decimal places, such as 12.50"
-  too_many_units    | "the period's units come to more than a trillion"
-  total_as_category | "a category can't be named Total, Totals, Subtotal or Grand total"
-  two_categories    | "an earlier line puts this product in another category"
-}
-
+// Any mistake in a file. The header counts as a row, and `line` is where the row begins.
 pub data BadRow { line: Int, problem: Problem }
 
-// The header doesn't have exactly one column with the name that was given for categories.
-pub data BadCategoryColumn { line: Int, name: Text, is_repeated: Bool }
+pub type Problem =
+  | not_csv(csv.ErrorKind)
+  | missing_columns
+  | repeated_column
+  | no_category_column(Text)
+  | repeated_category_column(Text)
+  | wrong_cell_count
+  | joined_sales
+  | no_product
+  | row_of_totals
+  | bad_units
+  | bad_price
+  | too_many_units
+  | total_as_category
+  | two_categories
+
+pub fn Problem.message(self) -> Text {
+  match self {
+    :not_csv(kind) => "{kind.message()}"
+    :missing_columns =>
+      "the first row has to name the columns product, units and price, with commas between them"
+    :repeated_column => "two columns have the same name"
+    :no_category_column(name) => "the first row has no column named {name}"
+    :repeated_category_column(name) => "the first row has more than one column named {name}"
+    :wrong_cell_count => "a row has a different number of cells than the header"
+    :joined_sales =>
+      "a quote joins lines that look like separate sales. Take out any ditto marks or stray quotes"
+    :no_product => "the product has no name"
+    :row_of_totals => "leave out a row of totals, or rename the product if it is one"
+    :bad_units => "units has to be a plain number from 0 to a trillion, with up to 6 decimal places, such as 1200"
+    :bad_price => "price has to be a plain number from 0 to a trillion, with up to 6 decimal places, such as 12.50"
+    :too_many_units => "the period's units come to more than a trillion"
+    :total_as_category => "a category can't be named Total, Totals, Subtotal or Grand total"
+    :two_categories => "an earlier line puts this product in another category"
+  }
+}
 
 // Where each value is in a row, and how many cells a row has.
 data Columns { product: Size, units: Size, price: Size, category: Size?, count: Size }
@@ -33,37 +56,29 @@ pub fn read(text: Str, period: Period, edit into: Sales, category_column: Str? =
   claim if succeeds { next_row never failed and Sales.add never failed }
 
   // And only if none of those rows, nor the header, was found to join two sales.
-  claim if succeeds { check_lines.calls.size == next_row.calls.size - 1 }
-  claim if succeeds { check_lines never failed }
+  claim if succeeds { refuse_joined_sales.calls.size == next_row.calls.size - 1 }
+  claim if succeeds { refuse_joined_sales never failed }
 
   var reader = csv.reader(text, ','), lines = Lines { rest: text }
   if not next_row(edit reader) {
-    if category_column is some(name) {
-      fail BadCategoryColumn { line: 1, name, is_repeated: false }
-    }
-
+    if category_column is some(name) { fail BadRow { line: 1, problem: :no_category_column(name) } }
     fail BadRow { line: 1, problem: :missing_columns }
   }
 
-  // The category's column is looked for first, so that it's named whatever else is wrong.
-  columns = Columns {
-    category: category_column.map(name => find_category_column(reader, name)),
-    product: find_column(reader, "product"),
-    units: find_column(reader, "units"),
-    price: find_column(reader, "price"),
-    count: reader.row.size,
+  columns = find_columns(reader, category_column) catch problem {
+    fail BadRow { line: reader.line, problem }
   }
 
-  check_lines(reader, columns, edit lines)
+  refuse_joined_sales(reader, columns, edit lines)
   while next_row(edit reader) {
-    check_lines(reader, columns, edit lines)
+    refuse_joined_sales(reader, columns, edit lines)
 
     // A row of totals is refused as one, even if it has too few cells or too many.
     name = sales.read_name(unicode.trim(reader.row.get(columns.product) else ""))
       else fail BadRow { line: reader.line, problem: :row_of_totals }
 
     if reader.row.size != columns.count {
-      fail csv.ParseError { line: reader.line, kind: :wrong_cell_count }
+      fail BadRow { line: reader.line, problem: :wrong_cell_count }
     }
 
     add_row(name, reader.row, columns, period, edit into) catch problem {
@@ -84,11 +99,39 @@ fn next_row(edit reader: csv.Reader) -> Bool {
   claim if succeeds { result or last csv.Reader.next returned false }
   claim if succeeds { csv.Reader.next never failed }
 
-  while reader.next() {
+  loop {
+    has_row = reader.next() catch e { fail BadRow { line: e.line, problem: :not_csv(e.kind) } }
+    if not has_row { return false }
     if not reader.row.all(cell => cell.is_blank()) { return true }
   }
+}
 
-  false
+fn column_names(header: csv.Reader) -> List<Text> { header.row.map(cell => spelling.key(cell)) }
+
+fn find_columns(header: csv.Reader, category_column: Str?) -> Columns {
+  names = column_names(header)
+
+  // The category's column is looked for first, so that it's named whatever else is wrong.
+  Columns {
+    category: category_column.map(name => {
+      find_column(names, name, :no_category_column(name), :repeated_category_column(name))
+    }),
+    product: find_column(names, "product"),
+    units: find_column(names, "units"),
+    price: find_column(names, "price"),
+    count: names.size,
+  }
+}
+
+fn find_column(
+  names: [Text],
+  name: Str,
+  if_missing: Problem = :missing_columns,
+  if_repeated: Problem = :repeated_column,
+) -> Size {
+  key = spelling.key(name)
+  if names.count(other => other == key) > 1 { fail if_repeated }
+  names.find(key) else fail if_missing
 }
 
 // A file's lines as they're written, quotes and all. `rest` begins at the line called `number`.
@@ -106,8 +149,9 @@ fn Lines.advance_to(edit self, number: Int) -> Str {
   }
 }
 
-// To CSV, whatever lies between two ditto marks is one quoted cell, even if it's other sales.
-fn check_lines(reader: csv.Reader, columns: Columns, edit lines: Lines) {
+// Refuses the current row if two or more of its lines look like sales. To CSV, whatever lies
+// between two ditto marks is one quoted cell, even if it's other sales, which would then be lost.
+fn refuse_joined_sales(reader: csv.Reader, columns: Columns, edit lines: Lines) {
   if not reader.row.any(cell => cell.has('\n')) { return }
 
   var sale_count = 0
@@ -123,26 +167,6 @@ fn looks_like_sale(line: Str, columns: Columns) -> Bool {
   cells = line.split(',').list()
   cells.size == columns.count
     and [columns.units, columns.price].all(at => unicode.trim(cells[at]).to_float() is not none)
-}
-
-fn column_names(header: csv.Reader) -> List<Text> { header.row.map(cell => spelling.key(cell)) }
-
-fn find_column(header: csv.Reader, name: Str) -> Size {
-  names = column_names(header)
-  if names.count(other => other == name) > 1 {
-    fail csv.ParseError { line: header.line, kind: :duplicate_column }
-  }
-
-  names.find(name) else fail BadRow { line: header.line, problem: :missing_columns }
-}
-
-fn find_category_column(header: csv.Reader, name: Str) -> Size {
-  (names, key) = (column_names(header), spelling.key(name))
-  if names.count(other => other == key) > 1 {
-    fail BadCategoryColumn { line: header.line, name, is_repeated: true }
-  }
-
-  names.find(key) else fail BadCategoryColumn { line: header.line, name, is_repeated: false }
 }
 
 fn add_row(name: AllowedName, row: [Text], columns: Columns, period: Period, edit into: Sales) {

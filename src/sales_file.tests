@@ -42,8 +42,8 @@ test "a number is never guessed at" {
 test "other bad rows are refused" {
   expect revenues(header + " ,1,1") fails BadRow { line: 2, problem: :no_product }
   expect revenues(header + "a,1e12,1\nb,1,1") fails BadRow { line: 3, problem: :too_many_units }
-  expect revenues(header + "Tea,1,200,5") fails csv.ParseError { line: 2, kind: :wrong_cell_count }
-  expect revenues("product,units,price,Price") fails csv.ParseError { kind: :duplicate_column, .. }
+  expect revenues(header + "Tea,1,200,5") fails BadRow { line: 2, problem: :wrong_cell_count }
+  expect revenues("product,units,price,Price") fails BadRow { problem: :repeated_column, .. }
 }
 
 test "a damaged file is read or refused, without a panic" (position: u16, new_byte: u8?) {
@@ -67,9 +67,9 @@ test "a blank row is ignored wherever it is, however many cells it has" {
 }
 
 test "a row that's only partly blank is refused" {
-  expect revenues(header + each("Tea", ",1", "Tea,1", "Tea,1,1,", ",,,x")) fails csv.ParseError {
+  expect revenues(header + each("Tea", ",1", "Tea,1", "Tea,1,1,", ",,,x")) fails BadRow {
     line: 2,
-    kind: :wrong_cell_count,
+    problem: :wrong_cell_count,
   }
 
   expect revenues("note,{header}x,,,") fails BadRow { line: 2, problem: :no_product }
@@ -174,7 +174,7 @@ test "however names are spaced, each is one product, as first spelled" (slips: L
 test "so is each column" (slips: List<Slip>) {
   columns = ["Product", "Units", "Price"].map(name => respelled(name, slips)).join(",")
   expect revenues("{columns}\nTea,2,5") == [("Tea", 1000)]
-  expect revenues("{columns},units") fails csv.ParseError { kind: :duplicate_column, .. }
+  expect revenues("{columns},units") fails BadRow { problem: :repeated_column, .. }
 }
 
 test "and spacing alone is no name" (slips: List<Slip>) {
@@ -225,9 +225,9 @@ test "only those four words are caught, and only as a product's whole name" {
 }
 
 test "a row may end before its product" {
-  expect revenues("units,price,product\nTotal,1") fails csv.ParseError {
+  expect revenues("units,price,product\nTotal,1") fails BadRow {
     line: 2,
-    kind: :wrong_cell_count,
+    problem: :wrong_cell_count,
   }
 }
 
@@ -249,16 +249,16 @@ test "any column may give the categories" {
 }
 
 test "it has to be there just once" {
-  expect categories_in(each("", header, "product;category\n")) fails BadCategoryColumn {
+  expect categories_in(each("", header, "product;category\n")) fails BadRow {
     line: 1,
-    name: "category",
-    is_repeated: false,
+    problem: :no_category_column("category"),
   }
 
-  expect categories_in(
-    "\nCategory,Product,{category_header}",
-    each("category", "product"),
-  ) fails BadCategoryColumn { line: 2, is_repeated: true, .. }
+  column = each("category", "product")
+  expect categories_in("\nCategory,Product,{category_header}", column) fails BadRow {
+    line: 2,
+    problem: :repeated_category_column(column),
+  }
 }
 
 test "the column and the categories match as products do" (slips: List<Slip>) {

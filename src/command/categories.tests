@@ -162,7 +162,7 @@ test "a mistake in the categories names the file, and the line or the column" wi
     expect table_of("CATEGORY,{category_header}", tea, " --by Category")
       == refusal(1, "a.csv: line 1: the first row has more than one column named Category")
     expect table_of("{tea}Jam,Subtotal,1,1\n", tea, " --by category")
-      == refusal(1, "a.csv: line 3: {sales_file.Problem.total_as_category.message}")
+      == refusal(1, "a.csv: line 3: {sales_file.Problem.total_as_category.message()}")
   })
 }
 

@@ -36,7 +36,7 @@ test "a bad row stops the run, however many good ones are around it" with scenar
     for files in ["bad.csv 2026.csv", "2025.csv bad.csv"] {
       for options in ["", " --table", " -o saved"] {
         expect run_command("{files}{options}")
-          == refusal(1, "bad.csv: line 105: {sales_file.Problem.bad_units.message}")
+          == refusal(1, "bad.csv: line 105: {sales_file.Problem.bad_units.message()}")
       }
     }
 
@@ -47,7 +47,16 @@ test "a bad row stops the run, however many good ones are around it" with scenar
 test "a return is refused, and a blank line above it still counts as a line" with scenarios {
   with_tool(() => {
     expect table_of("{header_row}Tea,100,2\n", "{header_row}Tea,120,2\n\nTea,-5,2\n")
-      == refusal(1, "b.csv: line 4: {sales_file.Problem.bad_units.message}")
+      == refusal(1, "b.csv: line 4: {sales_file.Problem.bad_units.message()}")
+  })
+}
+
+test "a repeated column and a row with too many cells each have their message" with scenarios {
+  with_tool(() => {
+    expect table_of("product,units,price,Price\n", header_row)
+      == refusal(1, "a.csv: line 1: two columns have the same name")
+    expect table_of(header_row, "{header_row}Tea,1,200,5\n")
+      == refusal(1, "b.csv: line 2: a row has a different number of cells than the header")
   })
 }
 
