@@ -107,6 +107,8 @@ fn draw_page(
   width = max(frame.right, margin + text_width) + margin
   height = max(footnotes_y, notes_y + (notes.size - 1) * footnote_spacing) + 16
   cut: Html = if axis.is_cut() { draw_cut(axis, frame, notation.symbol, footnotes_y) } else { "" }
+
+  // A saved chart is known by how this begins, so `saving.output_starts` has to keep in step.
   picture: Html = """
     <svg xmlns="http://www.w3.org/2000/svg" width="{width}" height="{height}" viewBox="0 0 {width} {height}" role="img" font-family="Helvetica, Arial, sans-serif" font-size="{small_font}" fill="{ink}">
     <title>{subheading}</title>

@@ -9,6 +9,7 @@ import ./chart
 import ./money { Notation, Scale }
 import ./sales { Period, Sales }
 import ./sales_file
+import ./saving
 import ./statement
 import ./wording { PeriodNames, Scope }
 
@@ -53,8 +54,8 @@ const output_lost: u8 = 3
 claim never uses files except [
   io.read_text,
   io.is_same_file,
-  may_write_to,
-  holds_sales,
+  saving.may_write_to,
+  saving.holds_sales,
   io.save_or_print,
 ]
 
@@ -68,7 +69,7 @@ claim before io.save_or_print(out, _) {
 
 claim before io.save_or_print(out, _) {
   if out is some(target) {
-    may_write_to(target) returned true and holds_sales(target) returned false
+    saving.may_write_to(target) returned true and saving.holds_sales(target) returned false
   }
 }
 
@@ -134,62 +135,13 @@ fn render(options: Options, bridge: Bridge, scope: Scope, scale: Scale?) -> Text
   chart.draw(bridge, Axis(bridge, may_cut: not options.no_cut), names, notation, scope)
 }
 
-const output_starts: [Str] = ["<svg", "Revenue rose by", "Revenue fell by", "Revenue was unchanged"]
-
-// These may lead to a file, but they add to it, and never replace it.
-const standard_streams: [Str] = [
-  "/dev/stdout", "/dev/stderr", "/dev/fd/1", "/dev/fd/2", "/proc/self/fd/1", "/proc/self/fd/2",
-]
-
-fn may_write_to(out: Path) -> Bool uses files.read {
-  claim if succeeds and result and not standard_streams.has(out.display()) {
-    is_regular_file(out) returned false
-      or any is_empty_or_output(file) returned true { file.name == out.display() }
-  }
-
-  if standard_streams.has(out.display()) or not is_regular_file(out) { return true }
-  file = io.open(out) catch io.Error { reason: :denied, .. } { return false }
-  is_empty_or_output(file)
-}
-
-// A pipe or a device isn't read, since that could wait for ever, and it has nothing to lose.
-fn is_regular_file(path: Path) -> Bool { io.stat(path) is some(stat) and stat.kind == :file }
-
-fn is_empty_or_output(file: io.File) -> Bool uses files.read {
-  claim every contents: List<u8> {
-    if succeeds and io.holds(file.name, contents) {
-      result == (contents.is_empty() or output_starts.any(start => contents.starts_with(start)))
-    }
-  }
-
-  for start in output_starts {
-    if file.read_exact(0, start.size) is some(found) and found == start.bytes { return true }
-  }
-
-  file.read_exact(0, 1) is none
-}
-
-// Sales may begin as the output does, with a column such as "Revenue rose by".
-fn holds_sales(file: Path) -> Bool uses files.read {
-  is_regular_file(file) and sales_file.has_header(io.read(file).utf8_lossy())
-}
-
 fn save(options: Options, output: Str) {
-  if options.out is some(out) {
-    if io.is_same_file(out.path(), options.earlier.path())
-        or io.is_same_file(out.path(), options.later.path()) {
-      fail Failure { exit_code: bad_arguments, message: "--out is one of the inputs" }
-    }
-
-    if not may_write_to(out.path()) or holds_sales(out.path()) {
-      fail Failure {
-        exit_code: bad_arguments,
-        message: "{out.text()} isn't a chart or a table from bridge. To replace it, delete it first",
-      }
+  saving.save_or_print(output, options.out, options.earlier.path(), options.later.path()) catch e {
+    fail match e {
+      saving.Refusal(refusal) => Failure { exit_code: bad_arguments, message: refusal.message }
+      io.Error(error) => Failure { exit_code: output_lost, message: "{error.unquoted()}" }
     }
   }
-
-  io.save_or_print(options.out?.path(), add => add(output))
 }
 
 fn run(options: Options) {
@@ -199,10 +151,7 @@ fn run(options: Options) {
   read_period(options.later.path(), :later, edit all_sales, options.by)
 
   (bridge, scope) = explain(all_sales, options)
-  output = render(options, bridge, scope, scale)
-  save(options, output) catch io.Error(e) {
-    fail Failure { exit_code: output_lost, message: "{e.unquoted()}" }
-  }
+  save(options, render(options, bridge, scope, scale))
 }
 
 fn main() -> u8 {

@@ -12,7 +12,8 @@ pub data Scope {
   moved: Size = 0,       // How many products changed category, or moved in or out of that one.
 }
 
-// As in "Revenue rose by $270.00 (+11.7%) in Drinks".
+// As in "Revenue rose by $270.00 (+11.7%) in Drinks". A saved table is known by its first words, so
+// `saving.output_starts` has to keep in step with them.
 pub fn headline(figures: Figures, notation: Notation, scope: Scope) -> Text {
   words = change_in_words(figures, notation)
   if scope.only is some(category) { "{words} in {category}" } else { words }
