@@ -6,41 +6,13 @@ import ./axis { Axis }
 import ./bridge { Bridge }
 import ./categories
 import ./chart
-import ./money { Notation, Scale }
+import ./money { Notation }
+import ./options { Options }
 import ./sales { Period, Sales }
 import ./sales_file
 import ./saving
 import ./statement
-import ./wording { PeriodNames, Scope }
-
-// Explains the change in revenue between two periods as price, volume, mix, new products and
-// discontinued ones. EARLIER and LATER are CSV files with the columns product, units and price.
-data Options {
-  earlier: cli.File,
-  later: cli.File,
-  out: cli.File?,   // save to this file, and print nothing
-  table: Bool,      // write a plain-text table, in place of the SVG chart
-  top: Size = 2,    // how many products or categories to break out of each effect
-  no_cut: Bool,     // keep the whole axis, even if the totals dwarf the steps
-  from: Text?,      // the earlier period's name, in place of its file's
-  to: Text?,        // the later period's name, in place of its file's
-  currency: Text?,  // a symbol to put before amounts
-  scale: Text?,     // round amounts to thousands or millions
-  by: Text?,        // the column that gives each product's category
-  only: Text?,      // with --by, explain just this category, product by product
-} where only is none or by is not none, "--only needs --by"
-
-Options is cli.Cli {
-  earlier as "EARLIER",
-  later as "LATER",
-  out as "-o --out FILE",
-  from as "--from NAME",
-  to as "--to NAME",
-  currency as "--currency SYMBOL",
-  scale as "--in UNIT",
-  by as "--by COLUMN",
-  only as "--only NAME"
-}
+import ./wording { Scope }
 
 data Failure { exit_code: u8, message: Text }
 
@@ -80,14 +52,6 @@ claim before io.save_or_print(_, _) {
   sales_file.read.calls.size == 2 and sales_file.read never failed
 }
 
-// A choice in `Options` would be refused without repeating the word.
-fn read_scale(word: Str) -> Scale {
-  Scale.from_name(word) else fail Failure {
-    exit_code: bad_arguments,
-    message: "--in takes thousands or millions, not {word}",
-  }
-}
-
 fn read_period(file: Path, period: Period, edit into: Sales, category_column: Str?) {
   text = io.read_text(file) catch e {
     fail Failure { exit_code: bad_arguments, message: "{e.unquoted()}" }
@@ -97,17 +61,6 @@ fn read_period(file: Path, period: Period, edit into: Sales, category_column: St
     message = "{file.display()}: line {row.line}: {row.problem.message()}"
     fail Failure { exit_code: bad_sales, message }
   }
-}
-
-// Periods are named after their files, or after the whole paths if that's what tells them apart.
-fn period_names(earlier_path: Str, later_path: Str) -> (Str, Str) {
-  (earlier, later) = (stem(earlier_path), stem(later_path))
-  if earlier == later { (earlier_path, later_path) } else { (earlier, later) }
-}
-
-fn stem(path: Str) -> Str {
-  (_, file_name) = path.cut_last('/')
-  (file_name else path).trim_suffix(".csv").trim_suffix(".CSV")
 }
 
 fn explain(take all_sales: Sales, options: Options) -> (Bridge, Scope) {
@@ -127,10 +80,8 @@ fn explain(take all_sales: Sales, options: Options) -> (Bridge, Scope) {
   (Bridge(category.products, options.top), Scope { column: options.by, only: category.name, moved })
 }
 
-fn render(options: Options, bridge: Bridge, scope: Scope, scale: Scale?) -> Text {
-  (earlier, later) = period_names(options.earlier.text(), options.later.text())
-  names = PeriodNames { earlier: options.from else earlier, later: options.to else later }
-  notation = Notation { symbol: options.currency else "", scale }
+fn render(options: Options, bridge: Bridge, notation: Notation, scope: Scope) -> Text {
+  names = options.period_names()
   if options.table { return statement.write(bridge, names, notation, scope) }
   chart.draw(bridge, Axis(bridge, may_cut: not options.no_cut), names, notation, scope)
 }
@@ -145,13 +96,16 @@ fn save(options: Options, output: Str) {
 }
 
 fn run(options: Options) {
-  scale = options.scale.map(word => read_scale(word))
+  notation = options.notation() catch e {
+    fail Failure { exit_code: bad_arguments, message: e.message }
+  }
+
   var all_sales = Sales.new()
   read_period(options.earlier.path(), :earlier, edit all_sales, options.by)
   read_period(options.later.path(), :later, edit all_sales, options.by)
 
   (bridge, scope) = explain(all_sales, options)
-  save(options, render(options, bridge, scope, scale))
+  save(options, render(options, bridge, notation, scope))
 }
 
 fn main() -> u8 {

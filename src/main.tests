@@ -170,9 +170,6 @@ test "the table has a right-to-left symbol just as it was typed" with scenarios 
   })
 }
 
-expect period_names("in/Q1.csv", "Q2.CSV") == ("Q1", "Q2")
-expect period_names("a/sales.csv", "b/sales.csv") == ("a/sales.csv", "b/sales.csv")
-
 test "files of one name give the periods their whole paths" with scenarios {
   expected = """
     Revenue was unchanged
