@@ -69,36 +69,20 @@ pub fn draw(
   bridge: Bridge,
   axis: Axis,
   names: PeriodNames,
-  notation: Notation,
+  asked_for: Notation,
   scope: Scope = Scope {},
 ) -> Text {
-  // Numbers come right after both of these.
-  symbol = direction.isolated(notation.symbol)
-  column = scope.column.map(name => direction.isolated(name))
-  marked = columns.notation_for(bridge, Notation { ..notation, symbol })
-  draw_page(bridge, axis, names, marked, Scope { ..scope, column })
-}
-
-fn draw_page(
-  bridge: Bridge,
-  axis: Axis,
-  names: PeriodNames,
-  notation: Notation,
-  scope: Scope,
-) -> Text {
+  notation = with_marks(columns.notation_for(bridge, asked_for))
   figures = Figures(bridge, notation.precision())
   groups = columns.arrange(figures, axis, names, notation)
   frame = frame_for(groups, axis, notation.symbol)
   heading = wording.headline(figures, notation, scope)
   subheading = "Revenue bridge from {names.earlier} to {names.later}"
-  notes = wording.notes(scope)
+  notes = notes_with_marks(scope)
 
-  var text_width = max(lettering.width(heading, heading_font), lettering.width(subheading, 14))
-  if scope.column is not none {
-    text_width = max(text_width, lettering.generous_width(heading, heading_font))
-    for note in notes {
-      text_width = max(text_width, lettering.generous_width(note, small_font))
-    }
+  var text_width = max(heading_width(heading, scope), lettering.width(subheading, 14))
+  for note in notes {
+    text_width = max(text_width, lettering.generous_width(note, small_font))
   }
 
   // There's always room for one footnote. The cut's comes first.
@@ -123,6 +107,34 @@ fn draw_page(
 
     """
   picture.xml()
+}
+
+// With categories, the headline may end in one's name, and the notes have the column's. Those can
+// be of any length in any alphabet, so they're measured generously. Otherwise the headline has just
+// our own words and an amount, and the generous measure would widen some pictures for nothing.
+fn heading_width(heading: Str, scope: Scope) -> Int {
+  if scope.column is none {
+    lettering.width(heading, heading_font)
+  } else {
+    lettering.generous_width(heading, heading_font)
+  }
+}
+
+// Right-to-left letters would reorder a number that follows them. That can happen in three places,
+// which these three functions mark: after a currency's symbol, after the column's name in a note,
+// and after a name in a tooltip.
+fn with_marks(notation: Notation) -> Notation {
+  Notation { ..notation, symbol: direction.isolated(notation.symbol) }
+}
+
+fn notes_with_marks(scope: Scope) -> List<Text> {
+  wording.notes(Scope { ..scope, column: scope.column.map(name => direction.isolated(name)) })
+}
+
+// All that's written about a column, as in "Drinks Like-for-like units +20.0% +80".
+fn tooltip_with_marks(column: Column) -> Text {
+  texts = [direction.isolated(column.name), column.units_label, column.amount]
+  texts.filter(text => not text.is_empty()).join(" ")
 }
 
 // Every other group is shaded, to show which columns belong together.
@@ -188,7 +200,7 @@ fn draw_columns(all_columns: [Column], frame: Frame) -> List<Html> {
     // outline keeps grid lines from striking through it.
     bar = column.bar
     shapes.push("""
-      <rect class="{column.kind.name}" x="{left}" y="{bar.top}" width="{bar_width}" height="{bar.bottom - bar.top}" fill="{color(column.kind)}"><title>{column.in_full().trim()}</title></rect>
+      <rect class="{column.kind.name}" x="{left}" y="{bar.top}" width="{bar_width}" height="{bar.bottom - bar.top}" fill="{color(column.kind)}"><title>{tooltip_with_marks(column).trim()}</title></rect>
       <text class="amount" x="{middle}" y="{bar.top - 7}" text-anchor="middle" font-weight="bold" stroke="#fafbfc" stroke-width="4" stroke-linejoin="round" paint-order="stroke">{column.amount}</text>
       {draw_lines(label_of(column, frame.column_width), middle, plot.bottom + 20)}
 

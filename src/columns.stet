@@ -1,7 +1,6 @@
 // What the chart shows, from left to right: a group of columns for each total and each effect.
 import ./axis { Axis }
 import ./bridge { Bridge, Step }
-import ./direction
 import ./effects { Effect }
 import ./figures { EffectFigure, Figures }
 import ./money { Cents, Notation }
@@ -18,12 +17,6 @@ pub data Column {
   amount: Text,
   name: Text = "",
   units_label: Text = "",
-}
-
-// All that's written about a column, as in "Drinks Like-for-like units +20.0% +80".
-pub fn Column.in_full(self) -> Text {
-  texts = [direction.isolated(@name), @units_label, @amount]
-  texts.filter(text => not text.is_empty()).join(" ")
 }
 
 // Effects show their subtotals if any of them has more than one column to add up.
