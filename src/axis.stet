@@ -72,18 +72,20 @@ pub fn Axis.ticks(self) -> List<Cents> {
   List.filled_by(Int((@high - @low) / @tick) + 1, index => @low + @tick * index)
 }
 
-// Shortens a tick's amount, as in $4.25M, but never rounds it.
+// Shortens a tick's amount, as in $4.25M, but never rounds it. All the labels have the same suffix
+// and places: the largest suffix, and then the fewest places, that show every tick exactly.
 pub fn Axis.label(self, tick: Cents, symbol: Str) -> Text {
   in_full = money.Notation { symbol, shows_cents: @tick % 100 != 0 }
   largest = max(@high, -@low)
   if tick == 0 or largest < shortest_abbreviated { return in_full.amount(tick) }
 
   for (size, suffix) in abbreviations {
-    if largest >= size and @tick % (size / 100) == 0 {
-      in_units =
-        money.Notation { symbol, shows_cents: @tick % size != 0 }.amount(tick / (size / 100))
-      needs_one_place = @tick % size != 0 and @tick % (size / 10) == 0
-      return "{if needs_one_place { in_units.trim_suffix("0") } else { in_units[..] }}{suffix}"
+    if largest < size { continue }
+    for places in 0..=most_places {
+      last_digit = size / 10.pow(places)
+      if @tick % last_digit == 0 {
+        return money.write(symbol, tick / last_digit, places, suffix)
+      }
     }
   }
 
@@ -91,6 +93,7 @@ pub fn Axis.label(self, tick: Cents, symbol: Str) -> Text {
 }
 
 const shortest_abbreviated = 100_000 * 100
+const most_places = 2
 
 const abbreviations: List<(Cents, Text)> = [
   (1_000_000_000_000 * 100, "T"),

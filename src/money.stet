@@ -36,21 +36,27 @@ pub fn Notation.precision(self) -> Precision {
 pub fn Notation.amount(self, cents: Cents) -> Text {
   require cents % @precision() == 0
 
-  digits = cents.abs() / @precision()
-  (whole, ending) = match @scale {
-    none if @shows_cents => (digits / 100, ".{Int(digits % 100).zero_pad(2)}")
-    none => (digits, "")
-    some(:thousands) => (digits, "K")
-    some(:millions) => (digits / 10, ".{digits % 10}M")
+  (places, suffix) = match @scale {
+    none => (if @shows_cents { 2 } else { 0 }, "")
+    some(:thousands) => (0, "K")
+    some(:millions) => (1, "M")
   }
 
-  sign = if cents < 0 { "−" } else { "" }
-  "{sign}{@symbol}{whole.text().with_commas()}{ending}"
+  write(@symbol, cents / @precision(), places, suffix)
 }
 
 // As in +$1,250.00.
 pub fn Notation.change(self, cents: Cents) -> Text {
   if cents > 0 { "+{@amount(cents)}" } else { @amount(cents) }
+}
+
+// Writes `digits` with the last `places` of them after the point, so −425 may be −$4.25M.
+pub fn write(symbol: Str, digits: i128, places: Size, suffix: Str) -> Text {
+  sign = if digits < 0 { "−" } else { "" }
+  per_whole = 10.pow(places)
+  whole = (digits.abs() / per_whole).text().with_commas()
+  if places == 0 { return "{sign}{symbol}{whole}{suffix}" }
+  "{sign}{symbol}{whole}.{Int(digits.abs() % per_whole).zero_pad(places)}{suffix}"
 }
 
 // As in +4.2%. There's no such thing as a percentage of nothing.
