@@ -4,24 +4,9 @@ import ./money { Scale }
 import ./sales { AllowedName, Period, Price, Product, Sales, Units }
 import ./sales_file
 
-// There are few names, so that generated rows often meet in one product.
-pub type Name = tea | jam | oats | rye | figs
-
-// The ranges reach the limits on sales, given up to a thousand rows.
-pub type RowUnits = Units where it <= 1_000_000_000
-
-pub data Row { period: Period, name: Name, units: RowUnits, price: Price }
-
 pub fn named(text: Str) -> AllowedName { sales.read_name(text) else panic("not a total") }
 
-pub fn products_of(rows: [Row]) -> List<Product> {
-  var all_sales = Sales.new()
-  for row in rows {
-    all_sales.add(row.period, named(row.name.name), row.units, row.price)
-  }
-
-  all_sales.products()
-}
+// ## Written by hand
 
 // Takes each product's earlier units and price, and then its later ones.
 pub fn products(rows: [(Str, Units, Price, Units, Price)]) -> List<Product> {
@@ -34,6 +19,24 @@ pub fn products(rows: [(Str, Units, Price, Units, Price)]) -> List<Product> {
   all_sales.products()
 }
 
+// Takes each period's rows, which have a product, a category, units and a price.
+pub fn sales_from(earlier: Str, later: Str) -> Sales {
+  var all_sales = Sales.new()
+  for (period, rows) in [(Period.earlier, earlier), (Period.later, later)] {
+    sales_file.read("product,category,units,price\n{rows}", period, edit all_sales, "category")
+  }
+
+  all_sales
+}
+
+pub fn categories_from(earlier: Str, later: Str) -> List<Category> {
+  grouped(sales_from(earlier, later))
+}
+
+fn grouped(all_sales: Sales) -> List<Category> {
+  categories.group(all_sales.products(), all_sales.category_names())
+}
+
 // Revenue goes from 2,300 to 2,570, by price −10, volume +500, mix −350, new +430 and
 // discontinued −300.
 pub fn shop() -> List<Product> {
@@ -43,19 +46,6 @@ pub fn shop() -> List<Product> {
     ("Oats", 0, 0, 43, 10),
     ("Rye", 30, 10, 0, 0),
   ])
-}
-
-// Adds a product that sells steadily, which may be large enough to dwarf the others' steps.
-pub fn beside_steady_seller(rows: [Row], price: Price) -> List<Product> {
-  products_of(rows) + products([("steady", 1_000_000_000, price, 1_000_000_000, price)])
-}
-
-// A row of everyday size. Generated `Row`s tend to be tiny or huge, so that one step hides the
-// rest.
-pub data ShopRow { period: Period, name: Name, units: u8, price_in_tenths_of_a_cent: u16 }
-
-pub fn products_of_shop(rows: [ShopRow]) -> List<Product> {
-  products_of(rows.map(row => row.as_row()))
 }
 
 // Cases that generated rows may miss.
@@ -78,42 +68,58 @@ pub fn Case.products(self) -> List<Product> {
   }
 }
 
-// Takes each period's rows, which have a product, a category, units and a price.
-pub fn sales_from(earlier: Str, later: Str) -> Sales {
-  var all_sales = Sales.new()
-  for (period, rows) in [(Period.earlier, earlier), (Period.later, later)] {
-    sales_file.read("product,category,units,price\n{rows}", period, edit all_sales, "category")
-  }
+// ## Generated
 
-  all_sales
-}
+// There are few names, so that generated rows often meet in one product.
+pub type Name = tea | jam | oats | rye | figs
 
-pub fn categories_from(earlier: Str, later: Str) -> List<Category> {
-  all_sales = sales_from(earlier, later)
-  categories.group(all_sales.products(), all_sales.category_names())
-}
+// The ranges reach the limits on sales, given up to a thousand rows.
+pub type RowUnits = Units where it <= 1_000_000_000
+
+pub data Row { period: Period, name: Name, units: RowUnits, price: Price }
 
 // The category that each of the five products has in each file.
 pub type Shelf = drinks | food | kit
 pub data Shelving { earlier: [Shelf; 5], later: [Shelf; 5] }
 
-pub fn categories_of(rows: [Row], shelving: Shelving) -> List<Category> {
+// Without a `shelving`, no product has a category.
+fn sales_of(rows: [Row], shelving: Shelving? = none) -> Sales {
   var all_sales = Sales.new()
   for row in rows {
-    all_sales.add(row.period, named(row.name.name), row.units, row.price)
-    shelves = if row.period == :earlier { shelving.earlier } else { shelving.later }
-    if row.units > 0 {
-      all_sales.categorize(row.period, named(row.name.name), named(shelves[Int(row.name)].name))
+    name = named(row.name.name)
+    all_sales.add(row.period, name, row.units, row.price)
+    if shelving is some(both) and row.units > 0 {
+      shelves = if row.period == :earlier { both.earlier } else { both.later }
+      all_sales.categorize(row.period, name, named(shelves[Int(row.name)].name))
     }
   }
 
-  categories.group(all_sales.products(), all_sales.category_names())
+  all_sales
 }
+
+pub fn products_of(rows: [Row]) -> List<Product> { sales_of(rows).products() }
+
+pub fn categories_of(rows: [Row], shelving: Shelving) -> List<Category> {
+  grouped(sales_of(rows, shelving))
+}
+
+// Adds a product that sells steadily, which may be large enough to dwarf the others' steps.
+pub fn beside_steady_seller(rows: [Row], price: Price) -> List<Product> {
+  products_of(rows) + products([("steady", 1_000_000_000, price, 1_000_000_000, price)])
+}
+
+// A row of everyday size. Generated `Row`s tend to be tiny or huge, so that one step hides the
+// rest.
+pub data ShopRow { period: Period, name: Name, units: u8, price_in_tenths_of_a_cent: u16 }
 
 pub fn ShopRow.as_row(self) -> Row {
   units = sales.read_units("{@units}") else panic("in range")
   price = sales.read_price("{@price_in_tenths_of_a_cent}e-3") else panic("in range")
   Row { period: @period, name: @name, units, price }
+}
+
+pub fn products_of_shop(rows: [ShopRow]) -> List<Product> {
+  products_of(rows.map(row => row.as_row()))
 }
 
 // A total within a cent of a few halves of 1K or 0.1M, where rounding turns.
