@@ -1,9 +1,9 @@
-import big { Integer }
+import ./model { Fraction, fraction }
 import ./samples { Name, Row, Shelf, Shelving }
 
 fn totals(bridge: Bridge) -> List<Cents> { Effect.all.map(effect => bridge.total(effect)) }
 
-test "an example worked by hand" {
+test "the shop's totals are as worked by hand" {
   bridge = Bridge(samples.shop())
   expect bridge.opening == 230_000 and bridge.closing == 257_000
   expect totals(bridge) == [-1000, 50_000, -35_000, 43_000, -30_000]
@@ -48,81 +48,14 @@ test "breaking out products changes no effect's total" (rows: List<Row>) {
   expect totals(Bridge(products, each(1..5))) == totals(Bridge(products))
 }
 
-// The model works in exact fractions of a cent, from the textbook formulas.
-data Fraction { over: Integer, under: Integer }
-
-fn fraction(over: i128, under: i128 = 1) -> Fraction {
-  Fraction { over: Integer.from_i128(over), under: Integer.from_i128(under) }
-}
-
-fn Fraction.plus(self, other: Fraction) -> Fraction {
-  over = @over.mul(other.under).add(other.over.mul(@under))
-  Fraction { over, under: @under.mul(other.under) }
-}
-
-fn Fraction.times(self, other: Fraction) -> Fraction {
-  Fraction { over: @over.mul(other.over), under: @under.mul(other.under) }
-}
-
-fn Fraction.minus(self, other: Fraction) -> Fraction { @plus(other.times(fraction(-1))) }
-
-fn Fraction.abs(self) -> Fraction { Fraction { over: @over.abs(), under: @under } }
-fn Fraction.sign(self) -> Int { @over.compare(Integer.from_i128(0)) }
-
-// Half a cent has to round upward. So may an amount that's short of it by a trillionth of a
-// currency unit for each of the five products.
-fn Fraction.rounds_to(self, cents: Cents) -> Bool {
-  error = @minus(fraction(cents))
-  error.over.mul_int(2).compare(error.under) < 0
-    and error.over.mul_int(10_000_000_000).compare(error.under.mul_int(-5_000_000_005)) >= 0
-}
-
-fn units_of(rows: [Row], period: sales.Period, name: Name) -> Int {
-  rows.filter(row => row.period == period and row.name == name).sum(row => row.units.units)
-}
-
-fn revenue_of(rows: [Row], period: sales.Period, name: Name) -> Fraction {
-  matching = rows.filter(row => row.period == period and row.name == name)
-  fraction(matching.sum(row => i128(row.units.units) * row.price.units), 10_000_000_000)
-}
-
-// Returns each product's part in the effect.
-fn model_effect(rows: [Row], effect: Effect) -> Map<Name, Fraction> {
-  both = Name.all.filter(name => sales.Period.all.all(period => units_of(rows, period, name) > 0))
-  all_before = both.sum(name => units_of(rows, :earlier, name))
-  all_after = both.sum(name => units_of(rows, :later, name))
-
-  var parts = Map<Name, Fraction>()
-  for name in Name.all {
-    (q0, q1) = (units_of(rows, :earlier, name), units_of(rows, :later, name))
-    (r0, r1) = (revenue_of(rows, :earlier, name), revenue_of(rows, :later, name))
-    if not both.has(name) {
-      if effect == :launches and q0 == 0 { parts[name] = r1 }
-      if effect == :withdrawals and q1 == 0 { parts[name] = fraction(0).minus(r0) }
-      continue
-    }
-
-    (p0, p1) = (r0.times(fraction(1, q0)), r1.times(fraction(1, q1)))
-    (share0, share1) = (fraction(q0, all_before), fraction(q1, all_after))
-    parts[name] = match effect {
-      :price => p1.minus(p0).times(fraction(q1))
-      :volume => fraction(all_after - all_before).times(share0).times(p0)
-      :mix => share1.minus(share0).times(fraction(all_after)).times(p0)
-      :launches | :withdrawals => fraction(0)
-    }
-  }
-
-  parts
-}
-
 fn check_running_total(rows: [Row]) {
   bridge = Bridge(samples.products_of(rows))
   var exact = fraction(0), shown = bridge.opening
-  for name in Name.all { exact = exact.plus(revenue_of(rows, :earlier, name)) }
+  for name in Name.all { exact = exact.plus(model.revenue_of(rows, :earlier, name)) }
   expect exact.rounds_to(shown)
 
   for effect in Effect.all {
-    for _, part in model_effect(rows, effect) { exact = exact.plus(part) }
+    for _, part in model.by_product(rows, effect) { exact = exact.plus(part) }
     shown += bridge.total(effect)
     expect exact.rounds_to(shown)
   }
@@ -135,7 +68,10 @@ test "the running total matches the textbook formulas" (rows: List<Row>) {
 }
 
 // With few units, and prices in half cents, the total often lands right between two cents.
-test "and does so where it's a close call" (rows: List<samples.ShopRow>, has_one_price: Bool) {
+test "the running total matches the textbook formulas where it's close to half a cent" (
+  rows: List<samples.ShopRow>,
+  has_one_price: Bool,
+) {
   check_running_total(rows.map(row => {
     half_cents = if has_one_price { 201 } else { row.price_in_tenths_of_a_cent % 4 }
     units = sales.read_units("{row.units % 8}") else panic("in range")
@@ -149,7 +85,7 @@ fn check_ranking(rows: [Row], top: Size) {
   bridge = Bridge(samples.products_of(rows), top)
   allowance = fraction(1, 1_000_000)
   for effect in Effect.all {
-    var rest = model_effect(rows, effect)
+    var rest = model.by_product(rows, effect)
     for step in bridge.steps {
       if step.effect != effect { continue }
       :named(text) = step.subject else continue
@@ -170,7 +106,7 @@ fn first_mention(rows: [Row], name: Name) -> Int {
   rows.find_where(row => row.name == name) else rows.size
 }
 
-test "contributors are ranked by the textbook formulas" (rows: List<Row>, top: u8) {
+test "products are ranked by the textbook formulas" (rows: List<Row>, top: u8) {
   check_ranking(rows, 1 + top % 5)
 }
 
@@ -189,7 +125,7 @@ fn rows_that_often_tie(counts: [[u8; 4]], price: sales.Price) -> List<Row> {
   rows
 }
 
-test "and equal ones go in file order" (counts: [[u8; 4]; 5], price: sales.Price, top: u8) {
+test "products of equal size go in file order" (counts: [[u8; 4]; 5], price: sales.Price, top: u8) {
   for product_count in 2..=5 {
     rows = rows_that_often_tie(counts[..product_count], price)
     check_ranking(rows, 1 + top % 5)
@@ -197,7 +133,7 @@ test "and equal ones go in file order" (counts: [[u8; 4]; 5], price: sales.Price
   }
 }
 
-test "a tie in price goes in file order too" {
+test "products that tie in price go in file order" {
   // Tea's average price rises by a third, and jam's falls by a third.
   rows = [
     Row { period: :earlier, name: :tea, units: 2, price: 1 },
@@ -211,7 +147,7 @@ test "a tie in price goes in file order too" {
   check_ranking(rows.reversed(), 1)
 }
 
-test "and so does one of less than a trillionth" {
+test "products that tie at less than a trillionth go in file order" {
   // Tea's mix is half a trillionth, and jam's is minus that.
   rows = [
     Row { period: :earlier, name: :tea, units: 0.000001, price: 0.000001 },
@@ -223,26 +159,6 @@ test "and so does one of less than a trillionth" {
   check_ranking(rows.reversed(), 1)
 }
 
-// Returns the rows of the products that count in a category.
-fn rows_in(shelf: Shelf, rows: [Row], shelving: Shelving) -> List<Row> {
-  rows.filter(row => {
-    if units_of(rows, :later, row.name) > 0 { return shelving.later[Int(row.name)] == shelf }
-    units_of(rows, :earlier, row.name) > 0 and shelving.earlier[Int(row.name)] == shelf
-  })
-}
-
-// Returns each category's amount, from its own rows alone.
-fn model_by_category(rows: [Row], shelving: Shelving, effect: Effect) -> Map<Shelf, Fraction> {
-  Map.of(Shelf.all, shelf => {
-    var amount = fraction(0)
-    for _, part in model_effect(rows_in(shelf, rows, shelving), effect) {
-      amount = amount.plus(part)
-    }
-
-    (shelf, amount)
-  })
-}
-
 fn check_categories(rows: [Row], shelving: Shelving, top: Size) {
   bridge = Bridge.by_category(samples.categories_of(rows, shelving), top)
   plain = Bridge(samples.products_of(rows))
@@ -252,9 +168,9 @@ fn check_categories(rows: [Row], shelving: Shelving, top: Size) {
   }
 
   var exact = fraction(0), shown = bridge.opening
-  for name in Name.all { exact = exact.plus(revenue_of(rows, :earlier, name)) }
+  for name in Name.all { exact = exact.plus(model.revenue_of(rows, :earlier, name)) }
   for effect in Effect.all {
-    amounts = model_by_category(rows, shelving, effect)
+    amounts = model.by_category(rows, shelving, effect)
     for _, amount in amounts { exact = exact.plus(amount) }
     shown += bridge.total(effect)
     expect exact.rounds_to(shown)
@@ -275,7 +191,11 @@ test "categories match the textbook formulas, each by itself" (
   check_categories(rows, shelving, top % 4)
 }
 
-test "and do so in any shop" (rows: List<samples.ShopRow>, shelving: Shelving, top: u8) {
+test "categories match the textbook formulas in any shop" (
+  rows: List<samples.ShopRow>,
+  shelving: Shelving,
+  top: u8,
+) {
   check_categories(rows.map(row => row.as_row()), shelving, top % 4)
 }
 
@@ -304,14 +224,14 @@ test "a category that comes to zero is neither named nor counted" {
     == [(:named("A"), 300), (:named("B"), 200), (:named("C"), 100)]
 }
 
-test "many tiny categories don't add to a named one's step" {
+test "many tiny categories don't add to a named category's step" {
   rows = List.filled_by(1000, index => "p{index},c{index},1,")
   earlier = "a,A,1,1\n" + rows.map(row => "{row}1\n").join("")
   later = "a,A,1,6\n" + rows.map(row => "{row}1.00004\n").join("")
   expect steps_by_category(earlier, later, :price, 1) == [(:named("A"), 500), (:others(1000), 4)]
 }
 
-test "nor does a trillionth that tips the running total over half a cent" {
+test "a trillionth that tips the running total over half a cent doesn't add to a named step" {
   // The opening total is 7.004999999999.
   steady = "a,Kit,1,0.004999\nb,Kit,0.999999,0.000001\n"
   (earlier, later) = (thirds_before + steady + "c,Kit,1,1", thirds_after + steady + "c,Kit,1,6")
@@ -320,7 +240,7 @@ test "nor does a trillionth that tips the running total over half a cent" {
 }
 
 fn first_product_in(shelf: Shelf, rows: [Row], shelving: Shelving) -> Int {
-  rows.find_where(row => rows_in(shelf, rows, shelving).has(row)) else rows.size
+  rows.find_where(row => model.rows_in(shelf, rows, shelving).has(row)) else rows.size
 }
 
 // Checks each category that's named against every other one that isn't named before it.
@@ -328,7 +248,7 @@ fn check_category_ranking(rows: [Row], shelving: Shelving, top: Size) {
   bridge = Bridge.by_category(samples.categories_of(rows, shelving), top)
   allowance = fraction(1, 100)
   for effect in Effect.all {
-    var rest = model_by_category(rows, shelving, effect), others = 0
+    var rest = model.by_category(rows, shelving, effect), others = 0
     for step in bridge.steps.filter(step => step.effect == effect) {
       if step.subject is :others(count) { others = count }
       :named(text) = step.subject else continue
@@ -357,7 +277,7 @@ test "categories are ranked by the textbook formulas" (
   check_category_ranking(rows, shelving, 1 + top % 3)
 }
 
-test "and equal ones go in the order of their first products" (
+test "categories of equal size go in the order of their first products" (
   counts: [[u8; 4]; 5],
   price: sales.Price,
   shelving: Shelving,
