@@ -3,15 +3,12 @@ import ./samples { Name, Row, Shelf, Shelving }
 
 fn totals(bridge: Bridge) -> List<Cents> { Effect.all.map(effect => bridge.total(effect)) }
 
+// ## Amounts
+
 test "the shop's totals are as worked by hand" {
   bridge = Bridge(samples.shop())
   expect bridge.opening == 230_000 and bridge.closing == 257_000
   expect totals(bridge) == [-1000, 50_000, -35_000, 43_000, -30_000]
-}
-
-test "no product is named under volume" {
-  expect Bridge(samples.shop(), 2).steps.filter(step => step.effect == :volume)
-    == [Step { effect: :volume, subject: :whole, from: 229_000, to: 279_000 }]
 }
 
 test "no sales at all make a flat bridge" {
@@ -80,84 +77,7 @@ test "the running total matches the textbook formulas where it's close to half a
   }))
 }
 
-// Checks each product that's named against every other one that isn't named before it.
-fn check_ranking(rows: [Row], top: Size) {
-  bridge = Bridge(samples.products_of(rows), top)
-  allowance = fraction(1, 1_000_000)
-  for effect in Effect.all {
-    var rest = model.by_product(rows, effect)
-    for step in bridge.steps {
-      if step.effect != effect { continue }
-      :named(text) = step.subject else continue
-      name = Name.from_name(text) else panic("it's one of the products")
-      part = rest.swap_remove(name) else panic("it's named once")
-      for other, other_part in rest {
-        lead = part.abs().minus(other_part.abs())
-        expect lead.plus(allowance).sign() >= 0
-        if lead.sign() == 0 {
-          expect first_mention(rows, name) < first_mention(rows, other)
-        }
-      }
-    }
-  }
-}
-
-fn first_mention(rows: [Row], name: Name) -> Int {
-  rows.find_where(row => row.name == name) else rows.size
-}
-
-test "products are ranked by the textbook formulas" (rows: List<Row>, top: u8) {
-  check_ranking(rows, 1 + top % 5)
-}
-
-// Each product sells a few units at one price, and a few for nothing. So sizes are often equal, and
-// average prices seldom come out even.
-fn rows_that_often_tie(counts: [[u8; 4]], price: sales.Price) -> List<Row> {
-  var rows = List<Row>()
-  for index, name in Name.all[..counts.size] {
-    for column, count in counts[index] {
-      units = sales.read_units("{count % 4}") else panic("in range")
-      period = sales.Period.all[column % 2]
-      rows.push(Row { period, name, units, price: if column < 2 { price } else { 0 } })
-    }
-  }
-
-  rows
-}
-
-test "products of equal size go in file order" (counts: [[u8; 4]; 5], price: sales.Price, top: u8) {
-  for product_count in 2..=5 {
-    rows = rows_that_often_tie(counts[..product_count], price)
-    check_ranking(rows, 1 + top % 5)
-    check_ranking(rows.reversed(), 1 + top % 5)
-  }
-}
-
-test "products that tie in price go in file order" {
-  // Tea's average price rises by a third, and jam's falls by a third.
-  rows = [
-    Row { period: :earlier, name: :tea, units: 2, price: 1 },
-    Row { period: :earlier, name: :tea, units: 1, price: 0 },
-    Row { period: :later, name: :tea, units: 1, price: 1 },
-    Row { period: :earlier, name: :jam, units: 2, price: 1 },
-    Row { period: :earlier, name: :jam, units: 1, price: 2 },
-    Row { period: :later, name: :jam, units: 1, price: 1 },
-  ]
-  check_ranking(rows, 1)
-  check_ranking(rows.reversed(), 1)
-}
-
-test "products that tie at less than a trillionth go in file order" {
-  // Tea's mix is half a trillionth, and jam's is minus that.
-  rows = [
-    Row { period: :earlier, name: :tea, units: 0.000001, price: 0.000001 },
-    Row { period: :later, name: :tea, units: 0.000002, price: 0.000001 },
-    Row { period: :earlier, name: :jam, units: 0.000001, price: 0.000001 },
-    Row { period: :later, name: :jam, units: 0.000001, price: 0.000001 },
-  ]
-  check_ranking(rows, 1)
-  check_ranking(rows.reversed(), 1)
-}
+// ## Amounts by category
 
 fn check_categories(rows: [Row], shelving: Shelving, top: Size) {
   bridge = Bridge.by_category(samples.categories_of(rows, shelving), top)
@@ -239,33 +159,123 @@ test "a trillionth that tips the running total over half a cent doesn't add to a
   expect steps_by_category(earlier, later, :price, 2) == [(:named("Kit"), 500), (:rounding, 1)]
 }
 
-fn first_product_in(shelf: Shelf, rows: [Row], shelving: Shelving) -> Int {
-  rows.find_where(row => model.rows_in(shelf, rows, shelving).has(row)) else rows.size
+// ## Ranking
+
+// What the model gives a product or a category under one effect. The lower `place` wins a tie.
+data Contributor { name: Text, amount: Fraction, place: Int }
+
+// Checks each contributor that's named against every other one that isn't named before it, and
+// then the count of the rest. Sizes within the `allowance` may count as equal.
+fn check_ranking(
+  bridge: Bridge,
+  effect: Effect,
+  take rest: List<Contributor>,
+  allowance: Fraction,
+) {
+  var others = 0
+  for step in bridge.steps.filter(step => step.effect == effect) {
+    if step.subject is :others(count) { others = count }
+    :named(name) = step.subject else continue
+    own = rest.remove(rest.find_where(one => one.name == name) else panic("each is named once"))
+    expect own.amount.sign() != 0
+    for other in rest {
+      lead = own.amount.abs().minus(other.amount.abs())
+      expect lead.plus(allowance).sign() >= 0
+      if lead.sign() == 0 { expect own.place < other.place }
+    }
+  }
+
+  expect others <= rest.count(other => other.amount.sign() != 0)
+  expect others >= rest.count(other => other.amount.abs().minus(allowance).sign() > 0)
 }
 
-// Checks each category that's named against every other one that isn't named before it.
+// Each product sells a few units at one price, and a few for nothing. So sizes are often equal, and
+// average prices seldom come out even.
+fn rows_that_often_tie(counts: [[u8; 4]], price: sales.Price) -> List<Row> {
+  var rows = List<Row>()
+  for index, name in Name.all[..counts.size] {
+    for column, count in counts[index] {
+      units = sales.read_units("{count % 4}") else panic("in range")
+      period = sales.Period.all[column % 2]
+      rows.push(Row { period, name, units, price: if column < 2 { price } else { 0 } })
+    }
+  }
+
+  rows
+}
+
+fn check_product_ranking(rows: [Row], top: Size) {
+  bridge = Bridge(samples.products_of(rows), top)
+  for effect in Effect.all {
+    products = model.by_product(rows, effect).map((name, amount) => Contributor {
+      name: name.name,
+      amount,
+      place: rows.find_where(row => row.name == name) else rows.size,
+    })
+
+    // No product is named or counted under volume.
+    check_ranking(
+      bridge,
+      effect,
+      if effect == :volume { [] } else { products },
+      fraction(1, 1_000_000),
+    )
+  }
+}
+
+test "no product is named under volume" {
+  expect Bridge(samples.shop(), 2).steps.filter(step => step.effect == :volume)
+    == [Step { effect: :volume, subject: :whole, from: 229_000, to: 279_000 }]
+}
+
+test "products are ranked by the textbook formulas" (rows: List<Row>, top: u8) {
+  check_product_ranking(rows, 1 + top % 5)
+}
+
+test "products of equal size go in file order" (counts: [[u8; 4]; 5], price: sales.Price, top: u8) {
+  for product_count in 2..=5 {
+    rows = rows_that_often_tie(counts[..product_count], price)
+    check_product_ranking(rows, 1 + top % 5)
+    check_product_ranking(rows.reversed(), 1 + top % 5)
+  }
+}
+
+test "products that tie in price go in file order" {
+  // Tea's average price rises by a third, and jam's falls by a third.
+  rows = [
+    Row { period: :earlier, name: :tea, units: 2, price: 1 },
+    Row { period: :earlier, name: :tea, units: 1, price: 0 },
+    Row { period: :later, name: :tea, units: 1, price: 1 },
+    Row { period: :earlier, name: :jam, units: 2, price: 1 },
+    Row { period: :earlier, name: :jam, units: 1, price: 2 },
+    Row { period: :later, name: :jam, units: 1, price: 1 },
+  ]
+  check_product_ranking(rows, 1)
+  check_product_ranking(rows.reversed(), 1)
+}
+
+test "products that tie at less than a trillionth go in file order" {
+  // Tea's mix is half a trillionth, and jam's is minus that.
+  rows = [
+    Row { period: :earlier, name: :tea, units: 0.000001, price: 0.000001 },
+    Row { period: :later, name: :tea, units: 0.000002, price: 0.000001 },
+    Row { period: :earlier, name: :jam, units: 0.000001, price: 0.000001 },
+    Row { period: :later, name: :jam, units: 0.000001, price: 0.000001 },
+  ]
+  check_product_ranking(rows, 1)
+  check_product_ranking(rows.reversed(), 1)
+}
+
 fn check_category_ranking(rows: [Row], shelving: Shelving, top: Size) {
   bridge = Bridge.by_category(samples.categories_of(rows, shelving), top)
-  allowance = fraction(1, 100)
   for effect in Effect.all {
-    var rest = model.by_category(rows, shelving, effect), others = 0
-    for step in bridge.steps.filter(step => step.effect == effect) {
-      if step.subject is :others(count) { others = count }
-      :named(text) = step.subject else continue
-      shelf = Shelf.from_name(text) else panic("it's one of the categories")
-      amount = rest.swap_remove(shelf) else panic("it's named once")
-      expect amount.sign() != 0
-      for other, other_amount in rest {
-        lead = amount.abs().minus(other_amount.abs())
-        expect lead.plus(allowance).sign() >= 0
-        if lead.sign() == 0 {
-          expect first_product_in(shelf, rows, shelving) < first_product_in(other, rows, shelving)
-        }
-      }
-    }
+    shelves = model.by_category(rows, shelving, effect).map((shelf, amount) => {
+      own_rows = model.rows_in(shelf, rows, shelving)
+      place = rows.find_where(row => own_rows.has(row)) else rows.size
+      Contributor { name: shelf.name, amount, place }
+    })
 
-    expect others <= rest.count((_, amount) => amount.sign() != 0)
-    expect others >= rest.count((_, amount) => amount.abs().minus(allowance).sign() > 0)
+    check_ranking(bridge, effect, shelves, fraction(1, 100))
   }
 }
 
