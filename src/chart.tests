@@ -1,8 +1,11 @@
-import unicode
 import ./bridge { Step }
 import ./categories { Category }
 import ./effects { Effect }
 import ./money { Cents, Scale }
+import ./picture {
+  Label, Rectangle, bar_classes, bars_in, between, centered_on, elements, labels, number, rectangle,
+  title_blocks,
+}
 import ./reading
 import ./sales
 import ./samples { Case, NearHalf, Row, Shelving, ShopRow }
@@ -10,20 +13,6 @@ import ./samples { Case, NearHalf, Row, Shelving, ShopRow }
 const plain_names = PeriodNames { earlier: "Plan", later: "Actual" }
 const no_symbol = Notation {}
 const dollars = Notation { symbol: "$" }
-
-// Returns the lines of the picture that hold an element of any of these classes.
-fn elements(svg: Str, classes: [Str]) -> List<Str> {
-  svg.lines().filter(line => classes.any(class => line.contains(" class=\"{class}\"")))
-}
-
-fn between(text: Str, start: Str, end: Str) -> Str {
-  (_, some(rest)) = text.cut_text(start) else panic("it isn't there")
-  rest.cut_text(end).0
-}
-
-fn number(element: Str, attribute: Str) -> Int {
-  between(element, " {attribute}=\"", "\"").to_int() else panic("not a number")
-}
 
 // Returns the amounts that are written above the bars, in their smallest written unit.
 fn written_amounts(svg: Str) -> List<i128> {
@@ -98,29 +87,6 @@ test "a step of one cent on a huge total is cut clear too" {
     ("b", 1, 0.01, 0, 0),
   ]))
 }
-
-// A line of text in the picture. `y` is its baseline.
-data Label { x: Int, y: Int, words: Text }
-
-fn labels(markup: Str) -> List<Label> {
-  markup.split_text("<text").list()[1..].map(element => Label {
-    x: number(element, "x"),
-    y: number(element, "y"),
-    words: between(element, ">", "<"),
-  })
-}
-
-data Rectangle { left: Int, top: Int, right: Int, bottom: Int }
-
-fn rectangle(element: Str) -> Rectangle {
-  (left, top) = (number(element, "x"), number(element, "y"))
-  (width, height) = (number(element, "width"), number(element, "height"))
-  Rectangle { left, top, right: left + width, bottom: top + height }
-}
-
-const bar_classes: [Str] = ["total", "rise", "fall", "flat"]
-
-fn bars_in(svg: Str) -> List<Rectangle> { elements(svg, bar_classes).map(bar => rectangle(bar)) }
 
 data Tick { y: Int, level: Cents }
 
@@ -200,16 +166,6 @@ fn check_footnote(svg: Str) {
   bars = bars_in(svg)
   expect xs.any(x => x < bars[0].left) and xs.any(x => x > bars[bars.size - 1].right)
 }
-
-fn middle_of(bars: [Rectangle]) -> Int { (bars[0].left + bars[bars.size - 1].right) / 2 }
-
-// Returns the lines of text that are centered on these bars, from the top down.
-fn centered_on(bars: [Rectangle], all_labels: [Label]) -> List<Label> {
-  all_labels.filter(label => (label.x - middle_of(bars)).abs() <= 1).sorted_by(label => label.y)
-}
-
-// Returns the lines of the picture that hold the groups' titles.
-fn title_blocks(svg: Str) -> List<Str> { svg.lines().filter(line => line.starts_with("<g ")) }
 
 // Columns are evenly spaced, so two lines that both pass have a gap between them.
 fn fits_its_column(line: Label, bars: [Rectangle]) -> Bool {
@@ -508,80 +464,4 @@ test "and for any sales" (rows: List<Row>, top: u8, scale: Scale) {
 
 test "and for totals on either side of a half" (earlier: NearHalf, later: NearHalf, scale: Scale) {
   check_rounded_chart(Bridge(samples.between(earlier, later, scale)), scale)
-}
-
-// What a user may call a currency, a product, a category, a column or a period.
-table Word  | text: Str {
-  nothing   | ""
-  dollar    | "$"
-  shekel    | "₪"
-  latin     | "Thé"
-  dirham    | "\u{62f}.\u{625}"
-  riyal     | "\u{631}.\u{633}."
-  rial_sign | "\u{fdfc}"
-  hebrew    | "\u{5e9}\u{5f4}\u{5d7}"
-  thaana    | "\u{783}"
-  adlam     | "\u{1e900}"
-  space     | " "
-  new_line  | "\n"
-}
-
-data Phrase { words: [Word; 3] }
-
-fn Phrase.text(self) -> Text { @words.map(word => word.text).join("") }
-
-fn is_right_to_left(char: Char) -> Bool {
-  unicode.script(char) is :arabic | :hebrew | :thaana | :adlam
-}
-
-// By Unicode's rules, a digit or a sign joins the run of the last letter before it, not counting
-// those that are isolated. A line break ends any isolate.
-fn has_numbers_in_order(text: Str) -> Bool {
-  var depth = 0, follows_right_to_left = false
-  for char in text.chars {
-    match char {
-      '\u{2066}'..='\u{2068}' => depth += 1
-      '\u{2069}' => depth = max(depth - 1, 0)
-      '\n' => depth = 0
-      '0'..='9' | '+' | '−' if depth > 0 or follows_right_to_left => return false
-      else => if depth == 0 and is_right_to_left(char) {
-        follows_right_to_left = true
-      } else if depth == 0 and (unicode.is_letter(char) or char == '\u{200e}') {
-        follows_right_to_left = false
-      }
-    }
-  }
-
-  true
-}
-
-test "every number reads from left to right, whatever alphabet is beside it" (
-  currency: Phrase,
-  name: Phrase,
-  column: Phrase,
-  period: Phrase,
-  scale: Scale?,
-) {
-  (symbol, category) = (currency.text(), "x{name.text()}")
-  (earlier, later) = ("a,\"{category}\",100000,10", "a,\"{category}\",100100,9.12")
-  bridge = Bridge.by_category(samples.categories_from(earlier, later), 2)
-  names = PeriodNames { earlier: period.text(), later: "2026" }
-  scope = Scope { column: column.text(), only: category, moved: 1200 }
-  svg = draw(bridge, Axis(bridge), names, Notation { symbol, scale }, scope)
-  expect svg.contains("The axis is cut")
-
-  tooltips = svg.split_text("<title>").list()[1..].map(rest => Text(rest.cut('<').0))
-  for text in labels(svg).map(label => label.words) + tooltips { expect has_numbers_in_order(text) }
-
-  // Nothing is added that can be seen or that turns letters around, and nothing at all without
-  // need.
-  unmarked = svg.replace("\u{2068}", "").replace("\u{2069}", "").replace("\u{200e}", "")
-  expect unmarked.contains(">Revenue fell by {symbol}") and unmarked.contains(">−{symbol}")
-  expect svg == unmarked or svg.chars.any(char => is_right_to_left(char))
-}
-
-test "so does the amount in the tooltip of a product with an Arabic name" {
-  bridge = Bridge(samples.products([("\u{634}\u{627}\u{64a}", 0, 0, 1, 5)]), 2)
-  svg = draw(bridge, Axis(bridge), plain_names, dollars)
-  expect has_numbers_in_order(between(elements(svg, ["rise"])[0], "<title>", "</title>"))
 }
