@@ -81,7 +81,7 @@ test "a cut crosses both totals and no step" (rows: List<Row>, price: sales.Pric
   _ = check_cut(samples.beside_steady_seller(rows, price))
 }
 
-test "a step of one cent on a huge total is cut clear too" {
+test "the cut passes below a step of one cent on a huge total" {
   expect check_cut(samples.products([
     ("a", 1_000_000_000, 1_000_000_000, 1_000_000_000, 1_000_000_000),
     ("b", 1, 0.01, 0, 0),
@@ -144,17 +144,20 @@ fn has_top_at(bar: Rectangle, level: Cents, scale: [Tick]) -> Bool {
   height > 2 and is_at(bar.top, level, scale)
 }
 
-// The cut lies between the zero line and the next one, and the footnote names those two.
-fn check_footnote(svg: Str) {
-  notes = labels(svg).filter(label => label.words.starts_with("The axis is cut"))
-  expect notes.size == elements(svg, ["cut"]).size
+// The cut lies between the zero line and the next one, and the footnote names those two. All
+// other text is above the footnote, but for the notes on categories.
+fn check_footnote(svg: Str, note_count: Size = 0) {
+  footnotes = labels(svg).filter(label => label.words.starts_with("The axis is cut"))
+  expect footnotes.size == elements(svg, ["cut"]).size
   [cut] = elements(svg, ["cut"]) else return
 
   ticks = ticks_in(svg)
   expect ticks[0].level == 0
-  expect reading.tick(between(notes[0].words, " between ", " and ")) == 0
-  expect reading.tick(between(notes[0].words, " and ", ". ")) == ticks[1].level
-  expect labels(svg).all(label => label == notes[0] or label.y + small_font <= notes[0].y)
+  expect reading.tick(between(footnotes[0].words, " between ", " and ")) == 0
+  expect reading.tick(between(footnotes[0].words, " and ", ". ")) == ticks[1].level
+  below =
+    labels(svg).filter(label => label != footnotes[0] and label.y + small_font > footnotes[0].y)
+  expect below.size == note_count and below.all(label => footnotes[0].y + small_font <= label.y)
 
   var xs = List<Int>()
   for point in between(cut, "points=\"", "\"").words() {
@@ -173,7 +176,7 @@ fn fits_its_column(line: Label, bars: [Rectangle]) -> Bool {
 }
 
 // Finds each bar's amount and name by where they stand, and not by their order in the file.
-fn check_columns(svg: Str, bridge: Bridge, all_categories: [Category] = []) {
+fn check_columns(svg: Str, bridge: Bridge, all_categories: [Category]) {
   (bars, shapes) = (bars_in(svg), elements(svg, bar_classes))
   expect bars.size == bridge.steps.size + 2
   for index in 1..bars.size { expect bars[index - 1].right < bars[index].left }
@@ -270,27 +273,37 @@ fn check_layers(svg: Str) {
   expect layers.is_sorted()
 }
 
-fn check_chart(products: [sales.Product], top: Size, may_cut: Bool) {
-  bridge = Bridge(products, top)
-  svg = draw(bridge, Axis(bridge, may_cut), plain_names, dollars)
+// `all_categories` are those that the bridge was made from, if it's by category.
+fn check_chart(bridge: Bridge, may_cut: Bool = true, all_categories: [Category] = []) {
+  (scope, note_count) = if bridge.growth is :by_category(_) {
+    (Scope { column: "category", moved: 1 }, 2)
+  } else {
+    (Scope {}, 0)
+  }
+
+  svg = draw(bridge, Axis(bridge, may_cut), plain_names, dollars, scope)
   check_scale(svg, bridge)
-  check_footnote(svg)
-  check_columns(svg, bridge)
+  check_footnote(svg, note_count)
+  check_columns(svg, bridge, all_categories)
   check_groups(svg, bridge)
   check_page(svg, bridge)
   check_layers(svg)
 }
 
 test "the chart reads as the bridge that it was drawn from" {
-  check_chart(each(Case.all).products(), each(0..3), may_cut: each(true, false))
+  check_chart(Bridge(each(Case.all).products(), each(0..3)), may_cut: each(true, false))
 }
 
-test "so does the chart of any shop" (rows: List<ShopRow>, top: u8) {
-  check_chart(samples.products_of_shop(rows), top % 4, may_cut: true)
+test "the chart of any shop reads as its bridge" (rows: List<ShopRow>, top: u8) {
+  check_chart(Bridge(samples.products_of_shop(rows), top % 4))
 }
 
-test "and of any sales beside a steady seller" (rows: List<Row>, price: sales.Price, top: u8) {
-  check_chart(samples.beside_steady_seller(rows, price), top % 4, may_cut: true)
+test "the chart of any sales beside a steady seller reads as its bridge" (
+  rows: List<Row>,
+  price: sales.Price,
+  top: u8,
+) {
+  check_chart(Bridge(samples.beside_steady_seller(rows, price), top % 4))
 }
 
 expect Axis(Bridge(Case.cut.products(), 2)).is_cut()
@@ -321,16 +334,16 @@ test "the volume step says that its units are like for like" {
 }
 
 // A free product has short amounts, which leave the columns narrow however far its units grow.
-test "and does so in full, however long the percentage is" (
+test "the like-for-like label is whole, however long its percentage is" (
   earlier: sales.Units,
   later: sales.Units,
 ) {
-  check_chart(samples.products([("Tea", earlier, 0, later, 0)]), 2, may_cut: true)
+  check_chart(Bridge(samples.products([("Tea", earlier, 0, later, 0)]), 2))
 }
 
-test "even the longest" {
+test "the like-for-like label is whole for every power of ten, up to the largest growth" {
   later = sales.read_units("1e{each(-6..=12)}") else panic("in range")
-  check_chart(samples.products([("Tea", 0.000001, 0, later, 0)]), 2, may_cut: true)
+  check_chart(Bridge(samples.products([("Tea", 0.000001, 0, later, 0)]), 2))
 }
 
 test "the notes go below all else, one under another" {
@@ -370,24 +383,15 @@ test "the headline and the notes fit, however long and wide the names are" {
   }
 }
 
-fn check_chart_by_category(all_categories: [Category], top: Size) {
-  bridge = Bridge.by_category(all_categories, top)
-  scope = Scope { column: "category", moved: 1 }
-  svg = draw(bridge, Axis(bridge), plain_names, dollars, scope)
-  check_scale(svg, bridge)
-  check_columns(svg, bridge, all_categories)
-  check_groups(svg, bridge)
-  check_page(svg, bridge)
-  check_layers(svg)
-}
-
 test "a chart by category reads as its bridge" (rows: List<Row>, shelving: Shelving, top: u8) {
-  check_chart_by_category(samples.categories_of(rows, shelving), top % 4)
+  all_categories = samples.categories_of(rows, shelving)
+  check_chart(Bridge.by_category(all_categories, top % 4), all_categories: all_categories)
 }
 
-test "even with the longest percentages side by side" {
+test "a chart by category has room for the longest percentages side by side" {
   (earlier, later) = ("a,A,0.000001,0.000001\nb,B,0.000001,0.000001", "a,A,5e11,0\nb,B,5e11,0")
-  check_chart_by_category(samples.categories_from(earlier, later), 2)
+  all_categories = samples.categories_from(earlier, later)
+  check_chart(Bridge.by_category(all_categories, 2), all_categories: all_categories)
 }
 
 test "only a volume step that names a category has a percentage, however long the name is" {
@@ -447,7 +451,7 @@ test "a rounded chart keeps its bars and its axis, and adds up as it stands" {
   check_rounded_chart(Bridge(each(Case.all).products(), each(0..3)), each(Scale.all))
 }
 
-test "so it does for any shop, with or without categories" (
+test "a rounded chart adds up for any shop, with or without categories" (
   shop_rows: List<ShopRow>,
   shelving: Shelving,
   top: u8,
@@ -458,10 +462,14 @@ test "so it does for any shop, with or without categories" (
   check_rounded_chart(Bridge.by_category(samples.categories_of(rows, shelving), top % 4), scale)
 }
 
-test "and for any sales" (rows: List<Row>, top: u8, scale: Scale) {
+test "a rounded chart adds up for any sales" (rows: List<Row>, top: u8, scale: Scale) {
   check_rounded_chart(Bridge(samples.products_of(rows), top % 4), scale)
 }
 
-test "and for totals on either side of a half" (earlier: NearHalf, later: NearHalf, scale: Scale) {
+test "a rounded chart adds up for totals on either side of a half" (
+  earlier: NearHalf,
+  later: NearHalf,
+  scale: Scale,
+) {
   check_rounded_chart(Bridge(samples.between(earlier, later, scale)), scale)
 }
