@@ -14,79 +14,49 @@ const plain_names = PeriodNames { earlier: "Plan", later: "Actual" }
 const no_symbol = Notation {}
 const dollars = Notation { symbol: "$" }
 
-// Returns the amounts that are written above the bars, in their smallest written unit.
-fn written_amounts(svg: Str) -> List<i128> {
-  elements(svg, ["amount"]).map(element => {
-    i128.parse(between(element, ">", "<").replace(",", "").replace(".", "").replace("−", "-"))
-  })
-}
+// ## Reading a whole chart back
 
-test "the written amounts add up to the closing total" (rows: List<Row>, top: u8) {
-  bridge = Bridge(samples.products_of(rows), top % 4)
-  amounts = written_amounts(draw(bridge, Axis(bridge), plain_names, no_symbol))
-  expect amounts.size == bridge.steps.size + 2
-  expect amounts[..amounts.size - 1].sum() == amounts[amounts.size - 1]
-}
-
-test "each bar is joined to the next" (rows: List<Row>) {
-  bridge = Bridge(samples.products_of(rows), 2)
-  svg = draw(bridge, Axis(bridge), plain_names, no_symbol)
-  bars = elements(svg, ["total", "rise", "fall", "flat"])
-  connectors = elements(svg, ["connector"])
-  expect connectors.size == bars.size - 1
-
-  for index, connector in connectors {
-    expect number(connector, "x1") == number(bars[index], "x") + number(bars[index], "width")
-    expect number(connector, "y2") == number(connector, "y1")
-    expect number(connector, "x2") == number(bars[index + 1], "x")
-    for bar in bars[index..index + 2] {
-      (top, height) = (number(bar, "y"), number(bar, "height"))
-      expect number(connector, "y1") == top + height or 0 <= number(connector, "y1") - top < 2
-    }
-  }
-}
-
-test "names can't put markup in the picture" {
-  bridge = Bridge(samples.products([("<b>R&D\u{1}", 0, 0, 1, 5)]), 2)
-  names = PeriodNames { earlier: "<b>", later: "<b>" }
-  svg = draw(bridge, Axis(bridge), names, Notation { symbol: "<b>" })
-  expect svg.contains("&lt;b&gt;R&amp;D\u{fffd}")
-  expect not svg.contains("<b>")
-}
-
-// Returns whether there's a cut.
-fn check_cut(products: [sales.Product]) -> Bool {
-  bridge = Bridge(products, 2)
-  svg = draw(bridge, Axis(bridge), plain_names, no_symbol)
-  [cut] = elements(svg, ["cut"]) else {
-    expect not Axis(bridge).is_cut()
-    return false
+// `all_categories` are those that the bridge was made from, if it's by category.
+fn check_chart(bridge: Bridge, may_cut: Bool = true, all_categories: [Category] = []) {
+  (scope, note_count) = if bridge.growth is :by_category(_) {
+    (Scope { column: "category", moved: 1 }, 2)
+  } else {
+    (Scope {}, 0)
   }
 
-  for point in between(cut, "points=\"", "\"").words() {
-    y = (point.cut(',').1 else "").to_int() else panic("not a point")
-    for step in elements(svg, ["rise", "fall", "flat"]) {
-      expect number(step, "y") + number(step, "height") < y
-    }
-
-    for total in elements(svg, ["total"]) {
-      expect number(total, "y") < y < number(total, "y") + number(total, "height")
-    }
-  }
-
-  true
+  svg = draw(bridge, Axis(bridge, may_cut), plain_names, dollars, scope)
+  check_scale(svg, bridge)
+  check_footnote(svg, note_count)
+  check_columns(svg, bridge, all_categories)
+  check_groups(svg, bridge)
+  check_page(svg, bridge)
+  check_layers(svg)
 }
 
-test "a cut crosses both totals and no step" (rows: List<Row>, price: sales.Price) {
-  _ = check_cut(samples.beside_steady_seller(rows, price))
+test "the chart reads as the bridge that it was drawn from" {
+  check_chart(Bridge(each(Case.all).products(), each(0..3)), may_cut: each(true, false))
 }
 
-test "the cut passes below a step of one cent on a huge total" {
-  expect check_cut(samples.products([
-    ("a", 1_000_000_000, 1_000_000_000, 1_000_000_000, 1_000_000_000),
-    ("b", 1, 0.01, 0, 0),
-  ]))
+test "the chart of any shop reads as its bridge" (rows: List<ShopRow>, top: u8) {
+  check_chart(Bridge(samples.products_of_shop(rows), top % 4))
 }
+
+test "the chart of any sales beside a steady seller reads as its bridge" (
+  rows: List<Row>,
+  price: sales.Price,
+  top: u8,
+) {
+  check_chart(Bridge(samples.beside_steady_seller(rows, price), top % 4))
+}
+
+test "a chart by category reads as its bridge" (rows: List<Row>, shelving: Shelving, top: u8) {
+  all_categories = samples.categories_of(rows, shelving)
+  check_chart(Bridge.by_category(all_categories, top % 4), all_categories: all_categories)
+}
+
+// The cases do reach a cut axis, and one that goes below zero.
+expect Axis(Bridge(Case.cut.products(), 2)).is_cut()
+expect Axis(Bridge(Case.below_zero.products(), 2)).low < 0
 
 data Tick { y: Int, level: Cents }
 
@@ -273,58 +243,75 @@ fn check_layers(svg: Str) {
   expect layers.is_sorted()
 }
 
-// `all_categories` are those that the bridge was made from, if it's by category.
-fn check_chart(bridge: Bridge, may_cut: Bool = true, all_categories: [Category] = []) {
-  (scope, note_count) = if bridge.growth is :by_category(_) {
-    (Scope { column: "category", moved: 1 }, 2)
-  } else {
-    (Scope {}, 0)
+// ## Bars and the cut
+
+// Returns the amounts that are written above the bars, in their smallest written unit.
+fn written_amounts(svg: Str) -> List<i128> {
+  elements(svg, ["amount"]).map(element => {
+    i128.parse(between(element, ">", "<").replace(",", "").replace(".", "").replace("−", "-"))
+  })
+}
+
+test "the written amounts add up to the closing total" (rows: List<Row>, top: u8) {
+  bridge = Bridge(samples.products_of(rows), top % 4)
+  amounts = written_amounts(draw(bridge, Axis(bridge), plain_names, no_symbol))
+  expect amounts.size == bridge.steps.size + 2
+  expect amounts[..amounts.size - 1].sum() == amounts[amounts.size - 1]
+}
+
+test "each bar is joined to the next" (rows: List<Row>) {
+  bridge = Bridge(samples.products_of(rows), 2)
+  svg = draw(bridge, Axis(bridge), plain_names, no_symbol)
+  bars = elements(svg, ["total", "rise", "fall", "flat"])
+  connectors = elements(svg, ["connector"])
+  expect connectors.size == bars.size - 1
+
+  for index, connector in connectors {
+    expect number(connector, "x1") == number(bars[index], "x") + number(bars[index], "width")
+    expect number(connector, "y2") == number(connector, "y1")
+    expect number(connector, "x2") == number(bars[index + 1], "x")
+    for bar in bars[index..index + 2] {
+      (top, height) = (number(bar, "y"), number(bar, "height"))
+      expect number(connector, "y1") == top + height or 0 <= number(connector, "y1") - top < 2
+    }
+  }
+}
+
+// Returns whether there's a cut.
+fn check_cut(products: [sales.Product]) -> Bool {
+  bridge = Bridge(products, 2)
+  svg = draw(bridge, Axis(bridge), plain_names, no_symbol)
+  [cut] = elements(svg, ["cut"]) else {
+    expect not Axis(bridge).is_cut()
+    return false
   }
 
-  svg = draw(bridge, Axis(bridge, may_cut), plain_names, dollars, scope)
-  check_scale(svg, bridge)
-  check_footnote(svg, note_count)
-  check_columns(svg, bridge, all_categories)
-  check_groups(svg, bridge)
-  check_page(svg, bridge)
-  check_layers(svg)
+  for point in between(cut, "points=\"", "\"").words() {
+    y = (point.cut(',').1 else "").to_int() else panic("not a point")
+    for step in elements(svg, ["rise", "fall", "flat"]) {
+      expect number(step, "y") + number(step, "height") < y
+    }
+
+    for total in elements(svg, ["total"]) {
+      expect number(total, "y") < y < number(total, "y") + number(total, "height")
+    }
+  }
+
+  true
 }
 
-test "the chart reads as the bridge that it was drawn from" {
-  check_chart(Bridge(each(Case.all).products(), each(0..3)), may_cut: each(true, false))
+test "a cut crosses both totals and no step" (rows: List<Row>, price: sales.Price) {
+  _ = check_cut(samples.beside_steady_seller(rows, price))
 }
 
-test "the chart of any shop reads as its bridge" (rows: List<ShopRow>, top: u8) {
-  check_chart(Bridge(samples.products_of_shop(rows), top % 4))
+test "the cut passes below a step of one cent on a huge total" {
+  expect check_cut(samples.products([
+    ("a", 1_000_000_000, 1_000_000_000, 1_000_000_000, 1_000_000_000),
+    ("b", 1, 0.01, 0, 0),
+  ]))
 }
 
-test "the chart of any sales beside a steady seller reads as its bridge" (
-  rows: List<Row>,
-  price: sales.Price,
-  top: u8,
-) {
-  check_chart(Bridge(samples.beside_steady_seller(rows, price), top % 4))
-}
-
-expect Axis(Bridge(Case.cut.products(), 2)).is_cut()
-expect Axis(Bridge(Case.below_zero.products(), 2)).low < 0
-
-test "a long name is cut short after three lines, and is whole in its tooltip" {
-  name = "Espresso beans, dark roast, in bags of one kilogram"
-  bridge = Bridge(samples.products([(name, 0, 0, 1, 5)]), 2)
-  svg = draw(bridge, Axis(bridge), plain_names, no_symbol)
-  expect centered_on(bars_in(svg)[4..5], labels(svg)).map(label => label.words)
-    == ["+5", "Espresso", "beans, dark", "roast, in bags…", "New products"]
-  expect svg.contains("<title>{name} +5</title>")
-}
-
-test "the picture widens to hold long names of periods" {
-  bridge = Bridge(samples.shop())
-  names = PeriodNames { ..plain_names, earlier: "Plan ".repeat(40) }
-  svg = draw(bridge, Axis(bridge), names, no_symbol)
-  subheading = labels(svg)[1]
-  expect subheading.x + lettering.width(subheading.words, 14) < number(svg, "width")
-}
+// ## Like-for-like labels
 
 test "the volume step says that its units are like for like" {
   bridge = Bridge(samples.products([("Tea", 100, 2, 150, 2), ("Rye", 50, 2, 0, 0)]), 2)
@@ -344,6 +331,55 @@ test "the like-for-like label is whole, however long its percentage is" (
 test "the like-for-like label is whole for every power of ten, up to the largest growth" {
   later = sales.read_units("1e{each(-6..=12)}") else panic("in range")
   check_chart(Bridge(samples.products([("Tea", 0.000001, 0, later, 0)]), 2))
+}
+
+test "only a volume step that names a category has a percentage, however long the name is" {
+  name = "Espresso beans in bags of one kilogram or more"
+  earlier = "a,{name},100,2\nb,B,10,1\nc,C,10,1"
+  later = "a,{name},150,2\nb,B,9,1\nc,C,12,1"
+  bridge = Bridge.by_category(samples.categories_from(earlier, later), 1)
+  svg = draw(bridge, Axis(bridge), plain_names, no_symbol)
+  expect centered_on(bars_in(svg)[2..3], labels(svg)).map(label => label.words)
+    == ["+100", "Espresso", "beans in bags", "of one…", "Like-for-like", "units +50.0%"]
+  expect centered_on(bars_in(svg)[3..4], labels(svg)).map(label => label.words)
+    == ["+1", "2 others"]
+  expect svg.contains("<title>{name} Like-for-like units +50.0% +100</title>")
+
+  whole = Bridge.by_category(samples.categories_from("a,A,100,2", "a,A,150,2"), 0)
+  expect not draw(whole, Axis(whole), plain_names, no_symbol).contains("Like-for-like")
+}
+
+test "a chart by category has room for the longest percentages side by side" {
+  (earlier, later) = ("a,A,0.000001,0.000001\nb,B,0.000001,0.000001", "a,A,5e11,0\nb,B,5e11,0")
+  all_categories = samples.categories_from(earlier, later)
+  check_chart(Bridge.by_category(all_categories, 2), all_categories: all_categories)
+}
+
+// ## Names and notes
+
+test "names can't put markup in the picture" {
+  bridge = Bridge(samples.products([("<b>R&D\u{1}", 0, 0, 1, 5)]), 2)
+  names = PeriodNames { earlier: "<b>", later: "<b>" }
+  svg = draw(bridge, Axis(bridge), names, Notation { symbol: "<b>" })
+  expect svg.contains("&lt;b&gt;R&amp;D\u{fffd}")
+  expect not svg.contains("<b>")
+}
+
+test "a long name is cut short after three lines, and is whole in its tooltip" {
+  name = "Espresso beans, dark roast, in bags of one kilogram"
+  bridge = Bridge(samples.products([(name, 0, 0, 1, 5)]), 2)
+  svg = draw(bridge, Axis(bridge), plain_names, no_symbol)
+  expect centered_on(bars_in(svg)[4..5], labels(svg)).map(label => label.words)
+    == ["+5", "Espresso", "beans, dark", "roast, in bags…", "New products"]
+  expect svg.contains("<title>{name} +5</title>")
+}
+
+test "the picture widens to hold long names of periods" {
+  bridge = Bridge(samples.shop())
+  names = PeriodNames { ..plain_names, earlier: "Plan ".repeat(40) }
+  svg = draw(bridge, Axis(bridge), names, no_symbol)
+  subheading = labels(svg)[1]
+  expect subheading.x + lettering.width(subheading.words, 14) < number(svg, "width")
 }
 
 test "the notes go below all else, one under another" {
@@ -383,32 +419,7 @@ test "the headline and the notes fit, however long and wide the names are" {
   }
 }
 
-test "a chart by category reads as its bridge" (rows: List<Row>, shelving: Shelving, top: u8) {
-  all_categories = samples.categories_of(rows, shelving)
-  check_chart(Bridge.by_category(all_categories, top % 4), all_categories: all_categories)
-}
-
-test "a chart by category has room for the longest percentages side by side" {
-  (earlier, later) = ("a,A,0.000001,0.000001\nb,B,0.000001,0.000001", "a,A,5e11,0\nb,B,5e11,0")
-  all_categories = samples.categories_from(earlier, later)
-  check_chart(Bridge.by_category(all_categories, 2), all_categories: all_categories)
-}
-
-test "only a volume step that names a category has a percentage, however long the name is" {
-  name = "Espresso beans in bags of one kilogram or more"
-  earlier = "a,{name},100,2\nb,B,10,1\nc,C,10,1"
-  later = "a,{name},150,2\nb,B,9,1\nc,C,12,1"
-  bridge = Bridge.by_category(samples.categories_from(earlier, later), 1)
-  svg = draw(bridge, Axis(bridge), plain_names, no_symbol)
-  expect centered_on(bars_in(svg)[2..3], labels(svg)).map(label => label.words)
-    == ["+100", "Espresso", "beans in bags", "of one…", "Like-for-like", "units +50.0%"]
-  expect centered_on(bars_in(svg)[3..4], labels(svg)).map(label => label.words)
-    == ["+1", "2 others"]
-  expect svg.contains("<title>{name} Like-for-like units +50.0% +100</title>")
-
-  whole = Bridge.by_category(samples.categories_from("a,A,100,2", "a,A,150,2"), 0)
-  expect not draw(whole, Axis(whole), plain_names, no_symbol).contains("Like-for-like")
-}
+// ## With --in
 
 // Returns each bar's color, its top and bottom, and its tooltip without the amount that ends it.
 fn bars_without_amounts(svg: Str) -> List<(Text, Int, Int, Text)> {
