@@ -12,7 +12,7 @@ fn parts_of(effect: Effect, top: Size) -> List<(Subject, money.Cents)> {
   break_out(splits, effect, top).map(part => (part.subject, money.to_cents(part.amount)))
 }
 
-test "the largest come first, whatever their sign, and a tie goes to the first in the files" {
+test "contributors are ranked by size, up or down, and a tie goes to the first in the files" {
   expect parts_of(:price, 2) == [(:named("cut"), -900), (:named("raised"), 500), (:others(2), -400)]
 }
 
@@ -21,7 +21,7 @@ test "a single leftover is named, and a product with no effect isn't" {
     == [:named("cut"), :named("raised"), :named("tied"), :named("small")]
 }
 
-test "some effects stay whole" {
+test "an effect stays whole with --top 0, or if nothing contributes to it" {
   expect parts_of(:price, 0) == [(:whole, -800)]
   expect parts_of(:launches, 2) == [(:whole, 0)]
 }

@@ -8,7 +8,7 @@ fn splits(products: [Product]) -> List<List<money.Cents>> {
   )
 }
 
-test "an example worked by hand" {
+test "each of the shop's products splits as worked by hand" {
   // Tea and jam go from 200 units to 250, so each would have sold 125 at its earlier share.
   expect splits(samples.shop()) == [
     [8000, 12_500, 17_500, 0, 0],

@@ -11,7 +11,7 @@ test "an effect gives way if the nearest figures wouldn't add up" {
     == leading_from(10_000, [0, 0, 0, 100, 0])
 }
 
-test "whichever it is, the one that's closest to a half goes first" {
+test "the effect that's closest to a half gives way first" {
   expect leading_from(10_000, [140, 130, 0, 0, 0]).rounded(100).effects == [200, 100, 0, 0, 0]
   expect leading_from(10_000, [130, 0, 140, 0, 0]).rounded(100).effects == [100, 0, 200, 0, 0]
   expect leading_from(10_000, [140, 70, 60, 0, 0]).rounded(100).effects == [100, 100, 100, 0, 0]
@@ -92,6 +92,10 @@ test "a shop's figures add up, and categories move price, new and discontinued o
   check_sales(rows.map(row => row.as_row()), shelving, top % 4)
 }
 
-test "and so for any sales" (rows: List<Row>, shelving: Shelving, top: u8) {
+test "any sales' figures add up, and categories move price, new and discontinued one unit at most" (
+  rows: List<Row>,
+  shelving: Shelving,
+  top: u8,
+) {
   check_sales(rows, shelving, top % 4)
 }

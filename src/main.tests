@@ -29,7 +29,7 @@ pub fn table_of(earlier: Str, later: Str, options: Str = "") -> CommandResult {
 
 // ## The output
 
-test "prints the steps as a table" with scenarios {
+test "--table prints the steps as a table" with scenarios {
   expected = """
     Revenue rose by 270.00 (+11.7%)
 
@@ -53,7 +53,7 @@ test "prints the steps as a table" with scenarios {
   })
 }
 
-test "draws a chart unless it's asked for a table" with scenarios {
+test "a chart is drawn unless a table is asked for" with scenarios {
   with_tool(() => {
     drawn = run_command("2025.csv 2026.csv")
     expect drawn.exit_code == 0 and drawn.stdout.starts_with("<svg ")
@@ -68,7 +68,7 @@ const example_2026: [u8] = embed "../examples/2026.csv"
 const example_chart: [u8] = embed "../examples/bridge.svg"
 const example_by_category: [u8] = embed "../examples/by_category.svg"
 
-test "draws the examples as they're shown in README.md" with scenarios {
+test "the examples are drawn as they're shown in README.md" with scenarios {
   with_tool(() => {
     write_file("2025.csv", example_2025)
     write_file("2026.csv", example_2026)

@@ -37,7 +37,9 @@ fn nudged(amounts: [Cents], total: Cents, unit: Precision) -> List<Cents> {
   figures
 }
 
-test "matches a slow model, for every total within reach" (small_amounts: List<i16>) {
+test "rounding to a total matches a slow model, for every total within reach" (
+  small_amounts: List<i16>,
+) {
   amounts = small_amounts.map(amount => i128(amount))
   units: List<Precision> = [1, 4, 7, 1000]
   for unit in units {

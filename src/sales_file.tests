@@ -10,7 +10,13 @@ fn revenues(text: Str) -> List<(Text, money.Cents)> {
   all_sales.products().map(product => (product.name, money.to_cents(product.later.revenue)))
 }
 
-test "reads what a spreadsheet saves" {
+fn lines_of(rows: [Row]) -> List<Text> {
+  rows.map(row => "{row.name.name},{row.units},{row.price}\n")
+}
+
+// ## What's read
+
+test "what a spreadsheet saves is read" {
   text =
     "\u{feff}Region, Price ,PRODUCT,Units\r\nN,2.50,\"Tea, green\", 4\r\n,,,\r\n\r\nS,1,Jam ,0.5"
   expect revenues(text) == [("Tea, green", 1000), ("Jam", 50)]
@@ -19,77 +25,6 @@ test "reads what a spreadsheet saves" {
 test "a period may have no sales" {
   expect revenues(header).is_empty()
   expect revenues(header + "Tea,0,") == [("Tea", 0)]
-}
-
-test "every column is needed" {
-  text = each("", "product,units\n", "product;units;price\n", "Tea,1,2\n")
-  expect revenues(text) fails BadRow { line: 1, problem: :missing_columns }
-}
-
-test "a number is never guessed at" {
-  cell_text = each("", "-1", "ten", "\"1,200\"", "$5", "0.0000001", "1000000000001", "NaN")
-  expect revenues("{header}Tea,1,1\nJam,{cell_text},1") fails BadRow {
-    line: 3,
-    problem: :bad_units,
-  }
-
-  expect revenues("{header}Tea,1,1\nJam,1,{cell_text}") fails BadRow {
-    line: 3,
-    problem: :bad_price,
-  }
-}
-
-test "other bad rows are refused" {
-  expect revenues(header + " ,1,1") fails BadRow { line: 2, problem: :no_product }
-  expect revenues(header + "a,1e12,1\nb,1,1") fails BadRow { line: 3, problem: :too_many_units }
-  expect revenues(header + "Tea,1,200,5") fails BadRow { line: 2, problem: :wrong_cell_count }
-  expect revenues("product,units,price,Price") fails BadRow { problem: :repeated_column, .. }
-}
-
-test "a damaged file is read or refused, without a panic" (position: u16, new_byte: u8?) {
-  var input = copy "{header}\"Tea, green\",4,2.50\r\nJam,0,\n".bytes
-  index = Int(position) % input.size
-  if new_byte is some(byte) { input[index] = byte } else { input.truncate(index) }
-  _ = revenues(input.utf8_lossy()) catch _ {}
-}
-
-test "a row with no units gives a product its spelling and its place, with or without a price" {
-  expect revenues("{header}TEA,0,{each("", "9")}\nJam,1,5\ntea,1,5") == [("TEA", 500), ("Jam", 500)]
-}
-
-test "a blank row is ignored wherever it is, however many cells it has" {
-  blank = each("", "   ", ",", ",,", " ,\t, , ")
-  expect revenues("{blank}\n{header}{blank}\nTea,1,5\n{blank}\n") == [("Tea", 500)]
-  expect revenues("{blank}\n{header}{blank}\nTea,1,\n") fails BadRow {
-    line: 4,
-    problem: :bad_price,
-  }
-}
-
-test "a row that's only partly blank is refused" {
-  expect revenues(header + each("Tea", ",1", "Tea,1", "Tea,1,1,", ",,,x")) fails BadRow {
-    line: 2,
-    problem: :wrong_cell_count,
-  }
-
-  expect revenues("note,{header}x,,,") fails BadRow { line: 2, problem: :no_product }
-}
-
-test "other columns are ignored, even if they share a name" {
-  expect revenues("note,Note, , ,{header}a,b,c,d,Tea,1,5") == [("Tea", 500)]
-}
-
-test "a price is read even if nothing sold" {
-  expect revenues(header + "Tea,0,n/a") fails BadRow { line: 2, problem: :bad_price }
-}
-
-test "spaces of any kind around a cell don't count" {
-  space = each(" ", "\u{a0}")
-  expect revenues("{header}{space}Tea{space},{space}2{space},{space}5{space}") == [("Tea", 1000)]
-}
-
-fn lines_of(rows: [Row]) -> List<Text> {
-  rows.map(row => "{row.name.name},{row.units},{row.price}\n")
 }
 
 test "every row counts, toward its own product" (rows: List<Row>) {
@@ -113,12 +48,90 @@ test "every row counts, toward its own product" (rows: List<Row>) {
   }
 }
 
+test "a row with no units gives a product its spelling and its place, with or without a price" {
+  expect revenues("{header}TEA,0,{each("", "9")}\nJam,1,5\ntea,1,5") == [("TEA", 500), ("Jam", 500)]
+}
+
+test "a blank row is ignored wherever it is, however many cells it has" {
+  blank = each("", "   ", ",", ",,", " ,\t, , ")
+  expect revenues("{blank}\n{header}{blank}\nTea,1,5\n{blank}\n") == [("Tea", 500)]
+  expect revenues("{blank}\n{header}{blank}\nTea,1,\n") fails BadRow {
+    line: 4,
+    problem: :bad_price,
+  }
+}
+
+test "unused columns are ignored, even if they share a name" {
+  expect revenues("note,Note, , ,{header}a,b,c,d,Tea,1,5") == [("Tea", 500)]
+}
+
+test "spaces of any kind around a cell don't count" {
+  space = each(" ", "\u{a0}")
+  expect revenues("{header}{space}Tea{space},{space}2{space},{space}5{space}") == [("Tea", 1000)]
+}
+
+// ## What's refused
+
+test "every column is needed" {
+  text = each("", "product,units\n", "product;units;price\n", "Tea,1,2\n")
+  expect revenues(text) fails BadRow { line: 1, problem: :missing_columns }
+}
+
+test "a number is never guessed at" {
+  cell_text = each("", "-1", "ten", "\"1,200\"", "$5", "0.0000001", "1000000000001", "NaN")
+  expect revenues("{header}Tea,1,1\nJam,{cell_text},1") fails BadRow {
+    line: 3,
+    problem: :bad_units,
+  }
+
+  expect revenues("{header}Tea,1,1\nJam,1,{cell_text}") fails BadRow {
+    line: 3,
+    problem: :bad_price,
+  }
+}
+
+test "a price is read even if nothing sold" {
+  expect revenues(header + "Tea,0,n/a") fails BadRow { line: 2, problem: :bad_price }
+}
+
+test "a missing name, too many units, an extra cell and a repeated column are refused" {
+  expect revenues(header + " ,1,1") fails BadRow { line: 2, problem: :no_product }
+  expect revenues(header + "a,1e12,1\nb,1,1") fails BadRow { line: 3, problem: :too_many_units }
+  expect revenues(header + "Tea,1,200,5") fails BadRow { line: 2, problem: :wrong_cell_count }
+  expect revenues("product,units,price,Price") fails BadRow { problem: :repeated_column, .. }
+}
+
+test "a row that's only partly blank is refused" {
+  expect revenues(header + each("Tea", ",1", "Tea,1", "Tea,1,1,", ",,,x")) fails BadRow {
+    line: 2,
+    problem: :wrong_cell_count,
+  }
+
+  expect revenues("note,{header}x,,,") fails BadRow { line: 2, problem: :no_product }
+}
+
+test "a row that ends before its product is refused for its count of cells" {
+  expect revenues("units,price,product\nTotal,1") fails BadRow {
+    line: 2,
+    problem: :wrong_cell_count,
+  }
+}
+
 test "a bad row is refused with its line, wherever it is" (rows: List<Row>, position: u16) {
   var lines = lines_of(rows)
   index = Int(position) % (lines.size + 1)
   lines.insert(index, "tea,1,?\n")
   expect revenues(header + lines.join("")) fails BadRow { line: index + 2, problem: :bad_price }
 }
+
+test "a damaged file is read or refused, without a panic" (position: u16, new_byte: u8?) {
+  var input = copy "{header}\"Tea, green\",4,2.50\r\nJam,0,\n".bytes
+  index = Int(position) % input.size
+  if new_byte is some(byte) { input[index] = byte } else { input.truncate(index) }
+  _ = revenues(input.utf8_lossy()) catch _ {}
+}
+
+// ## Spellings
 
 table Invisible    | text: Str {
   soft_hyphen      | "\u{ad}"
@@ -171,13 +184,13 @@ test "however names are spaced, each is one product, as first spelled" (slips: L
     == names.map(name => (Text(name), i128(300)))
 }
 
-test "so is each column" (slips: List<Slip>) {
+test "however a column's name is spaced, it's the same column" (slips: List<Slip>) {
   columns = ["Product", "Units", "Price"].map(name => respelled(name, slips)).join(",")
   expect revenues("{columns}\nTea,2,5") == [("Tea", 1000)]
   expect revenues("{columns},units") fails BadRow { problem: :repeated_column, .. }
 }
 
-test "and spacing alone is no name" (slips: List<Slip>) {
+test "spacing alone is no name" (slips: List<Slip>) {
   expect revenues("{header}{respelled("", slips)},5,5") fails BadRow {
     line: 2,
     problem: :no_product,
@@ -196,10 +209,12 @@ test "each space is a space, and each invisible character is nothing" {
   }
 }
 
-test "other characters still tell products apart, even if they can't be seen" {
+test "a joiner, a control or a hyphen tells products apart, even if it can't be seen" {
   other = each("\u{200c}", "\u{200d}", "\u{fe0f}", "\u{1}", "-")
   expect revenues("{header}ab,1,1\na{other}b,1,1").size == 2
 }
+
+// ## Rows of totals
 
 test "a row of totals is refused, however it's spelled and whatever else it holds" (
   slips: List<Slip>,
@@ -219,17 +234,12 @@ test "a row of totals is refused, however it's spelled and whatever else it hold
   }
 }
 
-test "only those four words are caught, and only as a product's whole name" {
+test "only four words for a total are caught, and only as a product's whole name" {
   name = each("Total Care", "Sub total", "Subtotals", "Grandtotal", "Total:", "Sum")
   expect revenues("total,{header}Total,{name},1,5") == [(name, 500)]
 }
 
-test "a row may end before its product" {
-  expect revenues("units,price,product\nTotal,1") fails BadRow {
-    line: 2,
-    problem: :wrong_cell_count,
-  }
-}
+// ## Categories
 
 const category_header = "product,category,units,price\n"
 
@@ -248,7 +258,7 @@ test "any column may give the categories" {
   expect categories_in(text, "price") == ["2", "2"]
 }
 
-test "it has to be there just once" {
+test "the column of categories has to be there just once" {
   expect categories_in(each("", header, "product;category\n")) fails BadRow {
     line: 1,
     problem: :no_category_column("category"),
@@ -261,7 +271,7 @@ test "it has to be there just once" {
   }
 }
 
-test "the column and the categories match as products do" (slips: List<Slip>) {
+test "categories and their column match as products do" (slips: List<Slip>) {
   column = respelled("PRODUCT LINE", slips)
   again = respelled(unicode.nfd("THÉ VERT"), slips)
   text = "{column},{header} Thé vert ,a,1,1\n{again},b,1,1\n{again},a,1,1\nThévert,c,1,1"
@@ -296,6 +306,8 @@ test "a category can't be named as a total" (slips: List<Slip>) {
 test "categories aren't checked unless they're asked for" {
   expect revenues("category,{category_header}a,Tea,Total,1,1\nb,Tea,Food,1,1") == [("Tea", 200)]
 }
+
+// ## Joined sales
 
 // What someone may type in a column of notes, without knowing that a quote means anything in CSV.
 table Note   | text: Str {
@@ -348,7 +360,7 @@ test "two lines that look like sales are refused, at the line where their row be
   expect revenues(above + row) fails BadRow { line: 9, problem: :joined_sales }
 }
 
-test "the header can't swallow them either" {
+test "the header can't swallow lines that look like sales" {
   expect revenues(
     "\u{feff}product,units,price,\"\nTea,1,2,ok\nJam,5,2,\"\nRye,7,2,ok"
   ) fails BadRow { line: 1, problem: :joined_sales }
@@ -365,7 +377,7 @@ test "any number makes a line look like a sale, even one that would be refused" 
   }
 }
 
-test "a line with other cells doesn't look like one" {
+test "a line with the wrong cells doesn't look like a sale" {
   line = each("Jam,5,2", "Jam,5,2,ok,", "Jam,five,2,ok", "Jam,5,,ok", "Jam,5,NaN,", "4,Mill,5,6")
   expect revenues("{note_header}Tea,1,2,\"\n{line}\n{line}\"\nRye,1,3,\"\n\"")
     == [("Tea", 200), ("Rye", 300)]

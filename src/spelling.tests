@@ -40,7 +40,7 @@ test "a name matches itself however each i is written, in any case or encoding" 
   }
 }
 
-test "other accents and punctuation still count" {
+test "accents and punctuation tell names apart, but for the dot on an i" {
   (one, other) = each(
     ("Men's tea", "Men’s tea"),
     ("Καφές", "ΚΑΦΕΣ"),
