@@ -133,8 +133,8 @@ gets the higher figure. So 100,000 + 1,400 + 1,300 = 102,700 is shown as 100K + 
 effect's contributors are rounded in the same way, to add up to its figure.
 
 This means that a figure can be far from its amount: 10.40 is shown as +0.1M if it's all that takes
-the total past a half. It also means that `--by` may shift any effect's figure by 1K or 0.1M, as
-`--top` may a contributor's.
+the total past a half. It also means that `--by`, which moves money between volume and mix, may shift
+another effect's figure by 1K or 0.1M, as `--top` may a contributor's.
 
 The headline's amount is the gap between the totals as they're shown. If that's zero, or the full
 change is under 500.00 for thousands or 50,000.00 for millions, it's the full change with cents.
@@ -195,8 +195,8 @@ Without `--by`, or with `--only`, these are proved for any products and any `--t
 the products' revenue, to the nearest cent, and each step starts where the last one ended. All five
 effects appear in order, and each adds up to the same cents whatever `--top` is. Each effect, and each
 named product's step, is less than a cent from the formulas, with growth counted from just the
-products that sold in both periods. Any other product is never named under price, volume or mix, and
-adds nothing to them, since all its revenue counts as new or discontinued.
+products that sold in both periods. A product that sold in only one is never named under price,
+volume or mix, and adds nothing to them, since all its revenue counts as new or discontinued.
 
 It's proved that no effect is invented. A product whose average price is unchanged has no price
 effect, and one whose share of the like-for-like units is unchanged has no mix effect. If that's so

@@ -215,6 +215,7 @@ spec fn is_within_a_cent(cents: Int, exact: Int) -> Bool {
   (cents * money.exact_per_cent - exact).abs() < money.exact_per_cent
 }
 
+// The nearest cent, with a half rounding upward.
 spec fn rounded(exact: Int) -> Int {
   (exact + money.exact_per_cent / 2).floor_div(money.exact_per_cent)
 }
